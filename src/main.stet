@@ -1,0 +1,44 @@
+// roof-broker --listen HOST:PORT --ranch FILE
+//
+// Warns the telescopes under a shared roof before it closes, and gathers clearance from those that
+// stand in its way. TELESCOPE_TOKENS and OPERATOR_TOKENS say who may sign in.
+
+import cli
+import net
+import settings
+import tasks
+import server/config
+import server/listener
+import ./access
+import ./hub { Hub }
+import ./ranch { Ranch }
+import ./talk
+
+data Options {
+  listen: net.Address,  // where controllers and operators connect
+  ranch: cli.File,      // the JSON file that describes the roof and the telescopes
+}
+
+Options is cli.Cli { ranch as "--ranch" }
+
+// The exit code is 2 for a bad option, ranch file or token list, and 1 for any other failure.
+fn main() {
+  Options { listen: address, ranch: file } = cli.read<Options>("roof-broker")
+  ranch = settings.json_file<Ranch>(file.path())
+  if ranch.repeated_name() is some(name) {
+    fail config.exit_error(2, "the ranch file has two telescopes named {name}")
+  }
+
+  access = access.from_env(ranch)
+  with Hub = hub.new(ranch) {
+    has_listened = listener.serve(
+      address.host,
+      address.port,
+      talk.options,
+      port => Console.line("listening on {address.line_with_port(port)}"),
+      connection => talk.handle_connection(edit connection, ranch, access),
+      talk.send_goodbye,
+    )
+    if not has_listened { tasks.quit(1) }
+  }
+}

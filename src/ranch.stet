@@ -1,0 +1,31 @@
+// The ranch file, which describes the roof and the telescopes under it.
+import json { Json }
+
+pub const max_telescopes = 1000
+
+// Names are sent between spaces and before a colon, so they can't hold either.
+pub type Name = Text where is_name(it), "must be 1 to 32 lower-case letters, digits or hyphens"
+
+fn is_name(text: Str) -> Bool {
+  1 <= text.size <= 32 and text.bytes.all(byte => byte is 'a'..='z' | '0'..='9' | '-')
+}
+
+pub data Telescope is Json { name: Name }
+
+// With no telescopes, a file that was emptied by mistake would always give the all clear.
+pub data Ranch is Json { telescopes: List<Telescope> }
+  where 1 <= telescopes.size <= max_telescopes, "must have 1 to 1000 telescopes"
+
+// Returns the telescope's place in the file, which is how the broker refers to it.
+pub fn Ranch.find(self, name: Str) -> Size? {
+  @telescopes.find_where(telescope => telescope.name == name)
+}
+
+pub fn Ranch.repeated_name(self) -> Text? {
+  var seen = Set<Text>()
+  for telescope in @telescopes {
+    if not seen.add(telescope.name) { return telescope.name }
+  }
+
+  none
+}
