@@ -1,21 +1,61 @@
-// Shares one Broker among the connections, and wakes them when it changes.
-import shared_state { SharedState }
+// Shares one Broker among the connections, keeps its time, and wakes them when it changes.
+import shared_state { SharedState, Tx }
 import tasks
-import ./broker { Broker, Session }
+import ./broker { Broker, Session, Tick }
+import ./mount { Pose }
 import ./ranch { Ranch }
 
-pub shared port Hub = SharedState<Broker>
+pub shared port Hub = SharedState<State>
+pub type State { broker: Broker, started: MonotonicTime }
 
 pub const controller_news = tasks.Notify.new()
+pub const operator_news = tasks.Notify.new()
 
-pub fn new(take ranch: Ranch) -> SharedState<Broker> { shared_state.new(Broker(ranch)) }
+pub fn new(take ranch: Ranch) -> SharedState<State> {
+  shared_state.new(State { broker: Broker(ranch), started: Clock.monotonic() })
+}
+
+// Brings the broker up to the present first, so that no rule relies on `keep_time` being punctual.
+fn change<R: Owned, E>(f: pure fn(edit Broker, edit Tx) -> R fails E) -> R fails E {
+  shared_state.change(Hub, (state, tx) => {
+    now = Tick((Clock.monotonic() - state.started).seconds())
+    if now > state.broker.now {
+      state.broker.advance(now)
+      wake_everyone(edit tx)
+    }
+
+    f(edit state.broker, edit tx)
+  })
+}
+
+fn wake_everyone(edit tx: Tx) {
+  tx.wake_all(controller_news)
+  tx.wake_all(operator_news)
+}
+
+// Reads the broker as it is at this moment. Whatever a client is told comes from here.
+pub fn read_now<R: Owned>(f: pure fn(Broker) -> R) -> R { change((broker, _) => f(broker)) }
+
+// Reads the broker as its last change left it, which is enough to see whether there's news.
+pub fn peek<R: Owned>(f: pure fn(Broker) -> R) -> R {
+  shared_state.read(Hub, state => f(state.broker))
+}
+
+// Starts each tick on time, even if no client is saying anything.
+pub fn keep_time() {
+  started = shared_state.read(Hub, state => state.started)
+  loop {
+    next_tick = started + Duration.from_seconds(read_now(broker => broker.now) + 1)
+    if tasks.sleep(next_tick - Clock.monotonic()) is not :woke { return }
+  }
+}
 
 // However a controller's connection ends, even in a panic, this is dropped and it's disconnected.
 pub unique type Link { pub readonly session: Session } cleanup disconnect(session)
 
 pub fn connect(telescope: Size) -> Link {
-  session = shared_state.change(Hub, (broker, tx) => {
-    tx.wake_all(controller_news)  // The connection that this one replaces has to end.
+  session = change((broker, tx) => {
+    wake_everyone(edit tx)  // The connection that this one replaces has to end.
     broker.connect(telescope)
   })
 
@@ -23,5 +63,15 @@ pub fn connect(telescope: Size) -> Link {
 }
 
 fn disconnect(session: Session) {
-  shared_state.change(Hub, (broker, _) => broker.disconnect(session))
+  change((broker, tx) => {
+    tx.wake_all(operator_news)
+    broker.disconnect(session)
+  })
+}
+
+pub fn Link.publish(self, tick: Tick, pose: Pose) {
+  change((broker, tx) => {
+    tx.wake_all(operator_news)
+    broker.publish(@session, tick, pose)
+  })
 }

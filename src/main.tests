@@ -1,9 +1,17 @@
 // These tests run the real main on a simulated network and clock.
-import server/scenarios { checkpoint, close, run_command, send_sigterm, write_bytes }
+import server/scenarios { checkpoint, close, run_command, send_sigterm, wait, write_bytes }
 
 with scenarios
 
-const ranch_file = `{"telescopes": [{"name": "ann"}, {"name": "bob"}]}`
+// The roof's path starts at 1700 mm, and a position lasts for 5 seconds.
+const ranch_file: Str = embed "../ranch.example.json"
+
+// Poses for ann's alt-azimuth mount and bob's equatorial one.
+const ann_up = "altaz 75 180"
+const ann_down = "altaz 5 180"
+const bob_up = "equatorial 0.5 30 east"
+const bob_down = "equatorial 0 -58.5 east"
+
 const telescope_tokens = "ann:ann-token-0123456789,bob:bob-token-0123456789"
 const operator_tokens = "desk:desk-token-0123456789"
 const arguments = "--listen 127.0.0.1:8090 --ranch ranch.json"
@@ -22,9 +30,24 @@ fn with_machine(ranch: Str, tokens: Str, autostart: Bool, scenario: fn()) {
 fn with_server(scenario: fn()) { with_machine(ranch_file, telescope_tokens, true, scenario) }
 
 // Sends text on the named connection, which stays open, and returns what has arrived 100 ms later.
-fn send(connection: Str, text: Str) -> Text {
+fn exchange(connection: Str, text: Str) -> Text {
   write_bytes(connection, text, 100ms).bytes().utf8_lossy()
 }
+
+fn without_ticks(text: Str) -> Text {
+  text.lines().filter(line => not line.starts_with("tick ")).map(line => "{line}\n").join("")
+}
+
+fn send(connection: Str, text: Str) -> Text { without_ticks(exchange(connection, text)) }
+
+// A new connection is told the current tick at once.
+fn current_tick() -> Int {
+  greeting = exchange("clock", "operator desk-token-0123456789\n")
+  close("clock")
+  greeting.lines().last()?.strip_prefix("tick ")?.to_int() else panic("no tick in {greeting}")
+}
+
+fn publish(name: Str, pose: Str) -> Text { send(name, "position {current_tick()} {pose}\n") }
 
 fn receive(connection: Str) -> Text { send(connection, "") }
 
@@ -34,9 +57,17 @@ fn sign_in_operator(connection: Str = "desk") -> Text {
   send(connection, "operator desk-token-0123456789\n")
 }
 
+fn with_everyone(scenario: fn()) {
+  with_server(() => {
+    for name in ["ann", "bob"] { _ = sign_in(name) }
+    _ = sign_in_operator()
+    scenario()
+  })
+}
+
 fn expect_goodbye(connection: Str, text: Str, reason: Str) {
   reply = write_bytes(connection, text, 100ms)
-  expect reply.bytes().utf8_lossy() == "bye {reason}\n"
+  expect without_ticks(reply.bytes().utf8_lossy()) == "bye {reason}\n"
   expect reply.is_closed()
 }
 
@@ -59,6 +90,63 @@ test "the operator sees which controllers are connected" {
   })
 }
 
+test "every client gets a tick each second" {
+  with_server(() => {
+    expect exchange("ann", "telescope ann-token-0123456789\n") == "welcome ann\ntick 0\n"
+    expect exchange("desk", "operator desk-token-0123456789\n") == "welcome operator\ntick 0\n"
+    wait(2s)
+    for name in ["ann", "desk"] { expect exchange(name, "") == "tick 1\ntick 2\n" }
+  })
+}
+
+test "each mount's dimensions decide whether it's in the path" {
+  with_everyone(() => {
+    expect publish("ann", ann_up) == ""
+    expect publish("bob", bob_down) == ""
+    expect send("desk", "status\n") == "status ann:in-path\n"
+    expect publish("ann", ann_down) == ""
+    expect send("desk", "status\n") == "status\n"
+    expect publish("bob", bob_up) == ""
+    expect send("desk", "status\n") == "status bob:in-path\n"
+  })
+}
+
+test "a position goes out of date, and one that arrives late already is" {
+  with_everyone(() => {
+    position = "position {current_tick()} {ann_down}\n"
+    _ = send("ann", position)
+    expect send("desk", "status\n") == "status bob:stale\n"
+    wait(5s)
+    expect send("desk", "status\n") == "status ann:stale bob:stale\n"
+    _ = send("ann", position)
+    expect send("desk", "status\n") == "status ann:stale bob:stale\n"
+  })
+}
+
+test "a position that can't be trusted disconnects its controller" {
+  (line, reason) = each(
+    ("position 99 altaz 5 180", "future-tick"),
+    ("position 0 equatorial 0 0 east", "wrong-mount"),
+    ("position 0 altaz nan 180", "bad-line"),
+    ("position 0 altaz 175 180", "bad-line"),
+    ("position -1 altaz 5 180", "bad-line"),
+    ("position 0", "bad-line"),
+  )
+  with_everyone(() => {
+    _ = publish("ann", ann_down)
+    expect_goodbye("ann", "{line}\n", reason)
+    expect send("desk", "status\n") == "status ann:disconnected bob:stale\n"
+  })
+}
+
+test "a silent controller is dropped after a minute, and a silent operator isn't" {
+  with_everyone(() => {
+    wait(61s)
+    expect_goodbye("ann", "", "idle")
+    expect send("desk", "status\n") == "status ann:disconnected bob:disconnected\n"
+  })
+}
+
 test "a token only signs in as what it was given for" {
   with_server(() => {
     expect_goodbye("a", "operator ann-token-0123456789\n", "bad-token")
@@ -71,9 +159,10 @@ test "a token only signs in as what it was given for" {
   })
 }
 
-test "a controller's new connection replaces its old one" {
+test "a controller's new connection replaces its old one, and its position" {
   with_server(() => {
     _ = sign_in("ann")
+    _ = publish("ann", ann_down)
     expect send("ann again", "telescope ann-token-0123456789\n") == "welcome ann\n"
     expect_goodbye("ann", "", "replaced")
     _ = sign_in_operator()
@@ -94,7 +183,9 @@ test "a shutdown says goodbye, and doesn't wait for idle clients" {
 
 test "the broker doesn't start with a ranch file that could hide a telescope" {
   (ranch, message) = each(
-    (copy `{"telescopes": []}`, "1 to 1000 telescopes"),
+    (ranch_file.cut('[').0 + "[]}", "1 to 1000 telescopes"),
+    (ranch_file.replace(`"tube_offset_mm": 300,`, ""), "tube_offset_mm"),
+    (ranch_file.replace("800", "-800"), "front_mm"),
     (ranch_file.replace("bob", "ann"), "two telescopes named"),
     (ranch_file.replace("bob", "b b"), "lower-case letters"),
   )

@@ -1,5 +1,6 @@
 // The ranch file, which describes the roof and the telescopes under it.
 import json { Json }
+import ./mount { Elevation, Millimeters, Mount }
 
 pub const max_telescopes = 1000
 
@@ -10,11 +11,18 @@ fn is_name(text: Str) -> Bool {
   1 <= text.size <= 32 and text.bytes.all(byte => byte is 'a'..='z' | '0'..='9' | '-')
 }
 
-pub data Telescope is Json { name: Name }
+// Ticks are a second apart, so a position that only lasted one would be stale before the next.
+pub type PositionAge = Int where 2 <= it <= 60
+
+pub data Telescope is Json { name: Name, mount: Mount }
 
 // With no telescopes, a file that was emptied by mistake would always give the all clear.
-pub data Ranch is Json { telescopes: List<Telescope> }
-  where 1 <= telescopes.size <= max_telescopes, "must have 1 to 1000 telescopes"
+pub data Ranch is Json {
+  latitude: Elevation,
+  roof_path_mm: Millimeters,  // The roof may hit anything that reaches this height.
+  max_position_age_seconds: PositionAge,
+  telescopes: List<Telescope>,
+} where 1 <= telescopes.size <= max_telescopes, "must have 1 to 1000 telescopes"
 
 // Returns the telescope's place in the file, which is how the broker refers to it.
 pub fn Ranch.find(self, name: Str) -> Size? {

@@ -1,10 +1,10 @@
 // Handles one connection: it signs the client in, and then serves a controller or an operator.
 import net
-import shared_state
 import tasks
 import server/listener
 import ./access { Access }
-import ./hub { Hub }
+import ./broker { Fault, Tick }
+import ./hub
 import ./protocol { max_line_size }
 import ./ranch { Ranch }
 
@@ -44,26 +44,47 @@ fn serve_controller(
 ) -> Literal {
   link = hub.connect(telescope)
   connection.send("welcome {ranch.telescopes[telescope].name}\n")
-  connection.mark_idle()
-  line = connection.read_line_or(
-    max_line_size,
-    hub.controller_news,
-    () => not shared_state.read(Hub, broker => broker.is_current(link.session)),
-  )
+  var shown: Tick? = none
+  loop {
+    if not hub.peek(broker => broker.is_current(link.session)) { return "replaced" }
+    now = hub.read_now(broker => broker.now)
+    if shown != now { connection.send("tick {now}\n") }
+    shown = now
 
-  if line is none { "replaced" } else { "bad-line" }
+    connection.mark_idle()
+    line = connection.read_line_or(
+      max_line_size,
+      hub.controller_news,
+      () => hub.peek(broker => broker.now != now or not broker.is_current(link.session)),
+    ) else continue
+
+    match protocol.parse_controller_command(line) else return "bad-line" {
+      :position(tick, pose) => link.publish(tick, pose) catch fault {
+        return protocol.fault_word(fault)
+      }
+    }
+  }
 }
 
 fn serve_operator(edit connection: listener.Connection, ranch: Ranch) -> Literal {
   connection.idle_timeout = forever  // An operator may only listen.
   connection.send("welcome operator\n")
+  var shown: Tick? = none
   loop {
+    now = hub.read_now(broker => broker.now)
+    if shown != now { connection.send("tick {now}\n") }
+    shown = now
+
     connection.mark_idle()
-    line = connection.read_line(max_line_size)
+    line = connection.read_line_or(
+      max_line_size,
+      hub.operator_news,
+      () => hub.peek(broker => broker.now != now),
+    ) else continue
+
     match protocol.parse_operator_command(line) else return "bad-line" {
       :status => {
-        obstructions = shared_state.read(Hub, broker => broker.obstructions())
-        connection.send(protocol.status_line(ranch, obstructions))
+        connection.send(protocol.status_line(ranch, hub.read_now(broker => broker.obstructions())))
       }
     }
   }
