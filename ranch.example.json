@@ -5,6 +5,7 @@
   "telescopes": [
     {
       "name": "ann",
+      "park_seconds": 20,
       "mount": {
         "type": "altaz",
         "pivot_mm": 1000,
@@ -13,6 +14,7 @@
     },
     {
       "name": "bob",
+      "park_seconds": 45,
       "mount": {
         "type": "equatorial",
         "pivot_mm": 1000,

@@ -1,7 +1,7 @@
 // Shares one Broker among the connections, keeps its time, and wakes them when it changes.
 import shared_state { SharedState, Tx }
 import tasks
-import ./broker { Broker, Session, Tick }
+import ./broker { Answer, Broker, Session, Tick }
 import ./mount { Pose }
 import ./ranch { Ranch }
 
@@ -12,7 +12,10 @@ pub const controller_news = tasks.Notify.new()
 pub const operator_news = tasks.Notify.new()
 
 pub fn new(take ranch: Ranch) -> SharedState<State> {
-  shared_state.new(State { broker: Broker(ranch), started: Clock.monotonic() })
+  // Ids count up from a random number, so that a reply from before a restart matches no closing.
+  // They stay exact in a client that keeps its numbers as floats.
+  random = Random.bytes(8).be64(0) else panic("there are 8 bytes")
+  shared_state.new(State { broker: Broker(ranch, Int(random >> 12)), started: Clock.monotonic() })
 }
 
 // Brings the broker up to the present first, so that no rule relies on `keep_time` being punctual.
@@ -73,5 +76,26 @@ pub fn Link.publish(self, tick: Tick, pose: Pose) {
   change((broker, tx) => {
     tx.wake_all(operator_news)
     broker.publish(@session, tick, pose)
+  })
+}
+
+pub fn Link.confirm(self, id: Int) -> Answer {
+  change((broker, tx) => {
+    tx.wake_all(operator_news)
+    broker.confirm(@session, id)
+  })
+}
+
+pub fn close() {
+  change((broker, tx) => {
+    wake_everyone(edit tx)
+    broker.close()
+  })
+}
+
+pub fn reopen(id: Int) -> Bool {
+  change((broker, tx) => {
+    wake_everyone(edit tx)
+    broker.reopen(id)
   })
 }

@@ -1,5 +1,8 @@
 // These tests run the real main on a simulated network and clock.
-import server/scenarios { checkpoint, close, run_command, send_sigterm, wait, write_bytes }
+import tasks
+import server/scenarios {
+  checkpoint, close, kill, run_command, send_sigterm, start, wait, write_bytes,
+}
 
 with scenarios
 
@@ -63,6 +66,12 @@ fn with_everyone(scenario: fn()) {
     _ = sign_in_operator()
     scenario()
   })
+}
+
+// Asks to close, and returns the closing's id.
+fn request_closing() -> Text {
+  reply = send("desk", "close\n")
+  reply.trim().strip_prefix("closing ") else panic("no closing in {reply}")
 }
 
 fn expect_goodbye(connection: Str, text: Str, reason: Str) {
@@ -147,6 +156,87 @@ test "a silent controller is dropped after a minute, and a silent operator isn't
   })
 }
 
+test "everyone is warned, and those in the way get their own deadlines" {
+  with_everyone(() => {
+    _ = publish("ann", ann_up)
+    _ = publish("bob", bob_down)
+    expect current_tick() == 0
+    id = request_closing()
+    expect receive("ann") == "closing {id}\npark {id} 21\n"
+    expect receive("bob") == "closing {id}\n"
+    expect publish("bob", bob_up) == "park {id} 46\n"
+  })
+}
+
+test "a controller that signs in during a closing is warned before its first tick" {
+  with_server(() => {
+    _ = sign_in_operator()
+    id = request_closing()
+    greeting = exchange("bob", "telescope bob-token-0123456789\n")
+    expect greeting == "welcome bob\nclosing {id}\npark {id} 46\ntick 0\n"
+  })
+}
+
+test "a reply is accepted only from a telescope that's out of the way, and lapses if it moves" {
+  with_everyone(() => {
+    id = request_closing()
+    _ = receive("ann")
+    expect send("ann", "parked {id}\n") == "refused {id} stale\n"
+    _ = publish("ann", ann_up)
+    expect send("ann", "parked {id}\n") == "refused {id} in-path\n"
+    _ = publish("ann", ann_down)
+    expect send("desk", "status\n") == "status ann:unconfirmed bob:stale\n"
+    expect send("ann", "parked {id}\n") == "accepted {id}\n"
+    expect publish("ann", ann_up) == "park {id} 21\n"
+  })
+}
+
+test "a reply to an earlier closing is refused, even after a restart" {
+  restarts = each(false, true)
+  with_everyone(() => {
+    earlier = request_closing()
+    if restarts {
+      kill()
+      start([])
+      for name in ["ann", "desk"] { close(name) }
+      expect sign_in("ann") == "welcome ann\n"
+      _ = sign_in_operator()
+    } else {
+      expect send("desk", "reopen {earlier}\n") == "reopened {earlier}\n"
+    }
+
+    expect request_closing() != earlier
+    _ = publish("ann", ann_down)
+    expect send("ann", "parked {earlier}\n") == "refused {earlier} not-current\n"
+    expect send("desk", "reopen {earlier}\n") == "refused {earlier} not-current\n"
+    expect send("desk", "status\n").starts_with("status ann:unconfirmed ")
+  })
+}
+
+test "everyone hears that the roof has reopened, even a controller that was away" {
+  with_everyone(() => {
+    id = request_closing()
+    _ = receive("ann")
+    close("bob")
+    expect send("desk", "reopen {id}\n") == "reopened {id}\n"
+    expect receive("ann") == "reopened {id}\n"
+    expect sign_in("bob") == "welcome bob\nreopened {id}\n"
+  })
+}
+
+test "operators that ask at once share one closing" {
+  with_everyone(() => {
+    desks = ["north", "south", "weather"]
+    for desk in desks { _ = sign_in_operator(desk) }
+    _ = simulate(only: [], () => tasks.map(desks, desk => send(desk, "close\n")))
+    heard = receive("desk")
+    expect heard.lines().size == 1
+    for desk in desks { _ = receive(desk) }
+    for desk in desks { expect send(desk, "close\n") == heard }
+    expect receive("ann").count("closing") == 1
+  })
+}
+
 test "a token only signs in as what it was given for" {
   with_server(() => {
     expect_goodbye("a", "operator ann-token-0123456789\n", "bad-token")
@@ -155,7 +245,9 @@ test "a token only signs in as what it was given for" {
     expect_goodbye("d", "status\n", "bad-line")
     expect_goodbye("e", "x".repeat(300), "bad-line")
     _ = sign_in("ann")
-    expect_goodbye("ann", "status\n", "bad-line")
+    expect_goodbye("ann", "close\n", "bad-line")
+    _ = sign_in("bob")
+    expect_goodbye("bob", "status\n", "bad-line")
   })
 }
 

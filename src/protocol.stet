@@ -1,13 +1,13 @@
 // The lines that clients send and receive, which README.md describes.
-import ./broker { Fault, Obstruction, Reason, Tick }
+import ./broker { Answer, ControllerView, Fault, Obstruction, OperatorView, Phase, Reason, Tick }
 import ./mount { Azimuth, Elevation, HourAngle, PierSide, Pose }
 import ./ranch { Ranch }
 
 pub const max_line_size = 256
 
 pub type SignIn = telescope(token: Text) | operator(token: Text)
-pub type ControllerCommand = position(tick: Tick, pose: Pose)
-pub type OperatorCommand = status
+pub type ControllerCommand = position(tick: Tick, pose: Pose) | parked(id: Int)
+pub type OperatorCommand = status | close | reopen(id: Int)
 
 pub fn parse_sign_in(line: [u8]) -> SignIn? {
   match (try line.utf8()).words().list() {
@@ -22,6 +22,7 @@ pub fn parse_controller_command(line: [u8]) -> ControllerCommand? {
   match words {
     ["position", tick, ..] =>
       :position(try Tick.of(try tick.parse_digits(10)), try parse_pose(words[2..]))
+    ["parked", id] => :parked(try id.parse_digits(10))
     else => none
   }
 }
@@ -42,7 +43,45 @@ fn parse_pose(words: [Str]) -> Pose? {
 pub fn parse_operator_command(line: [u8]) -> OperatorCommand? {
   match (try line.utf8()).words().list() {
     ["status"] => :status
+    ["close"] => :close
+    ["reopen", id] => :reopen(try id.parse_digits(10))
     else => none
+  }
+}
+
+// Returns the lines that bring a controller up to date, given what it was last shown. The tick
+// comes last, so that a controller that has seen it has seen the warning too.
+pub fn controller_news(shown: ControllerView?, view: ControllerView) -> Text {
+  is_new_phase = shown?.phase != view.phase
+  var news = if is_new_phase { phase_line(view.phase) } else { "" }
+  if view.phase is :closing(closing) and view.park_by is some(deadline) {
+    if is_new_phase or shown?.park_by is none { news.add("park {closing.id} {deadline}\n") }
+  }
+
+  if shown?.now != view.now { news.add("tick {view.now}\n") }
+  news
+}
+
+// Returns the lines that bring an operator up to date, given what it was last shown.
+pub fn operator_news(shown: OperatorView?, view: OperatorView) -> Text {
+  var news = if shown?.phase != view.phase { phase_line(view.phase) } else { "" }
+  if shown?.now != view.now { news.add("tick {view.now}\n") }
+  news
+}
+
+fn phase_line(phase: Phase) -> Text {
+  match phase {
+    :unknown => ""
+    :closing(closing) => "closing {closing.id}\n"
+    :reopened(id) => "reopened {id}\n"
+  }
+}
+
+pub fn answer_line(id: Int, answer: Answer) -> Text {
+  match answer {
+    :accepted => "accepted {id}\n"
+    :not_current => "refused {id} not-current\n"
+    :refused(reason) => "refused {id} {word(reason)}\n"
   }
 }
 
@@ -58,6 +97,8 @@ table word(reason: Reason) -> Str {
   :disconnected => "disconnected"
   :stale        => "stale"
   :in_path      => "in-path"
+  :unconfirmed  => "unconfirmed"
+  :unheard      => "unheard"
 }
 
 pub table fault_word(fault: Fault) -> Literal {

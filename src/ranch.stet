@@ -14,7 +14,10 @@ fn is_name(text: Str) -> Bool {
 // Ticks are a second apart, so a position that only lasted one would be stale before the next.
 pub type PositionAge = Int where 2 <= it <= 60
 
-pub data Telescope is Json { name: Name, mount: Mount }
+// How long a telescope is given to park, from any position.
+pub type ParkTime = Int where 1 <= it <= 3600
+
+pub data Telescope is Json { name: Name, park_seconds: ParkTime, mount: Mount }
 
 // With no telescopes, a file that was emptied by mistake would always give the all clear.
 pub data Ranch is Json {

@@ -1,9 +1,12 @@
 // Handles one connection: it signs the client in, and then serves a controller or an operator.
+//
+// Nothing is queued for a client. Its task compares the broker with what it last showed, and sends
+// the difference. So a slow client holds up nobody, and skips what's no longer true.
 import net
 import tasks
 import server/listener
 import ./access { Access }
-import ./broker { Fault, Tick }
+import ./broker { ControllerView, Fault, OperatorView }
 import ./hub
 import ./protocol { max_line_size }
 import ./ranch { Ranch }
@@ -32,7 +35,13 @@ fn serve(edit connection: listener.Connection, ranch: Ranch, access: Access) -> 
   }
 
   match role {
-    :controller(telescope) => serve_controller(edit connection, ranch, telescope)
+    :controller(telescope) => serve_controller(
+      edit connection,
+      ranch,
+      telescope,
+    ) catch Fault(fault) {
+      protocol.fault_word(fault)
+    }
     :operator => serve_operator(edit connection, ranch)
   }
 }
@@ -44,23 +53,27 @@ fn serve_controller(
 ) -> Literal {
   link = hub.connect(telescope)
   connection.send("welcome {ranch.telescopes[telescope].name}\n")
-  var shown: Tick? = none
+  var shown: ControllerView? = none
   loop {
-    if not hub.peek(broker => broker.is_current(link.session)) { return "replaced" }
-    now = hub.read_now(broker => broker.now)
-    if shown != now { connection.send("tick {now}\n") }
-    shown = now
+    view = hub.read_now(broker => broker.controller_view(link.session)) else fail Fault.replaced
+    connection.send(protocol.controller_news(shown, view))
+    shown = view
 
     connection.mark_idle()
     line = connection.read_line_or(
       max_line_size,
       hub.controller_news,
-      () => hub.peek(broker => broker.now != now or not broker.is_current(link.session)),
+      () => hub.peek(broker => broker.controller_view(link.session) != view),
     ) else continue
 
     match protocol.parse_controller_command(line) else return "bad-line" {
-      :position(tick, pose) => link.publish(tick, pose) catch fault {
-        return protocol.fault_word(fault)
+      :position(tick, pose) => link.publish(tick, pose)
+      :parked(id) => {
+        answer = link.confirm(id)
+
+        // If the clearance lapses while the answer is being sent, it has to be asked for again.
+        if answer is :accepted { shown = ControllerView { ..view, park_by: none } }
+        connection.send(protocol.answer_line(id, answer))
       }
     }
   }
@@ -69,22 +82,29 @@ fn serve_controller(
 fn serve_operator(edit connection: listener.Connection, ranch: Ranch) -> Literal {
   connection.idle_timeout = forever  // An operator may only listen.
   connection.send("welcome operator\n")
-  var shown: Tick? = none
+  var shown: OperatorView? = none
   loop {
-    now = hub.read_now(broker => broker.now)
-    if shown != now { connection.send("tick {now}\n") }
-    shown = now
+    view = hub.read_now(broker => broker.operator_view())
+    connection.send(protocol.operator_news(shown, view))
+    shown = view
 
     connection.mark_idle()
     line = connection.read_line_or(
       max_line_size,
       hub.operator_news,
-      () => hub.peek(broker => broker.now != now),
+      () => hub.peek(broker => broker.operator_view() != view),
     ) else continue
 
     match protocol.parse_operator_command(line) else return "bad-line" {
       :status => {
         connection.send(protocol.status_line(ranch, hub.read_now(broker => broker.obstructions())))
+      }
+      :close => {
+        hub.close()
+        shown = none  // A request that joins a closing is answered as a new one is.
+      }
+      :reopen(id) => if not hub.reopen(id) {
+        connection.send(protocol.answer_line(id, :not_current))
       }
     }
   }
