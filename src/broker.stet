@@ -34,13 +34,14 @@ pub type Reason =
   | unconfirmed  // It's out of the way now, but may only be passing through.
   | unheard      // It hasn't shown that it has the warning.
 
+pub type Verdict = all_clear | blocked(List<Obstruction>)
 pub type Answer = accepted | not_current | refused(Reason)
 
 // All that a controller has to be told.
 pub data ControllerView { now: Tick, phase: Phase, park_by: Tick? }
 
 // All that an operator has to be told.
-pub data OperatorView { now: Tick, phase: Phase }
+pub data OperatorView { now: Tick, phase: Phase, verdict: Verdict? }
 
 pub data Obstruction { telescope: Size, reason: Reason }
 
@@ -53,6 +54,7 @@ pub type Broker {
   statuses: List<Status>,  // in the order of the ranch's telescopes
   session_count: Int = 0,
   phase: Phase = :unknown,
+  has_verdict: Bool = false,  // From then on, the closing's verdict follows every change.
   next_id: Int,
 }
 
@@ -66,6 +68,7 @@ pub fn Broker.advance(edit self, now: Tick) {
 
   @now = now
   @demand_clearances()
+  @decide()
 }
 
 // A new connection replaces the telescope's old one, which may have died without a word.
@@ -96,6 +99,7 @@ fn Broker.update(edit self, telescope: Size, session_number: Int?, reading: Read
   status.session_number = session_number
   status.reading = reading
   if @phase is :closing(_) { status.demand_clearance(@ranch, @now) }
+  @decide()
 }
 
 // A second request joins the closing that's under way, so that repeats can't put off a deadline.
@@ -110,6 +114,7 @@ pub fn Broker.close(edit self) {
 pub fn Broker.reopen(edit self, id: Int) -> Bool {
   if not @is_closing(id) { return false }
   @phase = :reopened(id)
+  @has_verdict = false
   for edit status in @statuses { status.owes_clearance = false }
   true
 }
@@ -121,6 +126,7 @@ pub fn Broker.confirm(edit self, session: Session, id: Int) -> Answer {
   edit status = @statuses[session.telescope]
   if status.hazard(@ranch, @now) is some(reason) { return :refused(reason) }
   status.owes_clearance = false
+  @decide()
   :accepted
 }
 
@@ -166,6 +172,22 @@ fn Broker.deadline(self, closing: Closing, telescope: Size) -> Tick {
   closing.began + 1 + @ranch.telescopes[telescope].park_seconds
 }
 
+// The operator is answered as soon as nothing is in the way, or anything in the way is overdue.
+fn Broker.decide(edit self) {
+  :closing(closing) = @phase else return
+  if @has_verdict { return }
+  remaining = @obstructions()
+  @has_verdict =
+    remaining.is_empty() or remaining.any(each => @now >= @deadline(closing, each.telescope))
+}
+
+// Returns none if there's no closing, or if everything in its way still has time to park.
+pub fn Broker.verdict(self) -> Verdict? {
+  if not @has_verdict { return none }
+  remaining = @obstructions()
+  if remaining.is_empty() { :all_clear } else { :blocked(remaining) }
+}
+
 // Returns none if another connection has replaced this one.
 pub fn Broker.controller_view(self, session: Session) -> ControllerView? {
   if not @is_current(session) { return none }
@@ -177,4 +199,6 @@ pub fn Broker.controller_view(self, session: Session) -> ControllerView? {
   ControllerView { now: @now, phase: @phase, park_by }
 }
 
-pub fn Broker.operator_view(self) -> OperatorView { OperatorView { now: @now, phase: @phase } }
+pub fn Broker.operator_view(self) -> OperatorView {
+  OperatorView { now: @now, phase: @phase, verdict: @verdict() }
+}

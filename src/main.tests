@@ -1,7 +1,7 @@
 // These tests run the real main on a simulated network and clock.
 import tasks
 import server/scenarios {
-  checkpoint, close, kill, run_command, send_sigterm, start, wait, write_bytes,
+  checkpoint, close, kill, run_command, send_sigterm, start, wait, write_bytes, write_bytes_until,
 }
 
 with scenarios
@@ -72,6 +72,31 @@ fn with_everyone(scenario: fn()) {
 fn request_closing() -> Text {
   reply = send("desk", "close\n")
   reply.trim().strip_prefix("closing ") else panic("no closing in {reply}")
+}
+
+// Both telescopes publish these poses in each of the next few ticks. Returns what the operator
+// heard.
+fn hold_poses(ticks: Int, ann: Str, bob: Str) -> Text {
+  for _ in 0..ticks {
+    tick = current_tick() + 1
+    expect write_bytes_until("ann", "", 2s, reply => reply.contains("tick {tick}\n"))
+      .contains("tick")
+    _ = send("ann", "position {tick} {ann}\n")
+    _ = send("bob", "position {tick} {bob}\n")
+  }
+
+  receive("desk")
+}
+
+// Runs `scenario` with the id of a closing that has just been given the all clear.
+fn with_all_clear(scenario: fn(Str)) {
+  with_everyone(() => {
+    _ = hold_poses(1, ann_down, bob_down)
+    id = request_closing()
+    expect receive("desk") == ""  // Nobody is in the way, but nobody is known to have been warned.
+    expect hold_poses(1, ann_down, bob_down) == "clear {id}\n"
+    scenario(id)
+  })
 }
 
 fn expect_goodbye(connection: Str, text: Str, reason: Str) {
@@ -234,6 +259,95 @@ test "operators that ask at once share one closing" {
     for desk in desks { _ = receive(desk) }
     for desk in desks { expect send(desk, "close\n") == heard }
     expect receive("ann").count("closing") == 1
+  })
+}
+
+test "the all clear waits for the reply of a telescope that was in the way" {
+  with_everyone(() => {
+    _ = hold_poses(1, ann_up, bob_down)
+    id = request_closing()
+    expect hold_poses(2, ann_up, bob_down) == ""
+    expect hold_poses(2, ann_down, bob_down) == ""
+    expect send("ann", "parked {id}\n") == "accepted {id}\n"
+    expect receive("desk") == "clear {id}\n"
+  })
+}
+
+test "a missed deadline brings the list of obstructions, which is kept up to date" {
+  with_everyone(() => {
+    _ = hold_poses(1, ann_up, bob_up)
+    id = request_closing()
+    expect receive("ann") == "closing {id}\npark {id} 22\n"
+    expect hold_poses(20, ann_up, bob_up) == ""
+    expect current_tick() == 21
+    expect hold_poses(1, ann_up, bob_up) == "blocked {id} ann:in-path bob:in-path\n"
+    expect hold_poses(1, ann_up, bob_down) == "blocked {id} ann:in-path bob:unconfirmed\n"
+    _ = send("bob", "parked {id}\n")
+    expect receive("desk") == "blocked {id} ann:in-path\n"
+    _ = send("ann", "position 23 {ann_down}\nparked {id}\n")
+    expect receive("desk").ends_with("clear {id}\n")
+  })
+}
+
+test "the operator gets the list on time when no controller says anything" {
+  with_server(() => {
+    _ = sign_in_operator()
+    id = request_closing()
+    wait(20s)
+    expect receive("desk") == ""
+    wait(1s)
+    expect receive("desk") == "blocked {id} ann:disconnected bob:disconnected\n"
+  })
+}
+
+test "the all clear is withdrawn when a tube rises" {
+  with_all_clear(id => {
+    _ = publish("bob", bob_up)
+    expect receive("desk") == "blocked {id} bob:in-path\n"
+  })
+}
+
+test "the all clear is withdrawn when the positions go out of date" {
+  with_all_clear(id => {
+    wait(5s)
+    expect exchange("desk", "").ends_with("tick 6\nblocked {id} ann:stale bob:stale\ntick 7\n")
+  })
+}
+
+test "the all clear is withdrawn when a controller disconnects, until it's back and has replied" {
+  with_all_clear(id => {
+    close("bob")
+    expect receive("desk") == "blocked {id} bob:disconnected\n"
+    _ = sign_in("bob")
+    expect receive("desk") == "blocked {id} bob:stale\n"
+    expect hold_poses(1, ann_down, bob_down) == "blocked {id} bob:unconfirmed\n"
+    _ = send("bob", "parked {id}\n")
+    expect receive("desk") == "clear {id}\n"
+  })
+}
+
+test "an operator that signs in or asks again is told the verdict" {
+  with_all_clear(id => {
+    expect sign_in_operator("late") == "welcome operator\nclosing {id}\nclear {id}\n"
+    expect send("desk", "close\n") == "closing {id}\nclear {id}\n"
+    expect send("desk", "reopen {id}\n") == "reopened {id}\n"
+    expect request_closing().parse_digits(10) is not none  // and no verdict after it
+  })
+}
+
+test "the last reply can't give the all clear just as another tube rises" {
+  with_everyone(() => {
+    _ = hold_poses(1, ann_up, bob_down)
+    id = request_closing()
+    _ = hold_poses(1, ann_down, bob_down)
+    lines = [("ann", "parked {id}\n"), ("bob", "position 2 {bob_up}\n")]
+    _ = simulate(only: [], () => tasks.map(lines, ((name, line)) => send(name, line)))
+
+    // If the reply came first, the all clear was true, and must have been withdrawn.
+    blocked = "blocked {id} bob:in-path\n"
+    heard = receive("desk")
+    expect heard == "" or heard == blocked or heard == "clear {id}\n{blocked}"
+    expect send("desk", "status\n") == "status bob:in-path\n"
   })
 }
 

@@ -1,5 +1,7 @@
 // The lines that clients send and receive, which README.md describes.
-import ./broker { Answer, ControllerView, Fault, Obstruction, OperatorView, Phase, Reason, Tick }
+import ./broker {
+  Answer, ControllerView, Fault, Obstruction, OperatorView, Phase, Reason, Tick, Verdict,
+}
 import ./mount { Azimuth, Elevation, HourAngle, PierSide, Pose }
 import ./ranch { Ranch }
 
@@ -62,11 +64,26 @@ pub fn controller_news(shown: ControllerView?, view: ControllerView) -> Text {
   news
 }
 
-// Returns the lines that bring an operator up to date, given what it was last shown.
-pub fn operator_news(shown: OperatorView?, view: OperatorView) -> Text {
-  var news = if shown?.phase != view.phase { phase_line(view.phase) } else { "" }
+// Returns the lines that bring an operator up to date, given what it was last shown. The tick comes
+// last, so that it vouches for the verdict before it.
+pub fn operator_news(ranch: Ranch, shown: OperatorView?, view: OperatorView) -> Text {
+  is_new_phase = shown?.phase != view.phase
+  var news = if is_new_phase { phase_line(view.phase) } else { "" }
+  if view.phase is :closing(closing) and view.verdict is some(verdict) {
+    if is_new_phase or shown?.verdict != verdict {
+      news.add(verdict_line(ranch, closing.id, verdict))
+    }
+  }
+
   if shown?.now != view.now { news.add("tick {view.now}\n") }
   news
+}
+
+fn verdict_line(ranch: Ranch, id: Int, verdict: Verdict) -> Text {
+  match verdict {
+    :all_clear => "clear {id}\n"
+    :blocked(obstructions) => "blocked {id}{listed(ranch, obstructions)}\n"
+  }
 }
 
 fn phase_line(phase: Phase) -> Text {

@@ -84,8 +84,10 @@ fn serve_operator(edit connection: listener.Connection, ranch: Ranch) -> Literal
   connection.send("welcome operator\n")
   var shown: OperatorView? = none
   loop {
+    connection.flush()  // Earlier replies go first, so that a verdict doesn't grow old behind them.
     view = hub.read_now(broker => broker.operator_view())
-    connection.send(protocol.operator_news(shown, view))
+    connection.send(protocol.operator_news(ranch, shown, view))
+    connection.flush()
     shown = view
 
     connection.mark_idle()
