@@ -1,0 +1,167 @@
+import ./mount { AltAz, Tube }
+import ./ranch { Telescope }
+
+// A bare rod that reaches 2000 mm upright, which just touches the path.
+const rod = AltAz { pivot_mm: 1000, tube: Tube { front_mm: 1000, back_mm: 0, radius_mm: 0 } }
+const upright: Pose = :altaz(90.0, 0.0)
+const tilted: Pose = :altaz(87.0, 0.0)  // 1999 mm
+const max_age = 3
+const park_times = [2, 4]
+
+fn two_rods() -> Broker {
+  telescopes = List.filled_by(2, i => {
+    Telescope { name: "rod-{i}", park_seconds: park_times[i], mount: :altaz(rod) }
+  })
+
+  Broker(
+    Ranch { latitude: 0.0, roof_path_mm: 2000, max_position_age_seconds: max_age, telescopes },
+    7,
+  )
+}
+
+test "a tube that just touches the path is in it" {
+  var broker = two_rods()
+  for telescope, pose in [upright, tilted] { broker.publish(broker.connect(telescope), 0, pose) }
+  expect broker.obstructions() == [Obstruction { telescope: 0, reason: :in_path }]
+}
+
+test "a replaced connection can't speak for its telescope, or disconnect it" {
+  var broker = two_rods()
+  replaced = broker.connect(0)
+  current = broker.connect(0)
+  broker.close()
+  expect broker.publish(replaced, 0, tilted) fails :replaced
+  broker.publish(current, 0, tilted)
+  expect broker.confirm(replaced, 7) fails :replaced
+  broker.disconnect(replaced)
+  expect broker.confirm(current, 7) == :accepted
+}
+
+type Which = Int where 0 <= it <= 1
+type Seconds = Int where 0 <= it <= 3
+
+type Step =
+  | pass(Seconds)
+  | sign_in(Which)
+  | hang_up(Which)
+  | report(Which, lag: Seconds, is_up: Bool)
+  | reply(Which, is_late: Bool)
+  | behave(Which)  // Signs in if need be, reports that it's down, and replies.
+  | all_down       // A second passes, and everyone who's connected reports that it's down.
+  | ask
+  | open_roof
+
+// The model keeps no debts. It remembers when things happened, counting in events.
+data Seen {
+  session: Session? = none,
+  measured: Int? = none,
+  is_up: Bool = false,
+  last_in_way: Int = -1,
+  last_reply: Int = -1,
+}
+
+data Request { id: Int, second: Int, event: Int, is_answered: Bool = false }
+
+data Trial {
+  broker: Broker = two_rods(),
+  seen: [Seen; 2] = [Seen {}; 2],
+  request: Request? = none,
+  request_count: Int = 0,
+  second: Int = 0,
+  event: Int = 0,
+}
+
+fn Seen.is_in_way(self, second: Int) -> Bool {
+  @session is none or @is_up or not (@measured is some(at) and second < at + max_age)
+}
+
+fn Trial.run(edit self, step: Step) {
+  match step {
+    :pass(seconds) => {
+      @second += seconds
+      @broker.advance(@second)
+    }
+    :sign_in(i) => @seen[i] = Seen { session: @broker.connect(i) }
+    :hang_up(i) => if @seen[i].session.take() is some(session) { @broker.disconnect(session) }
+    :report(i, lag, is_up) => if @seen[i].session is some(session) and lag <= @second {
+      @broker.publish(session, @second - lag, if is_up { upright } else { tilted })
+      @seen[i].measured = @second - lag
+      @seen[i].is_up = is_up
+    }
+    :reply(i, is_late) => if @seen[i].session is some(session) {
+      answer = @broker.confirm(session, 6 + @request_count - if is_late { 1 } else { 0 })
+      counts = @request is not none and not is_late and not @seen[i].is_in_way(@second)
+      expect (answer is :accepted) == counts
+      if counts { @seen[i].last_reply = @event }
+    }
+    :behave(i) => {
+      if @seen[i].session is none { @run(:sign_in(i)) }
+      @run(:report(i, 0, false))
+      @run(:reply(i, false))
+    }
+    :all_down => {
+      @run(:pass(1))
+      for i in 0..2 { @run(:report(i, 0, false)) }
+    }
+    :ask => {
+      @broker.close()
+      if @request is none {
+        @request = Request { id: 7 + @request_count, second: @second, event: @event }
+        @request_count += 1
+      }
+    }
+    :open_roof => expect @broker.reopen(6 + @request_count) == (@request.take() is not none)
+  }
+
+  for edit seen in @seen {
+    if seen.is_in_way(@second) { seen.last_in_way = @event }
+  }
+
+  @event += 1
+  @compare()
+}
+
+fn Trial.compare(edit self) {
+  view = @broker.operator_view()
+  edit request = @request else {
+    expect view.verdict is none and view.phase is not :closing(_)
+    return
+  }
+
+  expect view.phase is :closing(closing) and closing.id == request.id
+  var remaining = List<Int>()
+  for i, seen in @seen {
+    deadline = request.second + 1 + park_times[i]
+    must_reply = seen.last_in_way >= max(request.event, seen.last_reply)
+    if must_reply or not (seen.measured is some(at) and at > request.second) {
+      remaining.push(i)
+      if @second >= deadline { request.is_answered = true }
+    }
+
+    if seen.session is some(session) {
+      expect @broker.controller_view(session)?.park_by
+        == if must_reply { some(deadline) } else { none }
+    }
+  }
+
+  if remaining.is_empty() {
+    request.is_answered = true
+    expect view.verdict is some(:all_clear)
+  } else if request.is_answered {
+    expect view.verdict is some(:blocked(found))
+      and found.map(each => Int(each.telescope)) == remaining
+  } else {
+    expect view.verdict is none
+  }
+}
+
+test "the broker agrees with a model of what has happened" (steps: List<Step>) {
+  // Starting from an all clear as well reaches the states that take many steps to set up.
+  var from_start = Trial {}, from_all_clear = Trial {}
+  for step in [Step.behave(0), :behave(1), :ask, :all_down] { from_all_clear.run(step) }
+  expect from_all_clear.broker.verdict() is some(:all_clear)
+  for step in steps {
+    from_start.run(step)
+    from_all_clear.run(step)
+  }
+}
