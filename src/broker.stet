@@ -54,25 +54,92 @@ pub type Broker {
   statuses: List<Status>,  // in the order of the ranch's telescopes
   session_count: Int = 0,
   phase: Phase = :unknown,
-  has_verdict: Bool = false,  // From then on, the closing's verdict follows every change.
+  had_verdict: Bool = false,  // This closing had a verdict before the latest change.
   next_id: Int,
+}
+  claim @statuses.size == @ranch.telescopes.size
+  claim if @had_verdict { @phase is :closing(_) }
+
+  // No position is dated in the future, where it would stay fresh for too long.
+  claim every status in @statuses {
+    if status.reading is some(reading) { reading.tick <= @now }
+  }
+
+  // During a closing, every telescope that may be in the way owes a reply.
+  claim if @phase is :closing(_) {
+    every status in @statuses { status.owes_clearance or is_known_low(status, @ranch, @now) }
+  }
+
+  // Only a reply or the end of the closing settles that debt.
+  claim every pub method except [confirm, reopen] {
+    every i, status in old @statuses {
+      if status.owes_clearance { @statuses[i].owes_clearance }
+    }
+  }
+
+  // A disconnected controller stays so until it signs in again.
+  claim every pub method except [connect] {
+    every i, status in @statuses {
+      status.session_number is none or status.session_number == (old @statuses)[i].session_number
+    }
+  }
+
+  // Only a controller's report can give a telescope a position, or make one newer.
+  claim every pub method except [publish] {
+    every i, status in @statuses {
+      status.reading is none or status.reading == (old @statuses)[i].reading
+    }
+  }
+
+  // A closing keeps its id and its deadlines, and once it has a verdict it always has one.
+  claim every pub method except [reopen] {
+    if old @phase is :closing(_) {
+      @phase == old @phase
+        and ((old self).verdict() is none or @had_verdict or identical(self, old self))
+    }
+  }
+
+  // With `close`'s claim, these say that no id is used twice.
+  claim if @phase is :closing(closing) { closing.id < @next_id }
+  claim every pub method { @next_id >= old @next_id and identical(@ranch, old @ranch) }
+
+// The controller is connected, and has a position that's up to date and below the roof's path.
+spec fn is_known_low(status: Status, ranch: Ranch, now: Int) -> Bool {
+  status.session_number is not none
+    and status.reading is some(reading)
+    and now < reading.tick + ranch.max_position_age_seconds
+    and reading.top_mm < ranch.roof_path_mm
+}
+
+// The telescope gives no reason to keep the roof open.
+spec fn Broker.is_cleared(self, status: Status) -> Bool {
+  is_known_low(status, @ranch, @now)
+    and if @phase is :closing(closing) {
+      not status.owes_clearance and status.reading is some(reading) and reading.tick > closing.began
+    }
 }
 
 pub fn Broker.new(take ranch: Ranch, first_id: Int) -> Broker {
+  claim result.phase is :unknown and result.statuses.all(status => status == Status {})
+
   statuses = List.filled(ranch.telescopes.size, Status {})
   Broker { ranch: Frozen.of(ranch), statuses, next_id: first_id }
 }
 
 pub fn Broker.advance(edit self, now: Tick) {
   require now >= @now
+  claim @now == now
 
+  @remember_verdict()
   @now = now
-  @demand_clearances()
-  @decide()
+  if @phase is :closing(_) { demand_clearances(edit @statuses, @ranch, now) }
 }
 
 // A new connection replaces the telescope's old one, which may have died without a word.
 pub fn Broker.connect(edit self, telescope: Size) -> Session {
+  claim result.telescope == telescope and @is_current(result)
+  claim @statuses[telescope].reading is none
+
   @session_count += 1
   @update(telescope, @session_count, none)
   Session { telescope, number: @session_count }
@@ -83,10 +150,26 @@ pub fn Broker.is_current(self, session: Session) -> Bool {
 }
 
 pub fn Broker.disconnect(edit self, session: Session) {
+  claim if (old self).is_current(session) {
+    @statuses[session.telescope].session_number is none
+  } else {
+    identical(self, old self)
+  }
+
   if @is_current(session) { @update(session.telescope, none, none) }
 }
 
 pub fn Broker.publish(edit self, session: Session, tick: Tick, pose: Pose) {
+  claim if fails { identical(self, old self) }
+  claim if succeeds {
+    (old self).is_current(session)
+      and @statuses[session.telescope].reading is some(reading)
+      and reading.tick == tick
+      and @ranch.telescopes[session.telescope].mount.top_mm(@ranch.latitude, pose) == reading.top_mm
+  }
+
+  claim every i, status in @statuses { i == session.telescope or status == (old @statuses)[i] }
+
   if not @is_current(session) { fail Fault.replaced }
   if tick > @now { fail Fault.future_tick }
   top_mm = @ranch.telescopes[session.telescope].mount.top_mm(@ranch.latitude, pose)
@@ -95,46 +178,68 @@ pub fn Broker.publish(edit self, session: Session, tick: Tick, pose: Pose) {
 }
 
 fn Broker.update(edit self, telescope: Size, session_number: Int?, reading: Reading?) {
+  proved require if reading is some(given) { given.tick <= @now }
+
+  @remember_verdict()
   edit status = @statuses[telescope]
   status.session_number = session_number
   status.reading = reading
   if @phase is :closing(_) { status.demand_clearance(@ranch, @now) }
-  @decide()
 }
 
 // A second request joins the closing that's under way, so that repeats can't put off a deadline.
 pub fn Broker.close(edit self) {
+  claim old @phase is :closing(_) or @phase == :closing(Closing { id: old @next_id, began: @now })
+
   if @phase is :closing(_) { return }
   @phase = :closing(Closing { id: @next_id, began: @now })
   @next_id += 1
-  @demand_clearances()
+  demand_clearances(edit @statuses, @ranch, @now)
 }
 
 // Returns false if `id` isn't the closing that's under way.
 pub fn Broker.reopen(edit self, id: Int) -> Bool {
+  claim result == (old @phase is :closing(closing) and closing.id == id)
+  claim if result { @phase == :reopened(id) } else { identical(self, old self) }
+
   if not @is_closing(id) { return false }
   @phase = :reopened(id)
-  @has_verdict = false
+  @had_verdict = false
   for edit status in @statuses { status.owes_clearance = false }
   true
 }
 
 // Takes a controller's word that its telescope has parked for closing `id`, and will stay there.
 pub fn Broker.confirm(edit self, session: Session, id: Int) -> Answer {
+  claim (succeeds and result is :accepted)
+    == ((old self).is_current(session)
+      and old @phase is :closing(closing)
+      and closing.id == id
+      and is_known_low((old @statuses)[session.telescope], @ranch, @now))
+  claim if succeeds and result is :accepted {
+    not @statuses[session.telescope].owes_clearance
+  } else {
+    identical(self, old self)
+  }
+
+  claim every i, status in @statuses { i == session.telescope or status == (old @statuses)[i] }
+
   if not @is_current(session) { fail Fault.replaced }
   if not @is_closing(id) { return :not_current }
-  edit status = @statuses[session.telescope]
-  if status.hazard(@ranch, @now) is some(reason) { return :refused(reason) }
-  status.owes_clearance = false
-  @decide()
+  if @statuses[session.telescope].hazard(@ranch, @now) is some(reason) { return :refused(reason) }
+  @remember_verdict()
+  @statuses[session.telescope].owes_clearance = false
   :accepted
 }
 
 fn Broker.is_closing(self, id: Int) -> Bool { @phase is :closing(closing) and closing.id == id }
 
-fn Broker.demand_clearances(edit self) {
-  if @phase is not :closing(_) { return }
-  for edit status in @statuses { status.demand_clearance(@ranch, @now) }
+// Called before a change, so that an all clear that the change spoils is withdrawn at once, and not
+// only at a deadline.
+fn Broker.remember_verdict(edit self) { @had_verdict = @had_verdict or @verdict() is not none }
+
+fn demand_clearances(edit statuses: List<Status>, ranch: Ranch, now: Tick) {
+  for edit status in statuses { status.demand_clearance(ranch, now) }
 }
 
 fn Status.demand_clearance(edit self, ranch: Ranch, now: Tick) {
@@ -159,6 +264,14 @@ fn Broker.reason(self, status: Status) -> Reason? {
 }
 
 pub fn Broker.obstructions(self) -> List<Obstruction> {
+  claim every each in result {
+    each.telescope < @statuses.size and not @is_cleared(@statuses[each.telescope])
+  }
+
+  claim every i, status in @statuses {
+    @is_cleared(status) or any each in result { each.telescope == i }
+  }
+
   var found = List<Obstruction>()
   for telescope, status in @statuses {
     if @reason(status) is some(reason) { found.push(Obstruction { telescope, reason }) }
@@ -172,24 +285,40 @@ fn Broker.deadline(self, closing: Closing, telescope: Size) -> Tick {
   closing.began + 1 + @ranch.telescopes[telescope].park_seconds
 }
 
-// The operator is answered as soon as nothing is in the way, or anything in the way is overdue.
-fn Broker.decide(edit self) {
-  :closing(closing) = @phase else return
-  if @has_verdict { return }
-  remaining = @obstructions()
-  @has_verdict =
-    remaining.is_empty() or remaining.any(each => @now >= @deadline(closing, each.telescope))
-}
-
-// Returns none if there's no closing, or if everything in its way still has time to park.
+// Returns none if there's no closing, or if it has had no verdict and everything in its way still
+// has time to park.
 pub fn Broker.verdict(self) -> Verdict? {
-  if not @has_verdict { return none }
+  claim (result is some(:all_clear))
+    == (@phase is :closing(_) and every status in @statuses { @is_cleared(status) })
+  claim if result is some(:blocked(listed)) { listed == @obstructions() }
+  claim if @had_verdict { result is not none }
+
+  // Nobody waits past the deadline of a telescope that's still in the way.
+  claim if @phase is :closing(closing) {
+    every i, status in @statuses {
+      if @now > closing.began + @ranch.telescopes[i].park_seconds and not @is_cleared(status) {
+        result is some(:blocked(_))
+      }
+    }
+  }
+
+  :closing(closing) = @phase else return none
   remaining = @obstructions()
-  if remaining.is_empty() { :all_clear } else { :blocked(remaining) }
+  if remaining.is_empty() { return :all_clear }
+  is_overdue = remaining.any(each => @now >= @deadline(closing, each.telescope))
+  if @had_verdict or is_overdue { :blocked(remaining) } else { none }
 }
 
 // Returns none if another connection has replaced this one.
 pub fn Broker.controller_view(self, session: Session) -> ControllerView? {
+  claim (result is not none) == @is_current(session)
+  claim if result is some(view) and @phase is :closing(closing) {
+    view.phase == @phase
+      and if @statuses[session.telescope].owes_clearance {
+        view.park_by == closing.began + 1 + @ranch.telescopes[session.telescope].park_seconds
+      }
+  }
+
   if not @is_current(session) { return none }
   var park_by: Tick? = none
   if @phase is :closing(closing) and @statuses[session.telescope].owes_clearance {
@@ -200,5 +329,12 @@ pub fn Broker.controller_view(self, session: Session) -> ControllerView? {
 }
 
 pub fn Broker.operator_view(self) -> OperatorView {
+  // The operator is never told to close the roof on a telescope that it may hit.
+  claim if result.verdict is some(:all_clear) {
+    every i in 0..@ranch.telescopes.size { is_known_low(@statuses[i], @ranch, @now) }
+  }
+
+  claim result.verdict == @verdict()
+
   OperatorView { now: @now, phase: @phase, verdict: @verdict() }
 }
