@@ -249,6 +249,13 @@ test "everyone hears that the roof has reopened, even a controller that was away
   })
 }
 
+test "a request doesn't repeat the tick, so an operator can ask at every tick" {
+  with_everyone(() => {
+    id = request_closing()
+    expect exchange("desk", "close\n") == "closing {id}\n"
+  })
+}
+
 test "operators that ask at once share one closing" {
   with_everyone(() => {
     desks = ["north", "south", "weather"]

@@ -103,7 +103,9 @@ fn serve_operator(edit connection: listener.Connection, ranch: Ranch) -> Literal
       }
       :close => {
         hub.close()
-        shown = none  // A request that joins a closing is answered as a new one is.
+
+        // A request that joins a closing is answered as a new one is.
+        shown = OperatorView { ..view, phase: :unknown }
       }
       :reopen(id) => if not hub.reopen(id) {
         connection.send(protocol.answer_line(id, :not_current))
