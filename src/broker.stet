@@ -101,7 +101,13 @@ pub type Broker {
 
   // With `close`'s claim, these say that no id is used twice.
   claim if @phase is :closing(closing) { closing.id < @next_id }
-  claim every pub method { @next_id >= old @next_id and identical(@ranch, old @ranch) }
+  claim every pub method { @next_id >= old @next_id }
+  claim every pub method except [close, reopen] { @phase == old @phase }
+
+  // With `connect`'s claim, this says that no session's number is used twice.
+  claim every pub method { @session_count >= old @session_count }
+
+  claim every pub method { @now >= old @now and identical(@ranch, old @ranch) }
 
 // The controller is connected, and has a position that's up to date and below the roof's path.
 spec fn is_known_low(status: Status, ranch: Ranch, now: Int) -> Bool {
@@ -138,6 +144,7 @@ pub fn Broker.advance(edit self, now: Tick) {
 // A new connection replaces the telescope's old one, which may have died without a word.
 pub fn Broker.connect(edit self, telescope: Size) -> Session {
   claim result.telescope == telescope and @is_current(result)
+  claim old @session_count < result.number <= @session_count
   claim @statuses[telescope].reading is none
 
   @session_count += 1

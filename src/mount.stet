@@ -9,7 +9,7 @@ pub type Elevation = F64 where -90.0 <= it <= 90.0
 pub type Azimuth = F64 where 0.0 <= it <= 360.0
 pub type HourAngle = F64 where -12.0 <= it <= 12.0  // in hours, positive to the west
 
-// The side of the pier that the tube would be on, if it were turned back to the meridian about the
+// The side of the pier that the tube would be on, if it were turned back to hour angle 0 about the
 // polar axis alone.
 pub type PierSide = east | west
 
