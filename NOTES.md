@@ -13,3 +13,16 @@
 4. A reply to an earlier closing never clears the current one.
 5. My telescope is warned before any all clear, and if it has been in the way, the all clear waits until I say that it's parked.
 6. When I ask to close, I'm not left waiting: once a deadline has passed, I have the all clear or the list of what's in the way, and I'm told when that changes.
+
+## Other rules
+- A `close` during a closing joins it. The id and the deadlines stay, and that operator is told the id and any verdict again.
+- A deadline is the telescope's `park_seconds` after the first tick that follows the request. A telescope that gets in the way later has the same deadline, even if that has passed.
+- A late `parked` still counts, and can turn `blocked` into `clear`.
+- A controller's new connection replaces its old one, and starts with no position.
+- The last position that was sent is the one that counts, even if it names an earlier tick.
+- A line that's malformed or out of range ends the connection, so a garbled position leaves its telescope disconnected.
+- A controller that's silent for 60 seconds is dropped. An operator may stay silent.
+- A closing carries on if its operator disconnects, and any operator may end it.
+- A client that reads slowly is told how things stand, and may miss ticks and verdicts in between.
+- After a restart, nobody is sent `reopened` until an operator has asked for a closing and ended it, since the roof may be shut.
+- The broker exits with 2 if the ranch file is invalid, if it and TELESCOPE_TOKENS name different telescopes, or if a telescope shares a token with an operator.

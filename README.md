@@ -1,3 +1,94 @@
 # Shared Roof Closing Notices
 
-A broker that warns the telescopes under a shared roof before it closes, and gathers clearance from those standing in its way.
+A TCP broker that warns the telescopes under a shared roof before it closes, and gathers clearance from those standing in its way. Controllers publish where their tubes point. The operator asks to close, and gets the all clear or a list of the remaining obstructions.
+
+## Running it
+
+    stet build
+    ./demo.sh tmp/main
+
+The demo plays two controllers and the operator through one closing. To run the broker itself:
+
+    export TELESCOPE_TOKENS=ann:$(openssl rand -hex 16),bob:$(openssl rand -hex 16)
+    export OPERATOR_TOKENS=desk:$(openssl rand -hex 16)
+    tmp/main --listen 127.0.0.1:7624 --ranch ranch.example.json
+
+Each telescope in the ranch file needs a token. Connections aren't encrypted, so use the ranch's own network or a VPN. Nothing is saved, and the ranch file is only read at startup.
+
+## The ranch file
+
+[ranch.example.json](ranch.example.json) shows both kinds of mount. Every field is required. Lengths are whole millimeters, and heights are from the floor.
+
+| Field | Meaning |
+|-|-|
+| `latitude` | In degrees, negative in the south. |
+| `roof_path_mm` | The height of the roof's lowest moving part, less your safety margin. Whatever reaches it is in the path. |
+| `max_position_age_seconds` | How long a position lasts, from 2 to 60. |
+| `telescopes` | From 1 to 1000, each with a `name`, `park_seconds` and `mount`. |
+| `name` | Up to 32 lower-case letters, digits and hyphens. |
+| `park_seconds` | The time that this telescope gets to park, from 1 to 3600. |
+| `type` | The kind of mount: `altaz` or `equatorial`. |
+| `pivot_mm` | The height at which the mount's two axes cross. |
+| `tube` | A cylinder around the tube and all that rides on it: how far it extends in front of and behind its axis, and its radius. |
+| `tube_offset_mm` | Equatorial only: from the pivot to the tube's center line. It's 0 on a fork. |
+| `counterweight` | Equatorial only: a cylinder from the pivot around the shaft and weights. Both sizes are 0 on a fork. |
+
+## The protocol
+
+Each message is a line of words, and a client's may have up to 256 bytes. A client first sends `telescope TOKEN` or `operator TOKEN`, and gets `welcome NAME` or `welcome operator`. Then every client gets these, starting with how things stand:
+
+| Line | Meaning |
+|-|-|
+| `tick N` | The broker's clock, each second. |
+| `closing ID` | The roof is about to close. Don't raise a tube until you hear `reopened`, even if you lose the connection. |
+| `reopened ID` | That closing is over, and the roof is open. |
+| `bye REASON` | The connection is ending: `bad-line`, `bad-token`, `try-later`, `future-tick`, `wrong-mount`, `replaced`, `idle`, `full` or `shutdown`. |
+
+### A controller
+
+At each tick, it reads its mount and sends one of these, which get no reply:
+
+    position TICK altaz ALTITUDE AZIMUTH
+    position TICK equatorial HOUR_ANGLE DECLINATION SIDE
+
+- TICK is the last tick that it had received when it read the mount. A position's age counts from that tick, so one that was held up on the way isn't taken for new.
+- The hour angle is in **hours**, from -12 to 12 and positive to the west. The other angles are in degrees.
+- SIDE is `east` or `west`: the side of the pier that the tube would be on if it were turned back to hour angle 0, without a flip. With the counterweights down, a tube that looks west is `east`.
+
+If the telescope may be in the way at any time during a closing, its controller gets `park ID DEADLINE`, where the deadline is a tick. It parks, publishes its position and sends `parked ID`. The answer is `accepted ID`, or `refused ID REASON` with `not-current`, `stale` or `in-path`. After a refusal it has to send `parked` again. If the telescope later rises, goes stale or disconnects, it gets another `park`.
+
+### An operator
+
+| Send | Get |
+|-|-|
+| `status` | `status NAME:REASON …`, which lists the obstructions now. An empty list isn't an all clear. |
+| `close` | `closing ID`, and later a verdict. |
+| `reopen ID` | `reopened ID`, or `refused ID not-current`. Send it once the roof is fully open, or to call a closing off. |
+
+The verdict is `clear ID` as soon as nothing is in the way, or `blocked ID NAME:REASON …` as soon as any obstruction is past its deadline. From then until `reopen`, every operator gets a new verdict when it changes. **Keep reading while the roof moves, and stop it on `blocked`, on a lost connection, or if the ticks stop.**
+
+| Reason | The telescope |
+|-|-|
+| `disconnected` | has no controller connected. |
+| `stale` | has no position, or one that's out of date. |
+| `in-path` | reaches into the roof's path. |
+| `unconfirmed` | was asked to park and is now low enough, but has no accepted `parked`. |
+| `unheard` | has published no position since the warning. |
+
+## What's proved, and what's tested
+
+These are proved of the rules in src/broker.stet, for any order of events:
+
+- The verdict is the all clear exactly when a closing is under way and every telescope is connected, has an up-to-date position that's dated after the request and is below the path, and owes no reply.
+- A telescope that's disconnected, stale or in the path at any point in a closing owes a reply, and its controller is due a deadline. Only its own reply, or the end of the closing, settles that.
+- A reply is accepted exactly when it names the current closing, and comes from the telescope's current connection while it's known to be low enough. Any other changes nothing. No closing's id is used twice in one run.
+- Once any obstruction is past its deadline, the verdict is a list of all the obstructing telescopes and no others. A closing's deadlines never move.
+
+These are only tested:
+
+- How high a mount reaches, against a model that turns it in three dimensions.
+- The reason that's given for each obstruction.
+- Reading and writing lines, signing in, keeping time, noticing a lost connection, and sending the warning before the next tick. These tests run the whole broker on a simulated network, and test/run.stet takes 1000 controllers through a closing on real sockets.
+- That a reply from before a restart is refused, which relies on ids starting at a random 52-bit number.
+
+The broker has to trust the ranch file's dimensions, and what each controller says about its own telescope.
