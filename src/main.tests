@@ -145,6 +145,25 @@ test "each mount's dimensions decide whether it's in the path" {
   })
 }
 
+// The first four reach 1783 mm or 1442 mm, so a wrong side or sign changes the answer.
+test "an equatorial tube's side and hour angle decide whether it's in the path" {
+  (latitude, pose, status) = each(
+    ("31.5", "-3 0 west", "status bob:in-path\n"),
+    ("31.5", "3 0 east", "status bob:in-path\n"),
+    ("31.5", "-3 0 east", "status\n"),
+    ("31.5", "3 0 west", "status\n"),
+    ("-31.5", "0 -58.5 east", "status bob:in-path\n"),  // It's level in the north.
+    ("-31.5", "0 58.5 east", "status\n"),
+  )
+  with_machine(ranch_file.replace("31.5", latitude), telescope_tokens, true, () => {
+    for name in ["ann", "bob"] { _ = sign_in(name) }
+    _ = sign_in_operator()
+    expect publish("ann", ann_down) == ""
+    expect publish("bob", "equatorial {pose}") == ""
+    expect send("desk", "status\n") == status
+  })
+}
+
 test "a position goes out of date, and one that arrives late already is" {
   with_everyone(() => {
     position = "position {current_tick()} {ann_down}\n"

@@ -20,12 +20,36 @@ pub fn parse_sign_in(line: [u8]) -> SignIn? {
 }
 
 pub fn parse_controller_command(line: [u8]) -> ControllerCommand? {
+  claim every command: ControllerCommand {
+    (result == command) == (line.utf8() is some(text) and spells(text.words().list(), command))
+  }
+
   words = (try line.utf8()).words().list()
   match words {
     ["position", tick, ..] =>
       :position(try Tick.of(try tick.parse_digits(10)), try parse_pose(words[2..]))
     ["parked", id] => :parked(try id.parse_digits(10))
     else => none
+  }
+}
+
+// What a controller's words mean, as README.md gives them.
+spec fn spells(words: [Str], command: ControllerCommand) -> Bool {
+  match command {
+    :position(tick, :altaz(altitude, azimuth)) => words.size == 5
+      and words[0] == "position"
+      and words[1].parse_digits(10) == tick
+      and words[2] == "altaz"
+      and words[3].to_float() == altitude
+      and words[4].to_float() == azimuth
+    :position(tick, :equatorial(hour_angle, declination, side)) => words.size == 6
+      and words[0] == "position"
+      and words[1].parse_digits(10) == tick
+      and words[2] == "equatorial"
+      and words[3].to_float() == hour_angle
+      and words[4].to_float() == declination
+      and words[5] == if side is :east { "east" } else { "west" }
+    :parked(id) => words.size == 2 and words[0] == "parked" and words[1].parse_digits(10) == id
   }
 }
 

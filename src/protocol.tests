@@ -1,0 +1,38 @@
+fn pose_words(pose: Pose) -> Text {
+  match pose {
+    :altaz(altitude, azimuth) => "altaz {altitude} {azimuth}"
+    :equatorial(hours, declination, :east) => "equatorial {hours} {declination} east"
+    :equatorial(hours, declination, :west) => "equatorial {hours} {declination} west"
+  }
+}
+
+test "a position is read as it was written" (tick: Tick, pose: Pose) {
+  expect parse_controller_command("position {tick} {pose_words(pose)}") == :position(tick, pose)
+}
+
+test "a controller's line is refused if any part is missing, extra or out of range" {
+  line = each(
+    "",
+    "position 1 altaz 5",
+    "position 1 altaz 5 180 east",
+    "position 1 altaz -90.1 180",
+    "position 1 altaz 5 360.1",
+    "position 1 altaz inf 180",
+    "position 1.5 altaz 5 180",
+    "position 9223372036854775808 altaz 5 180",
+    "position 1 equatorial 3 0",
+    "position 1 equatorial 3 0 West",
+    "position 1 equatorial 45 0 west",  // The hour angle is in degrees.
+    "position 1 equatorial -12.1 0 west",
+    "position 1 equatorial 3 90.1 west",
+    "parked",
+    "parked -7",
+    "parked 7 soon",
+  )
+  expect parse_controller_command(line) is none
+}
+
+test "an operator's line is refused if any part is missing or extra" {
+  line = each("", "close 7", "status ann", "reopen", "reopen 7 later", "reopen x", "parked 7")
+  expect parse_operator_command(line) is none
+}
