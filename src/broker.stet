@@ -70,6 +70,17 @@ pub type Broker {
     every status in @statuses { status.owes_clearance or is_known_low(status, @ranch, @now) }
   }
 
+  // Nobody else is made to owe one, and no debt is carried into the next closing.
+  claim every pub method {
+    every i, status in @statuses {
+      if status.owes_clearance and not (old @statuses)[i].owes_clearance {
+        not is_known_low(status, @ranch, @now)
+      }
+    }
+  }
+
+  claim @phase is :closing(_) or every status in @statuses { not status.owes_clearance }
+
   // Only a reply or the end of the closing settles that debt.
   claim every pub method except [confirm, reopen] {
     every i, status in old @statuses {
@@ -95,8 +106,13 @@ pub type Broker {
   claim every pub method except [reopen] {
     if old @phase is :closing(_) {
       @phase == old @phase
-        and ((old self).verdict() is none or @had_verdict or identical(self, old self))
+        and (not (old self).is_verdict_due() or @had_verdict or identical(self, old self))
     }
+  }
+
+  // No verdict is remembered that wasn't given, so `blocked` can't come before its time.
+  claim every pub method {
+    if @had_verdict { (old self).is_verdict_due() }
   }
 
   // With `close`'s claim, these say that no id is used twice.
@@ -108,6 +124,9 @@ pub type Broker {
   claim every pub method { @session_count >= old @session_count }
 
   claim every pub method { @now >= old @now and identical(@ranch, old @ranch) }
+
+  // Only the clock moves time on.
+  claim every pub method except [advance] { @now == old @now }
 
 // The controller is connected, and has a position that's up to date and below the roof's path.
 spec fn is_known_low(status: Status, ranch: Ranch, now: Int) -> Bool {
@@ -123,6 +142,32 @@ spec fn Broker.is_cleared(self, status: Status) -> Bool {
     and if @phase is :closing(closing) {
       not status.owes_clearance and status.reading is some(reading) and reading.tick > closing.began
     }
+}
+
+// The closing has had a verdict, or nothing is in its way, or something is past its deadline.
+spec fn Broker.is_verdict_due(self) -> Bool {
+  :closing(closing) = @phase else return false
+  is_all_cleared = every status in @statuses { @is_cleared(status) }
+  is_overdue = any i, status in @statuses {
+    @now > closing.began + @ranch.telescopes[i].park_seconds and not @is_cleared(status)
+  }
+
+  @had_verdict or is_all_cleared or is_overdue
+}
+
+// The reason is true of the telescope, and is the first of those in README.md's table that is.
+spec fn Broker.is_reason(self, status: Status, reason: Reason) -> Bool {
+  is_connected = status.session_number is not none
+  is_fresh =
+    status.reading is some(reading) and @now < reading.tick + @ranch.max_position_age_seconds
+  is_low = is_known_low(status, @ranch, @now)
+  match reason {
+    :disconnected => not is_connected
+    :stale => is_connected and not is_fresh
+    :in_path => is_connected and is_fresh and not is_low
+    :unconfirmed => is_low and status.owes_clearance
+    :unheard => is_low and not status.owes_clearance and not @is_cleared(status)
+  }
 }
 
 pub fn Broker.new(take ranch: Ranch, first_id: Int) -> Broker {
@@ -146,6 +191,7 @@ pub fn Broker.connect(edit self, telescope: Size) -> Session {
   claim result.telescope == telescope and @is_current(result)
   claim old @session_count < result.number <= @session_count
   claim @statuses[telescope].reading is none
+  claim every i, status in @statuses { i == telescope or status == (old @statuses)[i] }
 
   @session_count += 1
   @update(telescope, @session_count, none)
@@ -153,6 +199,9 @@ pub fn Broker.connect(edit self, telescope: Size) -> Session {
 }
 
 pub fn Broker.is_current(self, session: Session) -> Bool {
+  claim result
+    == (@statuses[session.telescope].session_number is some(number) and number == session.number)
+
   @statuses[session.telescope].session_number == session.number
 }
 
@@ -163,13 +212,19 @@ pub fn Broker.disconnect(edit self, session: Session) {
     identical(self, old self)
   }
 
+  claim every i, status in @statuses { i == session.telescope or status == (old @statuses)[i] }
+
   if @is_current(session) { @update(session.telescope, none, none) }
 }
 
 pub fn Broker.publish(edit self, session: Session, tick: Tick, pose: Pose) {
+  claim succeeds
+    == ((old self).is_current(session)
+      and tick <= @now
+      and (@ranch.telescopes[session.telescope].mount is :altaz(_)) == (pose is :altaz(_, _)))
   claim if fails { identical(self, old self) }
   claim if succeeds {
-    (old self).is_current(session)
+    @is_current(session)
       and @statuses[session.telescope].reading is some(reading)
       and reading.tick == tick
       and @ranch.telescopes[session.telescope].mount.top_mm(@ranch.latitude, pose) == reading.top_mm
@@ -229,6 +284,10 @@ pub fn Broker.confirm(edit self, session: Session, id: Int) -> Answer {
     identical(self, old self)
   }
 
+  claim if succeeds and result is :refused(reason) {
+    @is_reason(@statuses[session.telescope], reason)
+  }
+
   claim every i, status in @statuses { i == session.telescope or status == (old @statuses)[i] }
 
   if not @is_current(session) { fail Fault.replaced }
@@ -275,6 +334,8 @@ pub fn Broker.obstructions(self) -> List<Obstruction> {
     each.telescope < @statuses.size and not @is_cleared(@statuses[each.telescope])
   }
 
+  claim every each in result { @is_reason(@statuses[each.telescope], each.reason) }
+
   claim every i, status in @statuses {
     @is_cleared(status) or any each in result { each.telescope == i }
   }
@@ -298,7 +359,7 @@ pub fn Broker.verdict(self) -> Verdict? {
   claim (result is some(:all_clear))
     == (@phase is :closing(_) and every status in @statuses { @is_cleared(status) })
   claim if result is some(:blocked(listed)) { listed == @obstructions() }
-  claim if @had_verdict { result is not none }
+  claim (result is not none) == @is_verdict_due()
 
   // Nobody waits past the deadline of a telescope that's still in the way.
   claim if @phase is :closing(closing) {
@@ -319,11 +380,13 @@ pub fn Broker.verdict(self) -> Verdict? {
 // Returns none if another connection has replaced this one.
 pub fn Broker.controller_view(self, session: Session) -> ControllerView? {
   claim (result is not none) == @is_current(session)
-  claim if result is some(view) and @phase is :closing(closing) {
-    view.phase == @phase
-      and if @statuses[session.telescope].owes_clearance {
-        view.park_by == closing.began + 1 + @ranch.telescopes[session.telescope].park_seconds
-      }
+  claim if result is some(view) { view.now == @now and view.phase == @phase }
+  claim if result is some(view) {
+    if @phase is :closing(closing) and @statuses[session.telescope].owes_clearance {
+      view.park_by == closing.began + 1 + @ranch.telescopes[session.telescope].park_seconds
+    } else {
+      view.park_by is none
+    }
   }
 
   if not @is_current(session) { return none }
@@ -341,7 +404,7 @@ pub fn Broker.operator_view(self) -> OperatorView {
     every i in 0..@ranch.telescopes.size { is_known_low(@statuses[i], @ranch, @now) }
   }
 
-  claim result.verdict == @verdict()
+  claim result.now == @now and result.phase == @phase and result.verdict == @verdict()
 
   OperatorView { now: @now, phase: @phase, verdict: @verdict() }
 }
