@@ -1,4 +1,6 @@
 // The lines that clients send and receive, which README.md describes.
+part proofs/lines
+
 import ./broker {
   Answer, ControllerView, Fault, Obstruction, OperatorView, Phase, Reason, Tick, Verdict,
 }
@@ -75,35 +77,89 @@ pub fn parse_operator_command(line: [u8]) -> OperatorCommand? {
   }
 }
 
+// The lines of `text` that begin with `word`, without their line feeds.
+pub spec fn lines_with(word: [u8], text: [u8]) -> [[u8]] {
+  opaque
+  text.parts('\n').filter(line => line.starts_with(word))
+}
+
 // Returns the lines that bring a controller up to date, given what it was last shown. The tick
 // comes last, so that a controller that has seen it has seen the warning too.
 pub fn controller_news(shown: ControllerView?, view: ControllerView) -> Text {
+  // A closing that's new to the controller comes before anything else.
+  claim if view.phase is :closing(closing) and shown?.phase != view.phase {
+    result.starts_with("closing {closing.id}\n")
+  }
+
+  // It's given its deadline, unless it has been shown that already.
+  claim if view.phase is :closing(closing) and view.park_by is some(deadline) {
+    shown?.phase == view.phase and shown?.park_by is not none
+      or lines_with("park", result) == ["park {closing.id} {deadline}".bytes]
+  }
+
+  // It's only told that it may raise its tube when the roof is open.
+  claim every line in lines_with("reopened", result) {
+    view.phase is :reopened(id) and line == "reopened {id}".bytes
+  }
+
+  claim every line in lines_with("tick", result) { line == "tick {view.now}".bytes }
+  claim lines_with("clear", result) == []
+
   is_new_phase = shown?.phase != view.phase
   var news = if is_new_phase { phase_line(view.phase) } else { "" }
+  spec phase = news.bytes
   if view.phase is :closing(closing) and view.park_by is some(deadline) {
     if is_new_phase or shown?.park_by is none { news.add("park {closing.id} {deadline}\n") }
   }
 
+  spec park = news.bytes[phase.size..]
   if shown?.now != view.now { news.add("tick {view.now}\n") }
+  spec tick = news.bytes[phase.size + park.size..]
+  proof three_lines("park", phase, park, tick)
+  proof three_lines("reopened", phase, park, tick)
+  proof three_lines("tick", phase, park, tick)
+  proof three_lines("clear", phase, park, tick)
   news
 }
 
 // Returns the lines that bring an operator up to date, given what it was last shown. The tick comes
 // last, so that it vouches for the verdict before it.
 pub fn operator_news(ranch: Ranch, shown: OperatorView?, view: OperatorView) -> Text {
+  // `clear` is only written for an all clear, and names the closing that it's for.
+  claim every line in lines_with("clear", result) {
+    view.verdict is some(:all_clear)
+      and view.phase is :closing(closing)
+      and line == "clear {closing.id}".bytes
+  }
+
+  // A verdict that's new to the operator is never left out, and no tick comes before it.
+  claim if view.phase is :closing(closing) and view.verdict is some(verdict) {
+    start = if verdict is :all_clear { "clear {closing.id}\n" } else { "blocked {closing.id}" }
+    if shown?.phase != view.phase {
+      result.bytes.starts_with("closing {closing.id}\n".bytes + start.bytes)
+    } else {
+      shown?.verdict == verdict or result.starts_with(start)
+    }
+  }
+
   is_new_phase = shown?.phase != view.phase
   var news = if is_new_phase { phase_line(view.phase) } else { "" }
+  spec phase = news.bytes
   if view.phase is :closing(closing) and view.verdict is some(verdict) {
     if is_new_phase or shown?.verdict != verdict {
       news.add(verdict_line(ranch, closing.id, verdict))
     }
   }
 
+  spec told = news.bytes[phase.size..]
   if shown?.now != view.now { news.add("tick {view.now}\n") }
+  proof three_lines("clear", phase, told, news.bytes[phase.size + told.size..])
   news
 }
 
 fn verdict_line(ranch: Ranch, id: Int, verdict: Verdict) -> Text {
+  claim is_one_line(result)
+
   match verdict {
     :all_clear => "clear {id}\n"
     :blocked(obstructions) => "blocked {id}{listed(ranch, obstructions)}\n"
@@ -111,6 +167,8 @@ fn verdict_line(ranch: Ranch, id: Int, verdict: Verdict) -> Text {
 }
 
 fn phase_line(phase: Phase) -> Text {
+  claim is_one_line(result)
+
   match phase {
     :unknown => ""
     :closing(closing) => "closing {closing.id}\n"
@@ -131,6 +189,9 @@ pub fn status_line(ranch: Ranch, obstructions: [Obstruction]) -> Text {
 }
 
 fn listed(ranch: Ranch, obstructions: [Obstruction]) -> Text {
+  // No telescope's name can start a line of its own.
+  claim not result.bytes.has('\n')
+
   obstructions.map(each => " {ranch.telescopes[each.telescope].name}:{word(each.reason)}").join("")
 }
 

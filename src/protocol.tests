@@ -1,3 +1,5 @@
+import ./broker { Closing }
+
 fn pose_words(pose: Pose) -> Text {
   match pose {
     :altaz(altitude, azimuth) => "altaz {altitude} {azimuth}"
@@ -35,4 +37,11 @@ test "a controller's line is refused if any part is missing, extra or out of ran
 test "an operator's line is refused if any part is missing or extra" {
   line = each("", "close 7", "status ann", "reopen", "reopen 7 later", "reopen x", "parked 7")
   expect parse_operator_command(line) is none
+}
+
+test "a controller that missed a reopening is warned of the next closing, and asked again" {
+  shown = ControllerView { now: 3, phase: :closing(Closing { id: 7, began: 2 }), park_by: 23 }
+  view = ControllerView { now: 9, phase: :closing(Closing { id: 8, began: 5 }), park_by: 26 }
+  expect controller_news(shown, view) == "closing 8\npark 8 26\ntick 9\n"
+  expect controller_news(view, view) == ""
 }
