@@ -10,7 +10,9 @@ import tasks
 import server/config
 import server/listener
 import ./access
+import ./broker { Broker }
 import ./hub { Hub }
+import ./protocol
 import ./ranch { Ranch }
 import ./talk
 
@@ -20,6 +22,27 @@ data Options {
 }
 
 Options is cli.Cli { ranch as "--ranch" }
+
+// Whatever a connection is sent, a line that begins with `clear` is the all clear that the broker
+// last gave that connection's task, with the id of the closing that it gave it for.
+claim before listener.Connection.send(_, bytes) inside talk.handle_connection {
+  every line in protocol.lines_with("clear", bytes) {
+    last Broker.operator_view(_) returned view
+      and view.verdict is some(:all_clear)
+      and view.phase is :closing(closing)
+      and line == "clear {closing.id}".bytes
+  }
+}
+
+// There's no other way to write to a client. Reading flushes what `send` has held back.
+claim never uses Net.write except [
+  listener.serve,
+  listener.Connection.send,
+  listener.Connection.flush,
+  listener.Connection.read_line,
+  listener.Connection.read_line_or,
+  talk.send_goodbye,
+]
 
 // The exit code is 2 for a bad option, ranch file or token list, and 1 for any other failure.
 fn main() {

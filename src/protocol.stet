@@ -5,7 +5,7 @@ import ./broker {
   Answer, ControllerView, Fault, Obstruction, OperatorView, Phase, Reason, Tick, Verdict,
 }
 import ./mount { Azimuth, Elevation, HourAngle, PierSide, Pose }
-import ./ranch { Ranch }
+import ./ranch { Name, Ranch }
 
 pub const max_line_size = 256
 
@@ -81,6 +81,11 @@ pub fn parse_operator_command(line: [u8]) -> OperatorCommand? {
 pub spec fn lines_with(word: [u8], text: [u8]) -> [[u8]] {
   opaque
   text.parts('\n').filter(line => line.starts_with(word))
+}
+
+// Nothing in `text` can be taken for an all clear or a tick.
+pub spec fn is_reply(text: [u8]) -> Bool {
+  lines_with("clear", text) == [] and lines_with("tick", text) == []
 }
 
 // Returns the lines that bring a controller up to date, given what it was last shown. The tick
@@ -176,7 +181,22 @@ fn phase_line(phase: Phase) -> Text {
   }
 }
 
+pub fn welcome_line(name: Name) -> Text {
+  claim is_reply(result) by { one_reply(result) }
+
+  "welcome {name}\n"
+}
+
+pub fn goodbye_line(reason: Literal) -> Text {
+  proved require not reason.bytes.has('\n')
+  claim is_reply(result) by { one_reply(result) }
+
+  "bye {reason}\n"
+}
+
 pub fn answer_line(id: Int, answer: Answer) -> Text {
+  claim is_reply(result) by { one_reply(result) }
+
   match answer {
     :accepted => "accepted {id}\n"
     :not_current => "refused {id} not-current\n"
@@ -185,6 +205,8 @@ pub fn answer_line(id: Int, answer: Answer) -> Text {
 }
 
 pub fn status_line(ranch: Ranch, obstructions: [Obstruction]) -> Text {
+  claim is_reply(result) by { one_reply(result) }
+
   "status{listed(ranch, obstructions)}\n"
 }
 

@@ -20,7 +20,7 @@ pub const options: listener.Options = listener.Options {
 pub fn handle_connection(edit connection: listener.Connection, ranch: Ranch, access: Access) {
   // The goodbye is sent only after a controller has been disconnected, since sending can wait.
   reason = serve(edit connection, ranch, access)
-  connection.send("bye {reason}\n")
+  connection.send(protocol.goodbye_line(reason))
 }
 
 // Returns the reason to give the client for closing its connection.
@@ -52,7 +52,7 @@ fn serve_controller(
   telescope: Size,
 ) -> Literal {
   link = hub.connect(telescope)
-  connection.send("welcome {ranch.telescopes[telescope].name}\n")
+  connection.send(protocol.welcome_line(ranch.telescopes[telescope].name))
   var shown: ControllerView? = none
   loop {
     view = hub.read_now(broker => broker.controller_view(link.session)) else fail Fault.replaced
@@ -81,7 +81,7 @@ fn serve_controller(
 
 fn serve_operator(edit connection: listener.Connection, ranch: Ranch) -> Literal {
   connection.idle_timeout = forever  // An operator may only listen.
-  connection.send("welcome operator\n")
+  connection.send(protocol.welcome_line("operator"))
   var shown: OperatorView? = none
   loop {
     connection.flush()  // Earlier replies go first, so that a verdict doesn't grow old behind them.
@@ -116,7 +116,10 @@ fn serve_operator(edit connection: listener.Connection, ranch: Ranch) -> Literal
 
 // The listener calls this whenever a connection ends, unless handle_connection returned normally.
 pub fn send_goodbye(socket: net.Conn, reason: listener.EndReason) {
-  word = match reason {
+  claim before Net.write(_, bytes) { protocol.is_reply(bytes) }
+  claim never uses Net.write except [Net.write]
+
+  word: Literal = match reason {
     :full => "full"
     :draining => "shutdown"
     :idle => "idle"
@@ -124,5 +127,5 @@ pub fn send_goodbye(socket: net.Conn, reason: listener.EndReason) {
     :stopped(_) | :closed | :aborted => return
   }
 
-  _ = Net.write(socket, "bye {word}\n")
+  _ = Net.write(socket, protocol.goodbye_line(word))
 }

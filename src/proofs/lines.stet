@@ -33,3 +33,14 @@ proof fn three_lines(word: [u8], a: [u8], b: [u8], c: [u8]) {
   parts_one([], '\n')
   prove a + b + c == a + (b + c)
 }
+
+proof fn one_reply(line: [u8]) {
+  require is_one_line(line)
+  require not line.starts_with("clear"), not line.starts_with("tick")
+  claim is_reply(line)
+
+  prove line + [] + [] == line
+
+  three_lines("clear", line, [], [])
+  three_lines("tick", line, [], [])
+}
