@@ -1,109 +1,15 @@
 // These tests run the real main on a simulated network and clock.
 import tasks
-import server/scenarios {
-  checkpoint, close, kill, run_command, send_sigterm, start, wait, write_bytes, write_bytes_until,
+import server/scenarios { checkpoint, close, kill, run_command, send_sigterm, start, wait }
+import ./clients {
+  ann_down, ann_up, bob_down, bob_up, current_tick, exchange, expect_goodbye, hold_poses, publish,
+  ranch_file, receive, request_closing, send, sign_in, sign_in_operator, telescope_tokens,
+  with_all_clear, with_everyone, with_machine, with_server,
 }
 
 with scenarios
 
-// The roof's path starts at 1700 mm, and a position lasts for 5 seconds.
-const ranch_file: Str = embed "../ranch.example.json"
-
-// Poses for ann's alt-azimuth mount and bob's equatorial one.
-const ann_up = "altaz 75 180"
-const ann_down = "altaz 5 180"
-const bob_up = "equatorial 0.5 30 east"
-const bob_down = "equatorial 0 -58.5 east"
-
-const telescope_tokens = "ann:ann-token-0123456789,bob:bob-token-0123456789"
-const operator_tokens = "desk:desk-token-0123456789"
 const arguments = "--listen 127.0.0.1:8090 --ranch ranch.json"
-
-fn with_machine(ranch: Str, tokens: Str, autostart: Bool, scenario: fn()) {
-  variables = ["TELESCOPE_TOKENS={tokens}", "OPERATOR_TOKENS={operator_tokens}"]
-  scenarios.run(
-    main,
-    autostart,
-    settings: [variables[0], variables[1], "--listen", "127.0.0.1:8090", "--ranch", "ranch.json"],
-    files: [("ranch.json", ranch)],
-    scenario,
-  )
-}
-
-fn with_server(scenario: fn()) { with_machine(ranch_file, telescope_tokens, true, scenario) }
-
-// Sends text on the named connection, which stays open, and returns what has arrived 100 ms later.
-fn exchange(connection: Str, text: Str) -> Text {
-  write_bytes(connection, text, 100ms).bytes().utf8_lossy()
-}
-
-fn without_ticks(text: Str) -> Text {
-  text.lines().filter(line => not line.starts_with("tick ")).map(line => "{line}\n").join("")
-}
-
-fn send(connection: Str, text: Str) -> Text { without_ticks(exchange(connection, text)) }
-
-// A new connection is told the current tick at once.
-fn current_tick() -> Int {
-  greeting = exchange("clock", "operator desk-token-0123456789\n")
-  close("clock")
-  greeting.lines().last()?.strip_prefix("tick ")?.to_int() else panic("no tick in {greeting}")
-}
-
-fn publish(name: Str, pose: Str) -> Text { send(name, "position {current_tick()} {pose}\n") }
-
-fn receive(connection: Str) -> Text { send(connection, "") }
-
-fn sign_in(name: Str) -> Text { send(name, "telescope {name}-token-0123456789\n") }
-
-fn sign_in_operator(connection: Str = "desk") -> Text {
-  send(connection, "operator desk-token-0123456789\n")
-}
-
-fn with_everyone(scenario: fn()) {
-  with_server(() => {
-    for name in ["ann", "bob"] { _ = sign_in(name) }
-    _ = sign_in_operator()
-    scenario()
-  })
-}
-
-// Asks to close, and returns the closing's id.
-fn request_closing() -> Text {
-  reply = send("desk", "close\n")
-  reply.trim().strip_prefix("closing ") else panic("no closing in {reply}")
-}
-
-// Both telescopes publish these poses in each of the next few ticks. Returns what the operator
-// heard.
-fn hold_poses(ticks: Int, ann: Str, bob: Str) -> Text {
-  for _ in 0..ticks {
-    tick = current_tick() + 1
-    expect write_bytes_until("ann", "", 2s, reply => reply.contains("tick {tick}\n"))
-      .contains("tick")
-    _ = send("ann", "position {tick} {ann}\n")
-    _ = send("bob", "position {tick} {bob}\n")
-  }
-
-  receive("desk")
-}
-
-// Runs `scenario` with the id of a closing that has just been given the all clear.
-fn with_all_clear(scenario: fn(Str)) {
-  with_everyone(() => {
-    _ = hold_poses(1, ann_down, bob_down)
-    id = request_closing()
-    expect receive("desk") == ""  // Nobody is in the way, but nobody is known to have been warned.
-    expect hold_poses(1, ann_down, bob_down) == "clear {id}\n"
-    scenario(id)
-  })
-}
-
-fn expect_goodbye(connection: Str, text: Str, reason: Str) {
-  reply = write_bytes(connection, text, 100ms)
-  expect without_ticks(reply.bytes().utf8_lossy()) == "bye {reason}\n"
-  expect reply.is_closed()
-}
 
 fn expect_no_start(ranch: Str, tokens: Str, message: Str) {
   with_machine(ranch, tokens, false, () => {
