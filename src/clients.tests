@@ -15,9 +15,19 @@ pub const telescope_tokens = "ann:ann-token-0123456789,bob:bob-token-0123456789"
 const operator_tokens = "desk:desk-token-0123456789"
 
 pub fn with_machine(ranch: Str, tokens: Str, autostart: Bool, scenario: fn()) {
+  with_program(main.main, ranch, tokens, autostart, scenario)
+}
+
+pub fn with_program(
+  program: concurrent fn() -> u8,
+  ranch: Str,
+  tokens: Str,
+  autostart: Bool,
+  scenario: fn(),
+) {
   variables = ["TELESCOPE_TOKENS={tokens}", "OPERATOR_TOKENS={operator_tokens}"]
   scenarios.run(
-    main.main,
+    program,
     autostart,
     settings: [variables[0], variables[1], "--listen", "127.0.0.1:8090", "--ranch", "ranch.json"],
     files: [("ranch.json", ranch)],

@@ -4,9 +4,9 @@
 // the difference. So a slow client holds up nobody, and skips what's no longer true.
 import net
 import tasks
-import server/listener
+import server/listener { Connection }
 import ./access { Access }
-import ./broker { ControllerView, Fault, OperatorView }
+import ./broker { Broker, ControllerView, Fault, OperatorView }
 import ./hub
 import ./protocol { max_line_size }
 import ./ranch { Ranch }
@@ -17,14 +17,14 @@ pub const options: listener.Options = listener.Options {
   limits: tasks.Limits { cpu: :per_slice(10s), memory: 4 << 20 },
 }
 
-pub fn handle_connection(edit connection: listener.Connection, ranch: Ranch, access: Access) {
+pub fn handle_connection(edit connection: Connection, ranch: Ranch, access: Access) {
   // The goodbye is sent only after a controller has been disconnected, since sending can wait.
   reason = serve(edit connection, ranch, access)
   connection.send(protocol.goodbye_line(reason))
 }
 
 // Returns the reason to give the client for closing its connection.
-fn serve(edit connection: listener.Connection, ranch: Ranch, access: Access) -> Literal {
+fn serve(edit connection: Connection, ranch: Ranch, access: Access) -> Literal {
   connection.mark_idle()
   sign_in = protocol.parse_sign_in(connection.read_line(max_line_size)) else return "bad-line"
   role = access.role(ranch, connection.socket, sign_in) catch denial {
@@ -46,11 +46,7 @@ fn serve(edit connection: listener.Connection, ranch: Ranch, access: Access) -> 
   }
 }
 
-fn serve_controller(
-  edit connection: listener.Connection,
-  ranch: Ranch,
-  telescope: Size,
-) -> Literal {
+fn serve_controller(edit connection: Connection, ranch: Ranch, telescope: Size) -> Literal {
   link = hub.connect(telescope)
   connection.send(protocol.welcome_line(ranch.telescopes[telescope].name))
   var shown: ControllerView? = none
@@ -79,7 +75,28 @@ fn serve_controller(
   }
 }
 
-fn serve_operator(edit connection: listener.Connection, ranch: Ranch) -> Literal {
+fn serve_operator(edit connection: Connection, ranch: Ranch) -> Literal {
+  // An all clear is sent as soon as it's read, with no earlier output left to hold it up.
+  claim before Connection.send(_, bytes) {
+    protocol.lines_with("clear", bytes) == [] or is_view_fresh()
+  }
+
+  // No change of verdict is lost: the operator is only taken to know what was last sent, and the
+  // latest view's news is on its way before this task waits for more.
+  claim before protocol.operator_news(_, known, _) {
+    known?.phase is not some(:closing(_))
+      or last protocol.operator_news(_, _, sent) returned _ and known == sent
+  }
+
+  claim before Connection.read_line_or(_, _, _, _) {
+    is_flushed()
+      and last Broker.operator_view(_) returned latest
+      and last protocol.operator_news(_, _, told) returned news
+      and last Connection.send(_, bytes) returned _
+      and told == latest
+      and bytes == news.bytes
+  }
+
   connection.idle_timeout = forever  // An operator may only listen.
   connection.send(protocol.welcome_line("operator"))
   var shown: OperatorView? = none
@@ -113,6 +130,23 @@ fn serve_operator(edit connection: listener.Connection, ranch: Ranch) -> Literal
     }
   }
 }
+
+// All that was sent has been flushed.
+spec fn is_flushed() -> Bool {
+  after Connection.send(_, _) returned _ { Connection.flush returned _ }
+}
+
+// The latest view came from `read_now`, and this task hasn't used its connection since.
+spec fn is_view_fresh() -> Bool {
+  is_flushed()
+    and (after Connection.flush(_) returned _ { has_read_now() })
+    and (after Connection.read_line_or(_, _, _, _) returned _ { has_read_now() })
+    and last hub.read_now<OperatorView>(_) returned view
+    and last Broker.operator_view(_) returned latest
+    and view == latest
+}
+
+spec fn has_read_now() -> Bool { hub.read_now<OperatorView> returned _ }
 
 // The listener calls this whenever a connection ends, unless handle_connection returned normally.
 pub fn send_goodbye(socket: net.Conn, reason: listener.EndReason) {

@@ -1,0 +1,148 @@
+// These tests hold the broker up at the worst moments, which a scene doesn't do by itself.
+import settings
+import server/scenarios { wait }
+import ./access
+import ./clients {
+  ann_down, bob_down, bob_up, exchange, hold_poses, ranch_file, receive, request_closing, send,
+  sign_in, sign_in_operator, telescope_tokens, with_program,
+}
+import ./hub { Hub }
+import ./main
+
+with scenarios
+
+// Each write that has `word` in it waits for `delay`, as it would for a client that's slow to read.
+type SlowLink { word: Text, delay: Duration }
+
+fn SlowLink.hold(self, bytes: [u8]) {
+  if bytes.contains(@word) { _ = tasks.sleep(@delay) }
+}
+
+SlowLink is Net {
+  forward listen,
+    listen_as,
+    accept,
+    connect,
+    connect_public,
+    read,
+    read_some,
+    peek,
+    wait_for_any,
+    wait_for_close,
+    bytes_written,
+    unacked_bytes,
+    peer_key,
+    cancel_on_close,
+    shutdown,
+    cancel_holder,
+    close,
+    reset_on_close,
+    is_open,
+    keep_open,
+    attach_to_task,
+    write_pieces
+
+  fn write_some(self, c: net.Conn, bytes: [u8]) -> Net.write_some {
+    if bytes.contains(@word) { :sent(0) } else { Net.write_some(c, bytes) }
+  }
+
+  fn write(self, c: net.Conn, bytes: [u8]) -> Net.write {
+    @hold(bytes)
+    Net.write(c, bytes)
+  }
+
+  fn write_counted(self, c: net.Conn, bytes: [u8], idle: Duration) -> Net.write_counted {
+    @hold(bytes)
+    Net.write_counted(c, bytes, idle)
+  }
+}
+
+fn slow_broker(word: Str, delay: Duration) -> u8 {
+  with Net = SlowLink { word, delay } { main.main() }
+}
+
+fn with_everyone_on(program: concurrent fn() -> u8, scenario: fn()) {
+  with_program(program, ranch_file, telescope_tokens, true, () => {
+    for name in ["ann", "bob"] { _ = sign_in(name) }
+    _ = sign_in_operator()
+    scenario()
+  })
+}
+
+// The broker with no `keep_time`, as if that task were as late as it could be.
+fn untimed_broker() -> u8 {
+  ranch = settings.json_file<Ranch>("ranch.json") catch _ { return 2 }
+  access = access.from_env(ranch) catch _ { return 2 }
+  with Hub = hub.new(ranch) {
+    _ = listener.serve(
+      "127.0.0.1",
+      8090,
+      options,
+      _ => {},
+      connection => handle_connection(edit connection, ranch, access),
+      send_goodbye,
+    )
+  }
+
+  0
+}
+
+fn publish_both_down(tick: Int) {
+  _ = send("ann", "position {tick} {ann_down}\n")
+  _ = send("bob", "position {tick} {bob_down}\n")
+}
+
+test "nobody is told an all clear that has run out, however late the clock's task is" {
+  is_new_operator = each(true, false)
+  with_everyone_on(untimed_broker, () => {
+    publish_both_down(0)
+    id = request_closing()
+    wait(1s)
+    publish_both_down(1)
+    expect receive("desk") == "clear {id}\n"
+
+    wait(10s)
+    expect exchange("desk", "") == ""  // Nothing has moved the broker's time on.
+    blocked = "blocked {id} ann:stale bob:stale\n"
+    if is_new_operator {
+      expect sign_in_operator("late") == "welcome operator\nclosing {id}\n{blocked}"
+    } else {
+      expect send("desk", "status\n") == "status ann:stale bob:stale\n{blocked}"
+    }
+  })
+}
+
+test "an all clear doesn't grow old behind a slow reply" {
+  with_everyone_on(
+    () => slow_broker("status", 1s),
+    () => {
+      _ = hold_poses(1, ann_down, bob_down)
+      id = request_closing()
+      wait(1s)
+      _ = send("ann", "position 2 {ann_down}\n")
+
+      // The all clear comes about while the first reply is being written, and ends during the
+      // second.
+      expect send("desk", "status\nstatus\nstatus\n") == ""
+      _ = send("bob", "position 2 {bob_down}\n")
+      wait(1s)
+      expect receive("desk") == "status bob:unheard\nclear {id}\n"
+      _ = send("bob", "position 2 {bob_up}\n")
+      wait(2s)
+      expect receive("desk") == "status\nblocked {id} bob:in-path\nstatus bob:in-path\n"
+    },
+  )
+}
+
+test "a controller whose clearance lapses while it's being accepted is asked again" {
+  with_everyone_on(
+    () => slow_broker("accepted", 6s),
+    () => {
+      id = request_closing()
+      expect send("ann", "position 0 {ann_down}\n") == "closing {id}\npark {id} 21\n"
+      expect send("ann", "parked {id}\n") == ""
+      wait(6s)
+      expect receive("ann") == "accepted {id}\npark {id} 21\n"
+    },
+  )
+}
