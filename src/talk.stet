@@ -47,10 +47,32 @@ fn serve(edit connection: Connection, ranch: Ranch, access: Access) -> Literal {
 }
 
 fn serve_controller(edit connection: Connection, ranch: Ranch, telescope: Size) -> Literal {
+  // Each tick is the broker's, and during a closing it follows the warning. So a position that's
+  // dated after the request shows that the warning was heard.
+  claim before Connection.send(_, bytes) {
+    every line in protocol.lines_with("tick", bytes) {
+      last Broker.controller_view(_, _) returned some(view)
+        and line == "tick {view.now}".bytes
+        and if view.phase is :closing(closing) {
+          is_warning(bytes, closing.id) or was_warned(closing.id)
+        }
+    }
+  }
+
+  // A controller that owes a reply has been asked for it, and not just before its last `accepted`.
+  claim before Connection.read_line_or(_, _, _, _) {
+    last Broker.controller_view(_, _) returned some(view)
+      and if view.phase is :closing(closing) and view.park_by is not none { is_asked(closing.id) }
+  }
+
   link = hub.connect(telescope)
   connection.send(protocol.welcome_line(ranch.telescopes[telescope].name))
   var shown: ControllerView? = none
   loop {
+    invariant if shown is some(known) and known.phase is :closing(closing) {
+      was_warned(closing.id) and if known.park_by is not none { is_asked(closing.id) }
+    }
+
     view = hub.read_now(broker => broker.controller_view(link.session)) else fail Fault.replaced
     connection.send(protocol.controller_news(shown, view))
     shown = view
@@ -72,6 +94,22 @@ fn serve_controller(edit connection: Connection, ranch: Ranch, telescope: Size) 
         connection.send(protocol.answer_line(id, answer))
       }
     }
+  }
+}
+
+spec fn is_warning(bytes: [u8], id: Int) -> Bool { bytes.starts_with("closing {id}\n") }
+
+spec fn was_warned(id: Int) -> Bool {
+  any Connection.send(_, bytes) returned _ { is_warning(bytes, id) }
+}
+
+spec fn is_asked(id: Int) -> Bool {
+  was_sent_park(id) and after hub.Link.confirm(_, _) returned :accepted { was_sent_park(id) }
+}
+
+spec fn was_sent_park(id: Int) -> Bool {
+  any Connection.send(_, bytes) returned _ {
+    protocol.lines_with("park", bytes) is [line] and line.starts_with("park {id} ")
   }
 }
 
