@@ -35,6 +35,16 @@ pub fn from_env(ranch: Ranch) -> Access {
 }
 
 pub fn Access.role(self, ranch: Ranch, socket: net.Conn, sign_in: SignIn) -> Role {
+  // A role takes a valid token from its own list, and a telescope's token only speaks for it.
+  claim if succeeds {
+    last auth_throttle.verify_token_text(_, token, tokens) returned :valid(name) and match result {
+      :controller(telescope) => sign_in == :telescope(token)
+        and identical(tokens, @telescopes)
+        and ranch.telescopes[telescope].name == name
+      :operator => sign_in == :operator(token) and identical(tokens, @operators)
+    }
+  }
+
   match sign_in {
     :telescope(token) => {
       name = owner(socket, token, @telescopes)

@@ -57,6 +57,8 @@ pub fn keep_time() {
 pub unique type Link { pub readonly session: Session } cleanup disconnect(session)
 
 pub fn connect(telescope: Size) -> Link {
+  claim result.session.telescope == telescope
+
   session = change((broker, tx) => {
     wake_everyone(edit tx)  // The connection that this one replaces has to end.
     broker.connect(telescope)

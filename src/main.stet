@@ -9,7 +9,7 @@ import settings
 import tasks
 import server/config
 import server/listener
-import ./access
+import ./access { Access }
 import ./broker { Broker }
 import ./hub { Hub }
 import ./protocol
@@ -43,6 +43,35 @@ claim never uses Net.write except [
   listener.Connection.read_line_or,
   talk.send_goodbye,
 ]
+
+// The broker is only given a position or a reply that's what the connection's last line says, and
+// for the telescope that it signed in as.
+claim before Broker.publish(_, session, tick, pose) inside talk.handle_connection {
+  is_signed_in_as(session.telescope) and has_just_said(:position(tick, pose))
+}
+
+claim before Broker.confirm(_, session, id) inside talk.handle_connection {
+  is_signed_in_as(session.telescope) and has_just_said(:parked(id))
+}
+
+// Nobody else can take a telescope's place, and only an operator starts or ends a closing.
+claim before Broker.connect(_, telescope) inside talk.handle_connection {
+  is_signed_in_as(telescope)
+}
+
+claim before Broker.close(_) inside talk.handle_connection { is_operator() }
+claim before Broker.reopen(_, _) inside talk.handle_connection { is_operator() }
+
+spec fn is_signed_in_as(telescope: Int) -> Bool {
+  last Access.role(_, _, _, _) returned :controller(own) and own == telescope
+}
+
+spec fn is_operator() -> Bool { last Access.role(_, _, _, _) returned :operator }
+
+spec fn has_just_said(command: protocol.ControllerCommand) -> Bool {
+  last listener.Connection.read_line_or(_, _, _, _) returned some(line)
+    and protocol.parse_controller_command(line) == command
+}
 
 // The exit code is 2 for a bad option, ranch file or token list, and 1 for any other failure.
 fn main() {

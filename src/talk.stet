@@ -18,7 +18,12 @@ pub const options: listener.Options = listener.Options {
 }
 
 pub fn handle_connection(edit connection: Connection, ranch: Ranch, access: Access) {
-  // The goodbye is sent only after a controller has been disconnected, since sending can wait.
+  // A controller is disconnected when its connection ends, and before its goodbye, which can wait.
+  claim after hub.connect(_) returned link { Broker.disconnect(_, link.session) called }
+  claim before protocol.goodbye_line(_) {
+    after hub.connect(_) returned _ { Broker.disconnect called }
+  }
+
   reason = serve(edit connection, ranch, access)
   connection.send(protocol.goodbye_line(reason))
 }
@@ -65,10 +70,21 @@ fn serve_controller(edit connection: Connection, ranch: Ranch, telescope: Size) 
       and if view.phase is :closing(closing) and view.park_by is not none { is_asked(closing.id) }
   }
 
+  // No position is skipped, since it may be the one that says that the tube has risen.
+  claim before Connection.read_line_or(_, _, _, _) {
+    (after Connection.read_line_or(_, _, _, _) returned some(_) {
+      protocol.parse_controller_command called
+    })
+      and (after protocol.parse_controller_command(_) returned some(:position(_, _)) {
+        Broker.publish returned _
+      })
+  }
+
   link = hub.connect(telescope)
   connection.send(protocol.welcome_line(ranch.telescopes[telescope].name))
   var shown: ControllerView? = none
   loop {
+    invariant link.session.telescope == telescope
     invariant if shown is some(known) and known.phase is :closing(closing) {
       was_warned(closing.id) and if known.park_by is not none { is_asked(closing.id) }
     }
