@@ -1,6 +1,8 @@
 // These tests run the real main on a simulated network and clock.
 import tasks
-import server/scenarios { checkpoint, close, kill, run_command, send_sigterm, start, wait }
+import server/scenarios {
+  checkpoint, close, kill, move_clock, run_command, send_sigterm, start, wait,
+}
 import ./clients {
   ann_down, ann_up, bob_down, bob_up, current_tick, exchange, expect_goodbye, hold_poses, publish,
   ranch_file, receive, request_closing, send, sign_in, sign_in_operator, telescope_tokens,
@@ -16,7 +18,13 @@ fn expect_no_start(ranch: Str, tokens: Str, message: Str) {
     result = run_command(arguments)
     expect result.exit_code == 2
     expect result.stderr.contains(message)
+    expect not result.stderr.contains("token-0123456789")
   })
+}
+
+fn expect_refusal(line: Str, reason: Str) {
+  expect_goodbye("stranger", "{line}\n", reason)
+  close("stranger")
 }
 
 test "the operator sees which controllers are connected" {
@@ -163,6 +171,32 @@ test "a reply to an earlier closing is refused, even after a restart" {
   })
 }
 
+// A reply from before a restart is only refused because the ids are unlikely to meet.
+test "each run's ids start far from the others', and stay exact as floats" {
+  with_server(() => {
+    var ids = List<Int>()
+    for _ in 0..8 {
+      _ = sign_in_operator()
+      id = request_closing().to_int() else panic("an id is a number")
+      expect 0 <= id < 1 << 52 and ids.all(earlier => (id - earlier).abs() > 1 << 32)
+      ids.push(id)
+      close("desk")
+      start([])
+    }
+  })
+}
+
+test "changing the date neither ages a position nor keeps one fresh" {
+  jump = each(1h, -1h)
+  with_all_clear(id => {
+    move_clock(jump)
+    wait(2s)
+    expect receive("desk") == ""
+    wait(3s)
+    expect receive("desk") == "blocked {id} ann:stale bob:stale\n"
+  })
+}
+
 test "everyone hears that the roof has reopened, even a controller that was away" {
   with_everyone(() => {
     id = request_closing()
@@ -294,6 +328,28 @@ test "a token only signs in as what it was given for" {
     expect_goodbye("ann", "close\n", "bad-line")
     _ = sign_in("bob")
     expect_goodbye("bob", "status\n", "bad-line")
+    _ = sign_in_operator()
+    expect_goodbye("desk", "position 0 {ann_down}\n", "bad-line")
+  })
+}
+
+test "a refusal says nothing about the tokens, and no token is logged" {
+  guesses = ["ann-token-012345678", "ann-token-01234567890", "ANN-TOKEN-0123456789", "ann"]
+  with_server(() => {
+    since = checkpoint()
+
+    // The first guesses are near misses only until the tokens change.
+    for tokens in [telescope_tokens, "ann:first-other-secret,bob:second-other-secret"] {
+      start(["TELESCOPE_TOKENS={tokens}"])
+      for guess in guesses { expect_refusal("telescope {guess}", "bad-token") }
+      expect_refusal("operator ann-token-0123456789", "bad-token")
+      expect_refusal("telescope desk-token-0123456789", "bad-token")
+      expect_refusal("telescope ann ann-token-0123456789", "bad-line")
+    }
+
+    expect send("ann", "telescope first-other-secret\n") == "welcome ann\n"
+    expect since.places_reached("listening on") == [:log]
+    for secret in ["token-012345678", "other-secret"] { expect since.places_reached(secret) == [] }
   })
 }
 
@@ -326,8 +382,26 @@ test "the broker doesn't start with a ranch file that could hide a telescope" {
     (ranch_file.replace("800", "-800"), "front_mm"),
     (ranch_file.replace("bob", "ann"), "two telescopes named"),
     (ranch_file.replace("bob", "b b"), "lower-case letters"),
+    (ranch_file.replace("bob", "b:b"), "lower-case letters"),
+    (ranch_file.replace("bob", `b\nclear`), "lower-case letters"),
   )
   expect_no_start(ranch, telescope_tokens, message)
+}
+
+test "the broker doesn't start with a time or a latitude that's out of range" {
+  (field, usual, wrong) = each(
+    ("max_position_age_seconds", "5", "1"),
+    ("max_position_age_seconds", "5", "61"),
+    ("park_seconds", "20", "0"),
+    ("park_seconds", "20", "3601"),
+    ("latitude", "31.5", "90.5"),
+  )
+  ranch = ranch_file.replace("{field}\": {usual}", "{field}\": {wrong}")
+  expect_no_start(ranch, telescope_tokens, field)
+}
+
+test "a second broker on the same port exits with 1" {
+  with_server(() => expect run_command(arguments).exit_code == 1)
 }
 
 test "the broker doesn't start unless the tokens match the telescopes" {
@@ -335,6 +409,7 @@ test "the broker doesn't start unless the tokens match the telescopes" {
     (telescope_tokens.replace("bob:", "ann:"), "no token for"),
     (telescope_tokens + ",cy:cy-token-0123456789", "isn't in the ranch file"),
     (telescope_tokens.replace("bob-", "desk-"), "the same token"),
+    (telescope_tokens.replace("bob-", "ann-"), "TELESCOPE_TOKENS"),
   )
   expect_no_start(ranch_file, tokens, message)
 }
