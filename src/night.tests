@@ -1,0 +1,252 @@
+// Plays generated nights through the whole broker. After each event, what every client believes
+// from the lines that it has heard must be what README.md says that it should.
+import tasks
+import server/scenarios { close, kill, main_host, start, write_bytes_until }
+import ./clients { exchange, ranch_file, telescope_tokens, with_machine }
+
+with scenarios
+
+table Owner | park_seconds: Int | up: Str                | down: Str {
+  ann       | 2                 | "altaz 75 180"         | "altaz -5 180"
+  bob       | 4                 | "equatorial -3 0 west" | "equatorial -3 0 east"
+}
+
+const max_age = 3
+
+// The broker's clock is slowed so that a tick takes 20 s. This many events fit well inside one, so
+// no tick begins in the middle of an event.
+const events_per_tick = 20
+
+type Lag = Int where 0 <= it <= max_age
+
+type Event =
+  | second
+  | sign_in(Owner)
+  | hang_up(Owner)
+  | report(Owner, lag: Lag, is_up: Bool)
+  | reply(Owner, is_late: Bool)
+  | behave(Owner)  // Signs in if need be, reports that it's down, and replies.
+  | all_down       // A second passes, and everyone who's connected reports that it's down.
+  | ask
+  | open_roof
+  | restart
+
+type Events = List<Event> where it.size <= 24
+
+// What a client has made of its lines.
+data Belief { tick: Int = -1, roof: Text = "", verdict: Text = "", park: Text = "" }
+
+fn Belief.hear(edit self, text: Str) {
+  for line in text.lines() {
+    match line.words().list() {
+      ["tick", tick] => @tick = tick.to_int() else panic("a bad tick in {line}")
+      ["closing" | "reopened", _] => self = Belief { tick: @tick, roof: line }
+      ["clear" | "blocked", ..] => @verdict = line
+      ["park", _, _] => @park = line
+      ["accepted", _] => @park = ""
+      ["welcome" | "refused" | "status", ..] => {}
+      else => panic("an unknown line: {line}")
+    }
+  }
+}
+
+data Controller {
+  is_connected: Bool = false,
+  measured: Int? = none,
+  is_up: Bool = false,
+  must_reply: Bool = false,
+  belief: Belief = Belief {},
+}
+
+fn Controller.danger(self, now: Int) -> Literal? {
+  if not @is_connected { return "disconnected" }
+  if not (@measured is some(at) and now < at + max_age) { return "stale" }
+  if @is_up { "in-path" } else { none }
+}
+
+data Request { id: Text, tick: Int, is_answered: Bool = false }
+
+// The desk gives the commands. The watcher only listens, so nothing but a change prompts its news.
+data Night {
+  now: Int = 0,
+  events_in_tick: Int = 0,
+  controllers: [Controller; 2] = [Controller {}, Controller {}],
+  desk: Belief = Belief {},
+  watcher: Belief = Belief {},
+  roof: Text = "",
+  request: Request? = none,
+  earlier_id: Text = "0",
+}
+
+fn Night.begin(edit self) {
+  main_host().set_clock_speed(5)
+  @desk.hear(exchange("desk", "operator desk-token-0123456789\n"))
+  @watcher.hear(exchange("watcher", "operator desk-token-0123456789\n"))
+}
+
+fn Night.connected(self) -> List<Owner> {
+  Owner.all.filter(owner => @controllers[Int(owner)].is_connected)
+}
+
+fn Night.say(edit self, owner: Owner, line: Str) -> Text {
+  heard = exchange(owner.name, "{line}\n")
+  @controllers[Int(owner)].belief.hear(heard)
+  heard
+}
+
+fn Night.play(edit self, event: Event) {
+  match event {
+    :second => {
+      // The idle timeout isn't slowed, so each controller says something that changes nothing.
+      for owner in @connected() { @reply(owner, true) }
+      @now += 1
+      @events_in_tick = 0
+      news = write_bytes_until("watcher", "", 21s, reply => reply.contains("tick {@now}\n"))
+      @watcher.hear(news.bytes().utf8_lossy())
+    }
+    :sign_in(owner) => {
+      if @controllers[Int(owner)].is_connected { @play(:hang_up(owner)) }
+      @controllers[Int(owner)] = Controller { is_connected: true }
+      _ = @say(owner, "telescope {owner.name}-token-0123456789")
+    }
+    :hang_up(owner) => if @controllers[Int(owner)].is_connected {
+      close(owner.name)
+      @controllers[Int(owner)] = Controller {}
+    }
+    :report(owner, lag, is_up) => if @controllers[Int(owner)].is_connected and lag <= @now {
+      _ = @say(owner, "position {@now - lag} {if is_up { owner.up } else { owner.down }}")
+      @controllers[Int(owner)].measured = @now - lag
+      @controllers[Int(owner)].is_up = is_up
+    }
+    :reply(owner, is_late) => if @controllers[Int(owner)].is_connected { @reply(owner, is_late) }
+    :behave(owner) => {
+      if not @controllers[Int(owner)].is_connected { @play(:sign_in(owner)) }
+      @play(:report(owner, 0, false))
+      return @play(:reply(owner, false))
+    }
+    :all_down => {
+      @play(:second)
+      for owner in Owner.all { @play(:report(owner, 0, false)) }
+      return
+    }
+    :ask => {
+      @desk.hear(exchange("desk", "close\n"))
+      if @request is none {
+        id = @desk.roof.strip_prefix("closing ") else panic("the request got no closing")
+        expect id != @earlier_id
+        @request = Request { id, tick: @now }
+        @roof = @desk.roof
+      }
+    }
+    :open_roof => if @request.take() is some(request) {
+      @desk.hear(exchange("desk", "reopen {request.id}\n"))
+      @roof = "reopened {request.id}"
+      @earlier_id = request.id
+    }
+    :restart => {
+      kill()
+      for name in ["desk", "watcher"] + @connected().map(owner => owner.name) { close(name) }
+      start([])
+      self = Night { earlier_id: @request?.id else @earlier_id }
+      @begin()
+    }
+  }
+
+  @listen()
+  @compare()
+  @events_in_tick += 1
+  if @events_in_tick == events_per_tick { @play(:second) }
+}
+
+fn Night.reply(edit self, owner: Owner, is_late: Bool) {
+  if not is_late and copy @request is some(request) {
+    heard = @say(owner, "parked {request.id}")
+    edit controller = @controllers[Int(owner)]
+    if controller.danger(@now) is some(reason) {
+      expect heard == "refused {request.id} {reason}\n"
+    } else {
+      expect heard == "accepted {request.id}\n"
+      controller.must_reply = false
+    }
+  } else {
+    expect @say(owner, "parked {@earlier_id}") == "refused {@earlier_id} not-current\n"
+  }
+}
+
+fn Night.listen(edit self) {
+  connected = @connected()
+  names = ["desk", "watcher"] + connected.map(owner => owner.name)
+  heard = tasks.map(names, name => exchange(name, ""))
+  @desk.hear(heard[0])
+  @watcher.hear(heard[1])
+  for i, owner in connected { @controllers[Int(owner)].belief.hear(heard[2 + i]) }
+
+  // Not even an all clear that's taken back at once may come while a telescope could be hit.
+  if heard.any(text => text.contains("clear")) {
+    expect @controllers.all(controller => controller.danger(@now) is none)
+  }
+}
+
+fn Night.compare(edit self) {
+  var listed = ""
+  for owner in Owner.all {
+    edit controller = @controllers[Int(owner)]
+    var reason = controller.danger(@now), park = ""
+    if edit @request is some(request) {
+      deadline = request.tick + 1 + owner.park_seconds
+      if reason is not none { controller.must_reply = true }
+      if controller.must_reply {
+        park = "park {request.id} {deadline}"
+        reason = reason else "unconfirmed"
+      } else if (controller.measured else -1) <= request.tick {
+        reason = "unheard"
+      }
+
+      if reason is not none and @now >= deadline { request.is_answered = true }
+    } else {
+      controller.must_reply = false
+    }
+
+    if reason is some(word) { listed.add(" {owner.name}:{word}") }
+    if controller.is_connected {
+      expect controller.belief == Belief { tick: @now, roof: @roof, park }
+    }
+  }
+
+  var verdict = ""
+  if edit @request is some(request) and (listed == "" or request.is_answered) {
+    request.is_answered = true
+    verdict = if listed == "" { "clear {request.id}" } else { "blocked {request.id}{listed}" }
+  }
+
+  for belief in [@desk, @watcher] { expect belief == Belief { tick: @now, roof: @roof, verdict } }
+  expect exchange("desk", "status\n") == "status{listed}\n"
+}
+
+fn play_night(events: [Event]) {
+  ranch = ranch_file
+    .replace(`"max_position_age_seconds": 5`, `"max_position_age_seconds": 3`)
+    .replace(`"park_seconds": 20`, `"park_seconds": 2`)
+    .replace(`"park_seconds": 45`, `"park_seconds": 4`)
+  with_machine(ranch, telescope_tokens, true, () => {
+    var night = Night {}
+    night.begin()
+    for event in events { night.play(event) }
+  })
+}
+
+const to_all_clear: List<Event> = [:behave(:ann), :behave(:bob), :ask, :all_down]
+
+// Starting from an all clear as well reaches the states that take many events to set up.
+test "every client believes what's true, whatever happens" (from_all_clear: Bool, events: Events) {
+  play_night(if from_all_clear { to_all_clear + events } else { events })
+}
+
+test "every client believes what's true through a missed deadline, a reopening and a restart" {
+  play_night(
+    to_all_clear
+      + [:report(:bob, 0, true), :behave(:bob), :open_roof]
+      + [:ask, :reply(:ann, true), :second, :second, :second, :all_down, :behave(:ann)]
+      + [:restart, :ask, :sign_in(:ann), :reply(:ann, true), :hang_up(:ann)]
+  )
+}
