@@ -208,6 +208,14 @@ test "everyone hears that the roof has reopened, even a controller that was away
   })
 }
 
+test "a closing carries on without its operator, and another may end it" {
+  with_all_clear(id => {
+    close("desk")
+    expect sign_in_operator("relief") == "welcome operator\nclosing {id}\nclear {id}\n"
+    expect send("relief", "reopen {id}\n") == "reopened {id}\n"
+  })
+}
+
 test "a request doesn't repeat the tick, so an operator can ask at every tick" {
   with_everyone(() => {
     id = request_closing()

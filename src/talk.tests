@@ -146,3 +146,36 @@ test "a controller whose clearance lapses while it's being accepted is asked aga
     },
   )
 }
+
+test "a stalled operator holds up nobody, and skips an all clear that's no longer true" {
+  with_everyone_on(
+    () => slow_broker("status", 5s),
+    () => {
+      _ = sign_in_operator("stalled")
+      expect send("stalled", "status\n") == ""
+      _ = hold_poses(1, ann_down, bob_down)
+      id = request_closing()
+      expect hold_poses(1, ann_down, bob_down) == "clear {id}\n"
+      expect hold_poses(1, ann_down, bob_up) == "blocked {id} bob:in-path\n"
+      wait(2s)
+      expect receive("stalled")
+        == "status ann:stale bob:stale\nclosing {id}\nblocked {id} bob:in-path\n"
+    },
+  )
+}
+
+test "a stalled controller goes stale, and hears the warning before its next tick" {
+  with_everyone_on(
+    () => slow_broker("refused", 6s),
+    () => {
+      _ = send("ann", "position 0 {ann_down}\nparked 0\n")
+      id = request_closing()
+      expect send("desk", "status\n") == "status ann:unheard bob:stale\n"
+      wait(5s)
+      expect send("desk", "status\n") == "status ann:stale bob:stale\n"
+      wait(1s)
+      expect exchange("ann", "")
+        .starts_with("refused 0 not-current\nclosing {id}\npark {id} 21\ntick 6\n")
+    },
+  )
+}
