@@ -17,30 +17,21 @@ proof fn first_line(word: [u8], line: [u8], rest: [u8]) {
   require is_one_line(line)
   claim lines_with(word, line + rest) == line_with(word, line) + lines_with(word, rest)
 
-  if line.size > 0 {
-    prove line + rest == line[..line.size - 1] + ['\n'] + rest
-    parts_join(line[..line.size - 1], '\n', rest)
-  }
+  if line.size > 0 { prove line + rest == line[..line.size - 1] + ['\n'] + rest }
 }
 
 proof fn three_lines(word: [u8], a: [u8], b: [u8], c: [u8]) {
   require word.size > 0, is_one_line(a), is_one_line(b), is_one_line(c)
   claim lines_with(word, a + b + c) == line_with(word, a) + line_with(word, b) + line_with(word, c)
 
+  // The lines come off the front, one at a time.
   first_line(word, a, b + c)
   first_line(word, b, c)
   first_line(word, c, [])
-  parts_one([], '\n')
-  prove a + b + c == a + (b + c)
 }
 
 proof fn one_reply(line: [u8]) {
   require is_one_line(line)
   require not line.starts_with("clear"), not line.starts_with("tick")
   claim is_reply(line)
-
-  prove line + [] + [] == line
-
-  three_lines("clear", line, [], [])
-  three_lines("tick", line, [], [])
 }
