@@ -77,18 +77,48 @@ The verdict is `clear ID` as soon as nothing is in the way, or `blocked ID NAME:
 
 ## What's proved, and what's tested
 
-These are proved of the rules in src/broker.stet, for any order of events:
+### Proved
+
+Of the rules in src/broker.stet, for any order of events:
 
 - The verdict is the all clear exactly when a closing is under way and every telescope is connected, has an up-to-date position that's dated after the request and is below the path, and owes no reply.
-- A telescope that's disconnected, stale or in the path at any point in a closing owes a reply, and its controller is due a deadline. Only its own reply, or the end of the closing, settles that.
+- A telescope that's disconnected, stale or in the path at any point in a closing owes a reply, and its controller is due a deadline. No other telescope does. Only its own reply, or the end of the closing, settles that.
+- A position is taken exactly when it comes from the telescope's current connection, is for its kind of mount, and isn't dated in the future.
 - A reply is accepted exactly when it names the current closing, and comes from the telescope's current connection while it's known to be low enough. Any other changes nothing. No closing's id is used twice in one run.
-- Once any obstruction is past its deadline, the verdict is a list of all the obstructing telescopes and no others. A closing's deadlines never move.
+- Once any obstruction is past its deadline, the verdict is a list of all the obstructing telescopes and no others, each with a reason that's true of it. There's no list before that, unless it withdraws an all clear. A closing's deadlines never move.
 
-These are only tested:
+Of what clients send:
 
-- How high a mount reaches, against a model that turns it in three dimensions.
-- The reason that's given for each obstruction.
-- Reading and writing lines, signing in, keeping time, noticing a lost connection, and sending the warning before the next tick. These tests run the whole broker on a simulated network, and test/run.stet takes 1000 controllers through a closing on real sockets.
+- Signing in takes a token that the library finds valid in that role's list. A controller only speaks for its token's telescope, and only an operator starts or ends a closing.
+- A controller's line is understood exactly when it has one of the forms above, with its numbers in range. A position or a reply reaches the rules with the tick, angles, side or id that the line gave, and no position that's read is skipped.
+- When a controller's connection is ended by a `bye` or by a failed read or write, the rules are told that it has gone.
+
+Of what clients are sent:
+
+- On any connection, a line that begins with `clear` is the all clear that the rules last gave it, with that closing's id. Earlier output is flushed before that verdict is read, and nothing is read or written on the connection between reading the verdict and sending it.
+- Each time that an operator's connection looks at the rules, a verdict that has changed is sent and flushed, ahead of the tick.
+- A controller is sent `closing ID` before any tick that it's sent during that closing. So a position that's dated after the request shows that the warning was heard.
+- Each time that a controller's connection looks at the rules and finds that it owes a reply, it's sent `park` for that closing, unless it has been since its last `accepted`.
+
+These stop at the bytes that are handed to the network library, which is trusted, as are the libraries that check tokens and read numbers. They don't rule out a panic, and say nothing about how long anything takes.
+
+### Only tested
+
+- How high a mount reaches, against a model that turns it in three dimensions. The proofs take that height as given.
+- Keeping time: that the rules are brought up to the present before a client is answered, even if the clock's task is late or the date changes.
+- That each connection is woken to look when something changes, and that a lost or silent one is noticed.
+- Reading a sign-in or an operator's line, acting on `close`, `reopen` and `parked`, and the rest of what's written, such as the names and reasons in a list.
+- That a stalled client holds up nobody else.
 - That a reply from before a restart is refused, which relies on ids starting at a random 52-bit number.
+- That no token is logged, or given away by a refusal.
 
-The broker has to trust the ranch file's dimensions, and what each controller says about its own telescope.
+Most of these tests run the whole broker on a simulated network. src/night.tests plays generated nights, and checks what every client believes after each event. src/talk.tests holds the broker up at the worst moments. test/run.stet takes 1000 controllers through a closing on real sockets.
+
+No test reaches `bye try-later` or `bye full`.
+
+### Checked as it runs
+
+- At startup, the ranch file's names and ranges, and that the tokens match the telescopes. The proofs rely on those names and ranges.
+- That a height is a finite number, and that no sum overflows. Anything else would be a bug, and would panic. A panic ends its connection, or ends the broker if it's in the clock's task.
+
+The broker has to trust the ranch file's dimensions, and what each controller says about its own telescope and the tick that it had seen. An all clear can still grow old on the network, which is why the operator has to keep reading.
