@@ -95,7 +95,7 @@ Of what clients send:
 
 Of what clients are sent:
 
-- On any connection, a line that begins with `clear` is the all clear that the rules last gave it, with that closing's id. Earlier output is flushed before that verdict is read, and nothing is read or written on the connection between reading the verdict and sending it.
+- On any connection, a line that begins with `clear` is the all clear that the rules last gave it, with that closing's id. An operator's earlier output is flushed before that verdict is read, and its connection isn't used again until the verdict is sent.
 - Each time that an operator's connection looks at the rules, a verdict that has changed is sent and flushed, ahead of the tick.
 - A controller is sent `closing ID` before any tick that it's sent during that closing. So a position that's dated after the request shows that the warning was heard.
 - Each time that a controller's connection looks at the rules and finds that it owes a reply, it's sent `park` for that closing, unless it has been since its last `accepted`.
