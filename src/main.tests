@@ -90,6 +90,43 @@ test "a position goes out of date, and one that arrives late already is" {
   })
 }
 
+test "a position that was overtaken by a newer one can't clear a raised tube" {
+  reconnects = each(false, true)
+  with_everyone(() => {
+    id = request_closing()
+    _ = hold_poses(2, ann_up, bob_down)
+    _ = send("bob", "parked {id}\n")
+    if reconnects {
+      close("ann")
+      _ = sign_in("ann")
+    }
+
+    answer = send("ann", "position 1 {ann_down}\nparked {id}\n")
+    expect receive("desk") == ""
+    expect answer == "refused {id} stale\n"
+
+    _ = hold_poses(1, ann_down, bob_down)
+    expect send("ann", "parked {id}\n") == "accepted {id}\n"
+    expect receive("desk") == "clear {id}\n"
+  })
+}
+
+test "a position that was held over a restart isn't taken for a recent one" {
+  with_everyone(() => {
+    wait(1s)
+    held = "position {current_tick()} {ann_down}\n"
+    kill()
+    for name in ["ann", "desk"] { close(name) }
+    wait(10m)
+    start([])
+    wait(3s)
+    _ = sign_in("ann")
+    _ = send("ann", held)
+    _ = sign_in_operator()
+    expect send("desk", "status\n") == "status ann:stale bob:disconnected\n"
+  })
+}
+
 test "a position that can't be trusted disconnects its controller" {
   (line, reason) = each(
     ("position 99 altaz 5 180", "future-tick"),
