@@ -17,6 +17,7 @@ data Reading { tick: Tick, top_mm: Int }
 type Status {
   session_number: Int? = none,
   reading: Reading? = none,
+  newest_tick: Tick = 0,         // the latest of its sign-ins and of its positions' dates
   owes_clearance: Bool = false,  // It has been in this closing's way, and hasn't replied since.
 }
 
@@ -63,6 +64,16 @@ pub type Broker {
   // No position is dated in the future, where it would stay fresh for too long.
   claim every status in @statuses {
     if status.reading is some(reading) { reading.tick <= @now }
+  }
+
+  // The position that counts is never older than another that the telescope has sent, on any
+  // connection, or than its sign-in. `connect` and `publish` claim that `newest_tick` covers those.
+  claim every status in @statuses {
+    if status.reading is some(reading) { reading.tick >= status.newest_tick }
+  }
+
+  claim every pub method {
+    every i, status in @statuses { status.newest_tick >= (old @statuses)[i].newest_tick }
   }
 
   // During a closing, every telescope that may be in the way owes a reply.
@@ -190,11 +201,13 @@ pub fn Broker.advance(edit self, now: Tick) {
 pub fn Broker.connect(edit self, telescope: Size) -> Session {
   claim result.telescope == telescope and @is_current(result)
   claim old @session_count < result.number <= @session_count
-  claim @statuses[telescope].reading is none
+  claim @statuses[telescope].reading is none and @statuses[telescope].newest_tick >= @now
   claim every i, status in @statuses { i == telescope or status == (old @statuses)[i] }
 
   @session_count += 1
   @update(telescope, @session_count, none)
+  edit status = @statuses[telescope]
+  status.newest_tick = max(status.newest_tick, @now)
   Session { telescope, number: @session_count }
 }
 
@@ -223,6 +236,7 @@ pub fn Broker.publish(edit self, session: Session, tick: Tick, pose: Pose) {
       and tick <= @now
       and (@ranch.telescopes[session.telescope].mount is :altaz(_)) == (pose is :altaz(_, _)))
   claim if fails { identical(self, old self) }
+  claim if succeeds { @statuses[session.telescope].newest_tick >= tick }
   claim if succeeds {
     @is_current(session)
       and @statuses[session.telescope].reading is some(reading)
@@ -237,6 +251,8 @@ pub fn Broker.publish(edit self, session: Session, tick: Tick, pose: Pose) {
   top_mm = @ranch.telescopes[session.telescope].mount.top_mm(@ranch.latitude, pose)
     else fail Fault.wrong_mount
   @update(session.telescope, session.number, Reading { tick, top_mm })
+  edit status = @statuses[session.telescope]
+  status.newest_tick = max(status.newest_tick, tick)
 }
 
 fn Broker.update(edit self, telescope: Size, session_number: Int?, reading: Reading?) {

@@ -54,6 +54,7 @@ type Step =
 // The model keeps no debts. It remembers when things happened, counting in events.
 data Seen {
   session: Session? = none,
+  dates: List<Int> = [],  // when it signed in, and when each position since was measured
   measured: Int? = none,
   is_up: Bool = false,
   last_in_way: Int = -1,
@@ -64,7 +65,7 @@ data Request { id: Int, second: Int, event: Int, is_answered: Bool = false }
 
 data Trial {
   broker: Broker = two_rods(),
-  seen: [Seen; 2] = [Seen {}; 2],
+  seen: [Seen; 2] = [Seen {}, Seen {}],
   request: Request? = none,
   request_count: Int = 0,
   second: Int = 0,
@@ -81,11 +82,12 @@ fn Trial.run(edit self, step: Step) {
       @second += seconds
       @broker.advance(@second)
     }
-    :sign_in(i) => @seen[i] = Seen { session: @broker.connect(i) }
+    :sign_in(i) => @seen[i] = Seen { session: @broker.connect(i), dates: [@second] }
     :hang_up(i) => if @seen[i].session.take() is some(session) { @broker.disconnect(session) }
     :report(i, lag, is_up) => if @seen[i].session is some(session) and lag <= @second {
       @broker.publish(session, @second - lag, if is_up { upright } else { tilted })
-      @seen[i].measured = @second - lag
+      @seen[i].dates.push(@second - lag)
+      @seen[i].measured = if @seen[i].dates.max() == @second - lag { @second - lag } else { none }
       @seen[i].is_up = is_up
     }
     :reply(i, is_late) => if @seen[i].session is some(session) {

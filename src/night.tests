@@ -52,6 +52,7 @@ fn Belief.hear(edit self, text: Str) {
 
 data Controller {
   is_connected: Bool = false,
+  dates: List<Int> = [],  // when it signed in, and when each position since was measured
   measured: Int? = none,
   is_up: Bool = false,
   must_reply: Bool = false,
@@ -106,7 +107,7 @@ fn Night.play(edit self, event: Event) {
     }
     :sign_in(owner) => {
       if @controllers[Int(owner)].is_connected { @play(:hang_up(owner)) }
-      @controllers[Int(owner)] = Controller { is_connected: true }
+      @controllers[Int(owner)] = Controller { is_connected: true, dates: [@now] }
       _ = @say(owner, "telescope {owner.name}-token-0123456789")
     }
     :hang_up(owner) => if @controllers[Int(owner)].is_connected {
@@ -115,8 +116,10 @@ fn Night.play(edit self, event: Event) {
     }
     :report(owner, lag, is_up) => if @controllers[Int(owner)].is_connected and lag <= @now {
       _ = @say(owner, "position {@now - lag} {if is_up { owner.up } else { owner.down }}")
-      @controllers[Int(owner)].measured = @now - lag
-      @controllers[Int(owner)].is_up = is_up
+      edit controller = @controllers[Int(owner)]
+      controller.dates.push(@now - lag)
+      controller.measured = if controller.dates.max() == @now - lag { @now - lag } else { none }
+      controller.is_up = is_up
     }
     :reply(owner, is_late) => if @controllers[Int(owner)].is_connected { @reply(owner, is_late) }
     :behave(owner) => {
