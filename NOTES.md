@@ -19,7 +19,7 @@
 - A deadline is the telescope's `park_seconds` after the first tick that follows the request. A telescope that gets in the way later has the same deadline, even if that has passed.
 - A late `parked` still counts, and can turn `blocked` into `clear`.
 - A controller's new connection replaces its old one, and starts with no position.
-- The last position that was sent is the one that counts, even if it names an earlier tick.
+- Of two positions with the same tick, the one that was sent last counts.
 - A line that's malformed or out of range ends the connection, so a garbled position leaves its telescope disconnected.
 - A controller that's silent for 60 seconds is dropped. An operator may stay silent.
 - A closing carries on if its operator disconnects, and any operator may end it.

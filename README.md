@@ -52,6 +52,7 @@ At each tick, it reads its mount and sends one of these, which get no reply:
     position TICK equatorial HOUR_ANGLE DECLINATION SIDE
 
 - TICK is the last tick that it had received when it read the mount. A position's age counts from that tick, so one that was held up on the way isn't taken for new.
+- Send positions in order, and read the mount afresh after signing in. One that's dated before an earlier one, or before the sign-in, leaves the telescope `stale` until the next.
 - The hour angle is in **hours**, from -12 to 12 and positive to the west. The other angles are in degrees.
 - SIDE is `east` or `west`: the side of the pier that the tube would be on if it were turned back to hour angle 0, without a flip. With the counterweights down, a tube that looks west is `east`.
 
@@ -83,7 +84,7 @@ Of the rules in src/broker.stet, for any order of events:
 
 - The verdict is the all clear exactly when a closing is under way and every telescope is connected, has an up-to-date position that's dated after the request and is below the path, and owes no reply.
 - A telescope that's disconnected, stale or in the path at any point in a closing owes a reply, and its controller is due a deadline. No other telescope does. Only its own reply, or the end of the closing, settles that.
-- A position is taken exactly when it comes from the telescope's current connection, is for its kind of mount, and isn't dated in the future.
+- A position is taken exactly when it comes from the telescope's current connection, is for its kind of mount, and is dated neither in the future, nor before the sign-in or another position. One that's dated too early leaves its telescope with no position.
 - A reply is accepted exactly when it names the current closing, and comes from the telescope's current connection while it's known to be low enough. Any other changes nothing. No closing's id is used twice in one run.
 - Once any obstruction is past its deadline, the verdict is a list of all the obstructing telescopes and no others, each with a reason that's true of it. There's no list before that, unless it withdraws an all clear. A closing's deadlines never move.
 

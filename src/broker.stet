@@ -63,7 +63,7 @@ pub type Broker {
 
   // No position is dated in the future, where it would stay fresh for too long.
   claim every status in @statuses {
-    if status.reading is some(reading) { reading.tick <= @now }
+    status.newest_tick <= @now and if status.reading is some(reading) { reading.tick <= @now }
   }
 
   // The position that counts is never older than another that the telescope has sent, on any
@@ -74,6 +74,11 @@ pub type Broker {
 
   claim every pub method {
     every i, status in @statuses { status.newest_tick >= (old @statuses)[i].newest_tick }
+  }
+
+  // Nothing else moves it, so no position is doubted without cause.
+  claim every pub method except [connect, publish] {
+    every i, status in @statuses { status.newest_tick == (old @statuses)[i].newest_tick }
   }
 
   // During a closing, every telescope that may be in the way owes a reply.
@@ -201,13 +206,12 @@ pub fn Broker.advance(edit self, now: Tick) {
 pub fn Broker.connect(edit self, telescope: Size) -> Session {
   claim result.telescope == telescope and @is_current(result)
   claim old @session_count < result.number <= @session_count
-  claim @statuses[telescope].reading is none and @statuses[telescope].newest_tick >= @now
+  claim @statuses[telescope].reading is none and @statuses[telescope].newest_tick == @now
   claim every i, status in @statuses { i == telescope or status == (old @statuses)[i] }
 
   @session_count += 1
   @update(telescope, @session_count, none)
-  edit status = @statuses[telescope]
-  status.newest_tick = max(status.newest_tick, @now)
+  @statuses[telescope].newest_tick = @now
   Session { telescope, number: @session_count }
 }
 
@@ -230,17 +234,23 @@ pub fn Broker.disconnect(edit self, session: Session) {
   if @is_current(session) { @update(session.telescope, none, none) }
 }
 
+// A position that's dated before an earlier one, or before the sign-in, leaves its telescope with
+// none. It isn't just ignored, since it may show a raised tube that nobody had reported.
 pub fn Broker.publish(edit self, session: Session, tick: Tick, pose: Pose) {
   claim succeeds
     == ((old self).is_current(session)
       and tick <= @now
       and (@ranch.telescopes[session.telescope].mount is :altaz(_)) == (pose is :altaz(_, _)))
   claim if fails { identical(self, old self) }
-  claim if succeeds { @statuses[session.telescope].newest_tick >= tick }
   claim if succeeds {
+    status = @statuses[session.telescope]
     @is_current(session)
-      and @statuses[session.telescope].reading is some(reading)
-      and reading.tick == tick
+      and status.newest_tick == max(tick, (old @statuses)[session.telescope].newest_tick)
+      and (status.reading is not none) == (tick == status.newest_tick)
+  }
+
+  claim if succeeds and @statuses[session.telescope].reading is some(reading) {
+    reading.tick == tick
       and @ranch.telescopes[session.telescope].mount.top_mm(@ranch.latitude, pose) == reading.top_mm
   }
 
@@ -250,13 +260,18 @@ pub fn Broker.publish(edit self, session: Session, tick: Tick, pose: Pose) {
   if tick > @now { fail Fault.future_tick }
   top_mm = @ranch.telescopes[session.telescope].mount.top_mm(@ranch.latitude, pose)
     else fail Fault.wrong_mount
-  @update(session.telescope, session.number, Reading { tick, top_mm })
-  edit status = @statuses[session.telescope]
-  status.newest_tick = max(status.newest_tick, tick)
+  if tick < @statuses[session.telescope].newest_tick {
+    @update(session.telescope, session.number, none)
+  } else {
+    @update(session.telescope, session.number, Reading { tick, top_mm })
+    @statuses[session.telescope].newest_tick = tick
+  }
 }
 
 fn Broker.update(edit self, telescope: Size, session_number: Int?, reading: Reading?) {
-  proved require if reading is some(given) { given.tick <= @now }
+  proved require if reading is some(given) {
+    @statuses[telescope].newest_tick <= given.tick <= @now
+  }
 
   @remember_verdict()
   edit status = @statuses[telescope]
