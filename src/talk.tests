@@ -1,6 +1,6 @@
 // These tests hold the broker up at the worst moments, which a scene doesn't do by itself.
 import settings
-import server/scenarios { wait }
+import server/scenarios { wait, write_bytes }
 import ./access
 import ./clients {
   ann_down, bob_down, bob_up, exchange, hold_poses, ranch_file, receive, request_closing, send,
@@ -70,14 +70,14 @@ fn with_everyone_on(program: concurrent fn() -> u8, scenario: fn()) {
 }
 
 // The broker with no `keep_time`, as if that task were as late as it could be.
-fn untimed_broker() -> u8 {
+fn untimed_broker(max_connections: Int? = none) -> u8 {
   ranch = settings.json_file<Ranch>("ranch.json") catch _ { return 2 }
   access = access.from_env(ranch) catch _ { return 2 }
   with Hub = hub.new(ranch) {
     _ = listener.serve(
       "127.0.0.1",
       8090,
-      options,
+      listener.Options { ..options, max_connections },
       _ => {},
       connection => handle_connection(edit connection, ranch, access),
       send_goodbye,
@@ -94,22 +94,25 @@ fn publish_both_down(tick: Int) {
 
 test "nobody is told an all clear that has run out, however late the clock's task is" {
   is_new_operator = each(true, false)
-  with_everyone_on(untimed_broker, () => {
-    publish_both_down(0)
-    id = request_closing()
-    wait(1s)
-    publish_both_down(1)
-    expect receive("desk") == "clear {id}\n"
+  with_everyone_on(
+    () => untimed_broker(),
+    () => {
+      publish_both_down(0)
+      id = request_closing()
+      wait(1s)
+      publish_both_down(1)
+      expect receive("desk") == "clear {id}\n"
 
-    wait(10s)
-    expect exchange("desk", "") == ""  // Nothing has moved the broker's time on.
-    blocked = "blocked {id} ann:stale bob:stale\n"
-    if is_new_operator {
-      expect sign_in_operator("late") == "welcome operator\nclosing {id}\n{blocked}"
-    } else {
-      expect send("desk", "status\n") == "status ann:stale bob:stale\n{blocked}"
-    }
-  })
+      wait(10s)
+      expect exchange("desk", "") == ""  // Nothing has moved the broker's time on.
+      blocked = "blocked {id} ann:stale bob:stale\n"
+      if is_new_operator {
+        expect sign_in_operator("late") == "welcome operator\nclosing {id}\n{blocked}"
+      } else {
+        expect send("desk", "status\n") == "status ann:stale bob:stale\n{blocked}"
+      }
+    },
+  )
 }
 
 test "an all clear doesn't grow old behind a slow reply" {
@@ -178,4 +181,25 @@ test "a stalled controller goes stale, and hears the warning before its next tic
         .starts_with("refused 0 not-current\nclosing {id}\npark {id} 21\ntick 6\n")
     },
   )
+}
+
+fn with_room_for(connections: Int, scenario: fn()) {
+  with_program(() => untimed_broker(connections), ranch_file, telescope_tokens, true, scenario)
+}
+
+// Signs in as ann, and asks for this many replies of 40 bytes without reading any. The broker's
+// writes wait once 64 KB is unread.
+fn stall(connection: Str, replies: Size, last_line: Str = "") {
+  expect send(connection, "telescope ann-token-0123456789\n") == "welcome ann\n"
+  _ = write_bytes(connection, "parked 9000000000000000000\n".repeat(replies) + last_line, 0s)
+  wait(100ms)
+}
+
+test "a controller that keeps stalling and reconnecting can't lock the operator out" {
+  with_room_for(3, () => {
+    for connection in ["first", "second", "third"] { stall(connection, 4000) }
+    wait(2s)
+    expect sign_in_operator() == "welcome operator\n"
+    expect sign_in("bob") == "welcome bob\n"
+  })
 }
