@@ -3,8 +3,8 @@ import settings
 import server/scenarios { wait, write_bytes }
 import ./access
 import ./clients {
-  ann_down, bob_down, bob_up, exchange, hold_poses, ranch_file, receive, request_closing, send,
-  sign_in, sign_in_operator, telescope_tokens, with_program,
+  ann_down, bob_down, bob_up, exchange, expect_goodbye, hold_poses, ranch_file, receive,
+  request_closing, send, sign_in, sign_in_operator, telescope_tokens, with_program,
 }
 import ./hub { Hub }
 import ./main
@@ -201,5 +201,31 @@ test "a controller that keeps stalling and reconnecting can't lock the operator 
     wait(2s)
     expect sign_in_operator() == "welcome operator\n"
     expect sign_in("bob") == "welcome bob\n"
+  })
+}
+
+type Backlog = Int where 0 <= it <= 4000
+type Ending = nothing | half_a_line | bad_line | long_line | future_tick
+
+// The backlog decides which write gets stuck: none, a reply, or the goodbye.
+test "a telescope soon holds just one place, however its old connection was left" (
+  replies: Backlog,
+  ending: Ending,
+) {
+  last_line = match ending {
+    :nothing => ""
+    :half_a_line => "parked"
+    :bad_line => "hello\n"
+    :long_line => "x".repeat(300)
+    :future_tick => "position 99 {ann_down}\n"
+  }
+
+  with_room_for(2, () => {
+    stall("old", replies, last_line)
+    expect sign_in("ann") == "welcome ann\n"
+    wait(3s)
+    expect sign_in_operator() == "welcome operator\n"
+    expect send("desk", "status\n") == "status ann:stale bob:disconnected\n"
+    expect_goodbye("bob", "", "full")
   })
 }
