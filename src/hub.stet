@@ -88,6 +88,11 @@ pub fn Link.confirm(self, id: Int) -> Answer {
   })
 }
 
+// Waits until another connection has replaced this one, or this task is canceled.
+pub fn Link.wait_until_replaced(self) {
+  _ = controller_news.wait_until(test: () => not peek(broker => broker.is_current(@session)))
+}
+
 pub fn close() {
   change((broker, tx) => {
     wake_everyone(edit tx)

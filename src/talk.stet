@@ -7,7 +7,7 @@ import tasks
 import server/listener { Connection }
 import ./access { Access }
 import ./broker { Broker, ControllerView, Fault, OperatorView }
-import ./hub
+import ./hub { Link }
 import ./protocol { max_line_size }
 import ./ranch { Ranch }
 
@@ -17,6 +17,10 @@ pub const options: listener.Options = listener.Options {
   limits: tasks.Limits { cpu: :per_slice(10s), memory: 4 << 20 },
 }
 
+// How long a connection that's ending may wait to write. It only waits if its client has stopped
+// reading, and until it ends it holds a place that someone else may need.
+const parting_time = 200ms
+
 pub fn handle_connection(edit connection: Connection, ranch: Ranch, access: Access) {
   // A controller is disconnected when its connection ends, and before its goodbye, which can wait.
   claim after hub.connect(_) returned link { Broker.disconnect(_, link.session) called }
@@ -25,7 +29,10 @@ pub fn handle_connection(edit connection: Connection, ranch: Ranch, access: Acce
   }
 
   reason = serve(edit connection, ranch, access)
-  connection.send(protocol.goodbye_line(reason))
+  tasks.limit_waits(parting_time, () => {
+    connection.send(protocol.goodbye_line(reason))
+    connection.flush()
+  })
 }
 
 // Returns the reason to give the client for closing its connection.
@@ -40,18 +47,25 @@ fn serve(edit connection: Connection, ranch: Ranch, access: Access) -> Literal {
   }
 
   match role {
-    :controller(telescope) => serve_controller(
-      edit connection,
-      ranch,
-      telescope,
-    ) catch Fault(fault) {
-      protocol.fault_word(fault)
+    :controller(telescope) => {
+      link = hub.connect(telescope)
+
+      // A connection that's stuck in a write can't see for itself that it has been replaced.
+      tasks.cancel_when(
+        () => serve_controller(edit connection, ranch, link),
+        () => {
+          link.wait_until_replaced()
+          _ = tasks.sleep(parting_time)
+        },
+      ) catch Fault(fault) {
+        protocol.fault_word(fault)
+      }
     }
     :operator => serve_operator(edit connection, ranch)
   }
 }
 
-fn serve_controller(edit connection: Connection, ranch: Ranch, telescope: Size) -> Literal {
+fn serve_controller(edit connection: Connection, ranch: Ranch, link: Link) -> Literal {
   // Each tick is the broker's, and during a closing it follows the warning. So a position that's
   // dated after the request shows that the warning was heard.
   claim before Connection.send(_, bytes) {
@@ -80,17 +94,16 @@ fn serve_controller(edit connection: Connection, ranch: Ranch, telescope: Size) 
       })
   }
 
-  link = hub.connect(telescope)
-  connection.send(protocol.welcome_line(ranch.telescopes[telescope].name))
+  connection.send(protocol.welcome_line(ranch.telescopes[link.session.telescope].name))
   var shown: ControllerView? = none
   loop {
-    invariant link.session.telescope == telescope
     invariant if shown is some(known) and known.phase is :closing(closing) {
       was_warned(closing.id) and if known.park_by is not none { is_asked(closing.id) }
     }
 
     view = hub.read_now(broker => broker.controller_view(link.session)) else fail Fault.replaced
     connection.send(protocol.controller_news(shown, view))
+    connection.flush()  // Anything left unsent would be written at the end, with no time limit.
     shown = view
 
     connection.mark_idle()
