@@ -77,23 +77,37 @@ fn close_roof(port: net.Port) {
   if operator.wait_for("blocked {id} ") != "{name(0)}:disconnected" { panic("no withdrawal") }
 }
 
-fn main() {
+// Returns none if the broker refuses to start with this limit on open files. Its soft limit is the
+// usual 1024 at most, which it has to raise for itself.
+fn start_broker(port: net.Port, max_files: Int) -> exec.Child? {
   program = Env.get("PROGRAM") else panic("PROGRAM isn't set")
-  port = settings.port("PORT") else panic("PORT isn't set")
-  save_ranch()
   tokens = List.filled_by(telescope_count, i => "{name(i)}:{token(i)}").join(",")
   command = exec.any_program(program, ["--listen", "127.0.0.1:{port}", "--ranch", "ranch.json"])
   start = exec.Start {
     output: :pipe,
     error: :inherit,
+    limits: [exec.ResourceLimit { resource: :files, soft: min(max_files, 1024), hard: max_files }],
     settings: [
       exec.any_env("TELESCOPE_TOKENS", tokens),
       exec.any_env("OPERATOR_TOKENS", "desk:{operator_token}"),
     ],
   }
 
-  :started(server) = exec.start(command, start) else panic("the broker didn't start")
-  if Exec.stream(server, :output)?.next() is none { panic("the broker didn't start") }
-  close_roof(port)
+  :started(server) = exec.start(command, start) else panic("the broker couldn't be run")
+  if Exec.stream(server, :output)?.next() is not none { return server }
+  if Exec.wait(server) is not :exited(2) { panic("the broker didn't refuse cleanly") }
+  none
+}
+
+fn stop_broker(take server: exec.Child) {
   if exec.stop(server, :term, 10s) is not :exited(0) { panic("the broker didn't stop cleanly") }
+}
+
+fn main() {
+  port = settings.port("PORT") else panic("PORT isn't set")
+  save_ranch()
+  if start_broker(port, 1024) is not none { panic("the broker started with too few files") }
+  server = start_broker(port, 2048) else panic("the broker didn't start")
+  close_roof(port)
+  stop_broker(server)
 }
