@@ -1,5 +1,5 @@
 // Takes the built broker through a whole closing on real sockets, with the largest ranch that it
-// allows and the longest names.
+// allows, the longest names and the fewest open files that it will start with.
 import exec
 import io
 import net
@@ -103,11 +103,29 @@ fn stop_broker(take server: exec.Child) {
   if exec.stop(server, :term, 10s) is not :exited(0) { panic("the broker didn't stop cleanly") }
 }
 
+// Finds the lowest limit on open files that the broker will start with.
+fn fewest_files(port: net.Port) -> Int {
+  var too_few = 1024, enough = 2048
+  while enough - too_few > 1 {
+    middle = (too_few + enough) / 2
+    if start_broker(port, middle) is some(server) {
+      stop_broker(server)
+      enough = middle
+    } else {
+      too_few = middle
+    }
+  }
+
+  enough
+}
+
 fn main() {
   port = settings.port("PORT") else panic("PORT isn't set")
   save_ranch()
-  if start_broker(port, 1024) is not none { panic("the broker started with too few files") }
-  server = start_broker(port, 2048) else panic("the broker didn't start")
+
+  // If the broker starts at all, it has room for everyone.
+  server = start_broker(port, fewest_files(port)) else panic("the broker didn't start")
   close_roof(port)
   stop_broker(server)
+  if start_broker(port, 1024) is not none { panic("the broker started with too few files") }
 }
