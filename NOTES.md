@@ -25,4 +25,4 @@
 - A closing carries on if its operator disconnects, and any operator may end it.
 - A client that reads slowly is told how things stand, and may miss ticks and verdicts in between.
 - After a restart, nobody is sent `reopened` until an operator has asked for a closing and ended it, since the roof may be shut.
-- The broker exits with 2 if the ranch file is invalid, if it and TELESCOPE_TOKENS name different telescopes, or if a telescope shares a token with an operator.
+- The broker exits with 2 if the ranch file is invalid, if it and TELESCOPE_TOKENS name different telescopes, if a telescope shares a token with an operator, or if it hasn't room for a connection from each telescope and each operator.

@@ -13,7 +13,7 @@ The demo plays two controllers and the operator through one closing. To run the 
     export OPERATOR_TOKENS=desk:$(openssl rand -hex 16)
     tmp/main --listen 127.0.0.1:7624 --ranch ranch.example.json
 
-Each telescope in the ranch file needs a token. Connections aren't encrypted, so use the ranch's own network or a VPN. Nothing is saved, and the ranch file is only read at startup.
+Each telescope in the ranch file needs a token. Connections aren't encrypted, so use the ranch's own network or a VPN. Nothing is saved, and the ranch file is only read at startup. For 1000 telescopes, allow 2048 open files (`ulimit -Hn`).
 
 ## The ranch file
 

@@ -34,6 +34,9 @@ pub fn from_env(ranch: Ranch) -> Access {
   Access { telescopes, operators }
 }
 
+// The number of telescopes and operators that may sign in.
+pub fn Access.client_count(self) -> Int { @telescopes.names().size + @operators.names().size }
+
 pub fn Access.role(self, ranch: Ranch, socket: net.Conn, sign_in: SignIn) -> Role {
   // A role takes a valid token from its own list, and a telescope's token only speaks for it.
   claim if succeeds {

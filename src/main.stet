@@ -73,7 +73,8 @@ spec fn has_just_said(command: protocol.ControllerCommand) -> Bool {
     and protocol.parse_controller_command(line) == command
 }
 
-// The exit code is 2 for a bad option, ranch file or token list, and 1 for any other failure.
+// The exit code is 2 for a bad option, ranch file or token list, or too little room for the
+// clients. It's 1 for any other failure.
 fn main() {
   Options { listen: address, ranch: file } = cli.read<Options>("roof-broker")
   ranch = settings.json_file<Ranch>(file.path())
@@ -82,6 +83,14 @@ fn main() {
   }
 
   access = access.from_env(ranch)
+
+  // A controller that can't connect would block every closing.
+  room = talk.options.effective_max_connections()
+  needed = access.client_count()
+  if room < needed {
+    fail config.exit_error(2, "only {room} of {needed} clients can connect, so raise `ulimit -Hn`")
+  }
+
   with Hub = hub.new(ranch) {
     has_listened = listener.serve(
       address.host,
