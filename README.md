@@ -66,7 +66,9 @@ If the telescope may be in the way at any time during a closing, its controller 
 | `close` | `closing ID`, and later a verdict. |
 | `reopen ID` | `reopened ID`, or `refused ID not-current`. Send it once the roof is fully open, or to call a closing off. |
 
-The verdict is `clear ID` as soon as nothing is in the way, or `blocked ID NAME:REASON …` as soon as any obstruction is past its deadline. From then until `reopen`, every operator gets a new verdict when it changes. **Keep reading while the roof moves, and stop it on `blocked`, on a lost connection, or if the ticks stop.**
+The verdict is `clear ID` as soon as nothing is in the way, or `blocked ID NAME:REASON …` as soon as any obstruction is past its deadline. From then until `reopen`, every operator gets a new verdict when it changes.
+
+**Keep reading while the roof moves. Stop it on `blocked`, on `reopened` or a `closing` with another id, on a lost connection, or if the ticks stop.** Another operator may call the closing off, and the tubes are then free to rise with no `blocked`. Keep reading between closings too, since unread lines wait in the network, an old `clear` among them.
 
 | Reason | The telescope |
 |-|-|
@@ -97,7 +99,7 @@ Of what clients send:
 Of what clients are sent:
 
 - On any connection, a line that begins with `clear` is the all clear that the rules last gave it, with that closing's id. An operator's earlier output is flushed before that verdict is read, and its connection isn't used again until the verdict is sent.
-- Each time that an operator's connection looks at the rules, a verdict that has changed is sent and flushed, ahead of the tick.
+- Each time that an operator's connection looks at the rules, a verdict that has changed is sent and flushed, ahead of the tick. So is the `reopened` or the new `closing` that ends one.
 - A controller is sent `closing ID` before any tick that it's sent during that closing. So a position that's dated after the request shows that the warning was heard.
 - Each time that a controller's connection looks at the rules and finds that it owes a reply, it's sent `park` for that closing, unless it has been since its last `accepted`.
 

@@ -346,6 +346,15 @@ test "an operator that signs in or asks again is told the verdict" {
   })
 }
 
+test "an all clear ends without a list when another operator calls the closing off" {
+  with_all_clear(id => {
+    _ = sign_in_operator("relief")
+    _ = send("relief", "reopen {id}\n")
+    expect publish("ann", ann_up) == "reopened {id}\n"
+    expect exchange("desk", "") == "reopened {id}\n"
+  })
+}
+
 test "the last reply can't give the all clear just as another tube rises" {
   with_everyone(() => {
     _ = hold_poses(1, ann_up, bob_down)

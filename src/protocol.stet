@@ -137,6 +137,15 @@ pub fn operator_news(ranch: Ranch, shown: OperatorView?, view: OperatorView) -> 
       and line == "clear {closing.id}".bytes
   }
 
+  // An all clear also ends with its closing, so the operator hears of that before anything else.
+  claim if shown?.phase != view.phase {
+    match view.phase {
+      :unknown => true
+      :closing(closing) => result.starts_with("closing {closing.id}\n")
+      :reopened(id) => result.starts_with("reopened {id}\n")
+    }
+  }
+
   // A verdict that's new to the operator is never left out, and no tick comes before it.
   claim if view.phase is :closing(closing) and view.verdict is some(verdict) {
     start = if verdict is :all_clear { "clear {closing.id}\n" } else { "blocked {closing.id}" }
