@@ -103,7 +103,7 @@ fn serve_controller(edit connection: Connection, ranch: Ranch, link: Link) -> Li
 
     view = hub.read_now(broker => broker.controller_view(link.session)) else fail Fault.replaced
     connection.send(protocol.controller_news(shown, view))
-    connection.flush()  // Anything left unsent would be written at the end, with no time limit.
+    connection.flush()  // If it were held back, it could delay the end past `parting_time`.
     shown = view
 
     connection.mark_idle()
