@@ -13,7 +13,7 @@ The demo plays two controllers and the operator through one closing. To run the 
     export OPERATOR_TOKENS=desk:$(openssl rand -hex 16)
     tmp/main --listen 127.0.0.1:7624 --ranch ranch.example.json
 
-Each telescope in the ranch file needs a token. Connections aren't encrypted, so use the ranch's own network or a VPN. Nothing is saved, and the ranch file is only read at startup. For 1000 telescopes, allow 2048 open files (`ulimit -Hn`).
+Each telescope in the ranch file needs a token. Make them random, as above, since guesses aren't slowed on a private network. A token can't sign in if it has a space or over 246 bytes. Connections aren't encrypted, so use the ranch's own network or a VPN. Nothing is saved, and the ranch file is only read at startup. For 1000 telescopes, allow 2048 open files (`ulimit -Hn`).
 
 ## The ranch file
 
@@ -54,6 +54,7 @@ At each tick, it reads its mount and sends one of these, which get no reply:
 - TICK is the last tick that it had received when it read the mount. A position's age counts from that tick, so one that was held up on the way isn't taken for new.
 - Send positions in order, and read the mount afresh after signing in. One that's dated before an earlier one, or before the sign-in, leaves the telescope `stale` until the next.
 - The hour angle is in **hours**, from -12 to 12 and positive to the west. The other angles are in degrees.
+- At the pole, send the hour angle that the mount's axis is at, since it decides how high the tube sits. With the counterweights straight down, that's 6 with `east`, or -6 with `west`.
 - SIDE is `east` or `west`: the side of the pier that the tube would be on if it were turned back to hour angle 0, without a flip. With the counterweights down, a tube that looks west is `east`.
 
 If the telescope may be in the way at any time during a closing, its controller gets `park ID DEADLINE`, where the deadline is a tick. It parks, publishes its position and sends `parked ID`. The answer is `accepted ID`, or `refused ID REASON` with `not-current`, `stale` or `in-path`. After a refusal it has to send `parked` again. If the telescope later rises, goes stale or disconnects, it gets another `park`.
@@ -100,7 +101,7 @@ Of what clients are sent:
 
 - On any connection, a line that begins with `clear` is the all clear that the rules last gave it, with that closing's id. An operator's earlier output is flushed before that verdict is read, and its connection isn't used again until the verdict is sent.
 - Each time that an operator's connection looks at the rules, a verdict that has changed is sent and flushed, ahead of the tick. So is the `reopened` or the new `closing` that ends one.
-- A controller is sent `closing ID` before any tick that it's sent during that closing. So a position that's dated after the request shows that the warning was heard.
+- A controller is sent `closing ID` before any tick that it's sent during that closing. So a position that's dated after the request shows that the warning was heard, if its tick came from that connection.
 - Each time that a controller's connection looks at the rules and finds that it owes a reply, it's sent `park` for that closing, unless it has been since its last `accepted`.
 
 These stop at the bytes that are handed to the network library, which is trusted, as are the libraries that check tokens and read numbers. They don't rule out a panic, and say nothing about how long anything takes.
@@ -111,17 +112,17 @@ These stop at the bytes that are handed to the network library, which is trusted
 - Keeping time: that the rules are brought up to the present before a client is answered, even if the clock's task is late or the date changes.
 - That each connection is woken to look when something changes, and that a lost or silent one is noticed.
 - Reading a sign-in or an operator's line, acting on `close`, `reopen` and `parked`, and the rest of what's written, such as the names and reasons in a list.
-- That a stalled client holds up nobody else.
+- That a stalled client holds up nobody else, and that a replaced connection soon gives up its place.
 - That a reply from before a restart is refused, which relies on ids starting at a random 52-bit number.
 - That no token is logged, or given away by a refusal.
 
 Most of these tests run the whole broker on a simulated network. src/night.tests plays generated nights, and checks what every client believes after each event. src/talk.tests holds the broker up at the worst moments. test/run.stet takes 1000 controllers through a closing on real sockets.
 
-No test reaches `bye try-later` or `bye full`.
+No test reaches `bye try-later`.
 
 ### Checked as it runs
 
-- At startup, the ranch file's names and ranges, and that the tokens match the telescopes. The proofs rely on those names and ranges.
+- At startup, the ranch file's names and ranges, that the tokens match the telescopes, and that there's room for every client. The proofs rely on those names and ranges.
 - That a height is a finite number, and that no sum overflows. Anything else would be a bug, and would panic. A panic ends its connection, or ends the broker if it's in the clock's task.
 
 The broker has to trust the ranch file's dimensions, and what each controller says about its own telescope and the tick that it had seen. An all clear can still grow old on the network, which is why the operator has to keep reading.
