@@ -6,7 +6,7 @@
 - **Is the roof's path level?** It's taken to be everything at or above one height, over the whole floor. For a sloping roof, give its lowest point.
 - **Should a closing outlive a restart?** It doesn't, since nothing is saved. Every client loses its connection, which withdraws any all clear, and the operator asks again. Until then, a controller that starts up under a shut roof isn't told that it's shut. The alternative is to save the closing, or to start as if one were under way.
 - **May any operator call a closing off while another moves the roof?** Yes, and the telescopes are told at once that they may rise. The one at the roof gets `reopened`, and has to stop it. The alternative is that only whoever asked may end a closing.
-- **How long may a dead controller count as parked?** If it loses power or its cable, nothing tells the broker, so it counts until its position runs out. That's `max_position_age_seconds`, so keep it short. A limit below 60 would enforce that.
+- **How long may a dead controller count as parked?** If it loses power or its cable, nothing tells the broker, so it counts until its position runs out. That's `max_position_age_seconds`, so keep it short. The alternative is to allow less than the present 60.
 - **Should ticks be unique across restarts?** They start again at 0. A position that's resent from an earlier run still counts if its tick happens to be one that the new connection has been sent, and can give a false all clear. Controllers are told to read the mount afresh. Starting at a random tick, as ids do, would close this, but would change what clients see.
 - **Should `clear` say when it runs out?** It doesn't, so an operator that has stopped reading later finds an old `clear`, ahead of the line that ended it. The alternative is a time in the line, which needs clocks that agree.
 - **Should a short token be refused?** One under 16 bytes only gets a warning, and wrong guesses from a private network aren't slowed. Whoever guesses one can speak for that telescope or operator.
