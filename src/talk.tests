@@ -207,7 +207,7 @@ test "a controller that keeps stalling and reconnecting can't lock the operator 
 type Backlog = Int where 0 <= it <= 4000
 type Ending = nothing | half_a_line | bad_line | long_line | future_tick
 
-// The backlog decides which write gets stuck: none, a reply, or the goodbye.
+// The backlog decides whether a write gets stuck, and how far the broker has read by then.
 test "a telescope soon holds just one place, however its old connection was left" (
   replies: Backlog,
   ending: Ending,
@@ -227,5 +227,14 @@ test "a telescope soon holds just one place, however its old connection was left
     expect sign_in_operator() == "welcome operator\n"
     expect send("desk", "status\n") == "status ann:stale bob:disconnected\n"
     expect_goodbye("bob", "", "full")
+  })
+}
+
+test "a connection with no room for its goodbye gives up its place" {
+  with_room_for(1, () => {
+    // The replies leave 12 bytes of the 64 KB, and the goodbye has 13.
+    stall("old", 1637, "parked 0\nparked 0\nhello\n")
+    wait(3s)
+    expect sign_in_operator() == "welcome operator\n"
   })
 }
