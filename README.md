@@ -40,7 +40,7 @@ Each message is a line of words, and a client's may have up to 256 bytes. A clie
 | Line | Meaning |
 |-|-|
 | `tick N` | The broker's clock, each second. |
-| `closing ID` | The roof is about to close. Don't raise a tube until you hear `reopened`, even if you lose the connection. |
+| `closing ID` | The roof is about to close. Stop any upward slew at once, since a tube that's still low can get the all clear without a reply. Don't raise a tube until you hear `reopened`, even if you lose the connection. |
 | `reopened ID` | That closing is over, and the roof is open. |
 | `bye REASON` | The connection is ending: `bad-line`, `bad-token`, `try-later`, `future-tick`, `wrong-mount`, `replaced`, `idle`, `full` or `shutdown`. |
 
