@@ -1,13 +1,15 @@
 // Takes the built broker through a whole closing on real sockets, with the largest ranch that it
-// allows, the longest names and the fewest open files that it will start with.
+// allows, the longest names and the fewest open files that it will start with. Then checks that
+// the largest ranch that it starts with under a lower limit fits exactly.
 import exec
 import io
 import net
 import settings
 import streams
 
+data Layout { telescopes: Size, operators: Size, max_files: Int }
+
 const telescope_count = 1000
-const operator_token = "operator-0123456789abcdef"
 
 unique type Client { socket: net.Conn, lines: streams.LineReader }
 
@@ -38,9 +40,11 @@ fn name(index: Int) -> Text { "pier-{index.zero_pad(27)}" }
 
 fn token(index: Int) -> Text { "token-{index.zero_pad(26)}" }
 
-fn save_ranch() {
+fn operator_token(index: Int) -> Text { "operator-{index.zero_pad(23)}" }
+
+fn save_ranch(count: Size) {
   mount = `{"type":"altaz","pivot_mm":1000,"tube":{"front_mm":800,"back_mm":400,"radius_mm":150}}`
-  telescopes = List.filled_by(telescope_count, i => {
+  telescopes = List.filled_by(count, i => {
     "\{\"name\":\"{name(i)}\",\"park_seconds\":600,\"mount\":{mount}}"
   })
 
@@ -49,7 +53,7 @@ fn save_ranch() {
 }
 
 fn close_roof(port: net.Port) {
-  var operator = Client(port, "operator {operator_token}"), controllers = List<Client>()
+  var operator = Client(port, "operator {operator_token(0)}"), controllers = List<Client>()
   for i in 0..telescope_count { controllers.push(Client(port, "telescope {token(i)}")) }
   for edit controller in controllers {
     controller.send("position {controller.wait_for("tick ")} altaz 75 180")
@@ -79,18 +83,18 @@ fn close_roof(port: net.Port) {
 
 // Returns none if the broker refuses to start with this limit on open files. Its soft limit is the
 // usual 1024 at most, which it has to raise for itself.
-fn start_broker(port: net.Port, max_files: Int) -> exec.Child? {
+fn start_broker(port: net.Port, layout: Layout) -> exec.Child? {
+  Layout { telescopes, operators, max_files } = layout
+  save_ranch(telescopes)
   program = Env.get("PROGRAM") else panic("PROGRAM isn't set")
-  tokens = List.filled_by(telescope_count, i => "{name(i)}:{token(i)}").join(",")
+  tokens = List.filled_by(telescopes, i => "{name(i)}:{token(i)}").join(",")
+  desks = List.filled_by(operators, i => "desk-{i}:{operator_token(i)}").join(",")
   command = exec.any_program(program, ["--listen", "127.0.0.1:{port}", "--ranch", "ranch.json"])
   start = exec.Start {
     output: :pipe,
     error: :inherit,
     limits: [exec.ResourceLimit { resource: :files, soft: min(max_files, 1024), hard: max_files }],
-    settings: [
-      exec.any_env("TELESCOPE_TOKENS", tokens),
-      exec.any_env("OPERATOR_TOKENS", "desk:{operator_token}"),
-    ],
+    settings: [exec.any_env("TELESCOPE_TOKENS", tokens), exec.any_env("OPERATOR_TOKENS", desks)],
   }
 
   :started(server) = exec.start(command, start) else panic("the broker couldn't be run")
@@ -103,28 +107,63 @@ fn stop_broker(take server: exec.Child) {
   if exec.stop(server, :term, 10s) is not :exited(0) { panic("the broker didn't stop cleanly") }
 }
 
-// Finds the lowest limit on open files that the broker will start with.
-fn fewest_files(port: net.Port) -> Int {
-  var too_few = 1000, enough = 2048
-  while enough - too_few > 1 {
-    middle = (too_few + enough) / 2
-    if start_broker(port, middle) is some(server) {
+// Finds the layout that's nearest to being refused, between a number that the broker refuses and
+// one that it starts with.
+fn tightest(port: net.Port, refused: Int, accepted: Int, layout: fn(Int) -> Layout) -> Layout {
+  var bad = refused, good = accepted
+  while (good - bad).abs() > 1 {
+    middle = (bad + good) / 2
+    if start_broker(port, layout(middle)) is some(server) {
       stop_broker(server)
-      enough = middle
+      good = middle
     } else {
-      too_few = middle
+      bad = middle
     }
   }
 
-  enough
+  layout(good)
+}
+
+// Everyone can be signed in at once, and there's no place left for the telescope that was refused.
+fn fill_exactly(port: net.Port, layout: Layout) {
+  sign_ins = List.filled_by(layout.telescopes, i => "telescope {token(i)}")
+    + List.filled_by(layout.operators, i => "operator {operator_token(i)}")
+  var clients = List<Client>()
+  for sign_in in sign_ins {
+    var client = Client(port, sign_in)
+    _ = client.wait_for("welcome ")
+    clients.push(client)
+  }
+
+  var extra = Client(port, "operator {operator_token(0)}")
+  if extra.wait_for("") != "bye full" { panic("the broker refused a ranch that it had room for") }
+  for edit client in clients {
+    for _ in 0..2 { _ = client.wait_for("tick ") }
+  }
+}
+
+fn with_broker<E>(port: net.Port, layout: Layout, play: fn() fails E) {
+  server = start_broker(port, layout) else panic("the broker didn't start")
+  play()
+  stop_broker(server)
 }
 
 fn main() {
   port = settings.port("PORT") else panic("PORT isn't set")
-  save_ranch()
 
-  // If the broker starts at all, it has room for everyone.
-  server = start_broker(port, fewest_files(port)) else panic("the broker didn't start")
-  close_roof(port)
-  stop_broker(server)
+  largest = tightest(port, 1000, 2048, max_files => {
+    Layout { telescopes: telescope_count, operators: 1, max_files }
+  })
+
+  with_broker(port, largest, () => close_roof(port))
+
+  // Room grows by several places at a time as the limit on files rises, which can hide a miscount.
+  // So here it's the ranch that grows, by one telescope at a time.
+  for operators in 1..=2 {
+    fullest = tightest(port, telescope_count, 1, telescopes => {
+      Layout { telescopes, operators, max_files: 1024 }
+    })
+
+    with_broker(port, fullest, () => fill_exactly(port, fullest))
+  }
 }
