@@ -1,4 +1,5 @@
 // These tests start the real main with different lists of tokens.
+import json
 import server/scenarios { checkpoint, start }
 import ./clients { ranch_file, send, telescope_tokens, with_machine }
 
@@ -37,4 +38,67 @@ test "the shortest and the longest tokens sign in" {
   holder = each(Holder.all)
   token = "z".repeat(each(16, 246))
   expect_sign_in(holder, "{holder.others},{holder.name}:{token}", token)
+}
+
+type Form = pairs | object
+type Slot = Int where 0 <= it <= 2
+type Letters = Int where 0 <= it <= 260
+
+// What a token may have among its letters.
+table Oddity | text: Str | is_space: Bool | needs_object: Bool {
+  nothing    | ""        | false          | false
+  space      | " "       | true           | false
+  tab        | "\t"      | true           | false
+  line_feed  | "\n"      | true           | false
+  colon      | ":"       | false          | false
+  accent     | "é"       | false          | false  // It has two bytes.
+  backslash  | "\\"      | false          | false
+  comma      | ","       | false          | true
+  quote      | "\""      | false          | true
+}
+
+// The holder has a good token too, which mustn't excuse a bad one.
+fn expect_rule(holder: Holder, form: Form, slot: Slot, before: Size, oddity: Oddity, after: Size) {
+  token = "z".repeat(before) + oddity.text + "z".repeat(after)
+  (other, other_token) = holder.others.cut(':')
+  var entries: List<(Text, Text)> = [
+    (other, other_token else panic("it's a pair")),
+    (holder.name, "spare-token-0123456789"),
+  ]
+
+  entries.insert(slot, (holder.name, token))
+  list = if form is :object or oddity.needs_object {
+    " " + json.pretty(json.encode(Map.of(entries, ((name, secret)) => (secret, name))))
+  } else {
+    entries.map(((name, secret)) => "{name}:{secret}").join(",")
+  }
+
+  if 16 <= token.size <= 246 and not oddity.is_space {
+    expect_sign_in(holder, list, token)
+  } else {
+    expect_no_start(holder, list, ["zzz", "0123456789"])
+  }
+}
+
+test "the broker starts just when every token is long enough and can sign in" (
+  holder: Holder,
+  form: Form,
+  slot: Slot,
+  before: Letters,
+  oddity: Oddity,
+  after: Letters,
+) {
+  expect_rule(holder, form, slot, before, oddity, after)
+}
+
+test "a token's size is counted in bytes, however its list is written" {
+  oddity = each(Oddity.all)
+  after = each(15, 16, 246, 247) - 8 - oddity.text.size
+  expect_rule(:ann, each(Form.all), 1, 8, oddity, after)
+}
+
+test "a list whose names and tokens were swapped isn't shown" {
+  holder = each(Holder.all)
+  secrets = ["zzzz", "0123456789"]
+  expect_no_start(holder, "{holder.others},{"z".repeat(32)}:{holder.name}", secrets)
 }
