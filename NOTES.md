@@ -2,7 +2,6 @@
 
 ## Open questions
 - **Should ticks be unique across restarts?** They start again at 0. A position that's resent from an earlier run still counts if its tick happens to be one that the new connection has been sent, and can give a false all clear. Controllers are told to read the mount afresh. Starting at a random tick, as ids do, would close this, but would change what clients see.
-- **Should a short token be refused?** One under 16 bytes only gets a warning, and wrong guesses from a private network aren't slowed. Whoever guesses one can speak for that telescope or operator.
 
 ## Rules that must always hold
 1. I never get the all clear while a telescope is in the roof's path.
@@ -31,4 +30,5 @@
 - A closing carries on if its operator disconnects.
 - A client that reads slowly first gets what the network has held for it. If that filled up, it misses the ticks and verdicts in between, and is then told how things stand.
 - After a restart, nobody is sent `reopened` until an operator has asked for a closing and ended it, since the roof may be shut.
+- The error for a bad token gives its variable and its place in the list, and neither the token nor its name.
 - The broker exits with 2 if the ranch file is invalid, if it and TELESCOPE_TOKENS name different telescopes, if a telescope shares a token with an operator, or if it hasn't room for a connection from each telescope and each operator.

@@ -13,7 +13,7 @@ The demo plays two controllers and the operator through one closing. To run the 
     export OPERATOR_TOKENS=desk:$(openssl rand -hex 16)
     tmp/main --listen 127.0.0.1:7624 --ranch ranch.example.json
 
-Each telescope in the ranch file needs a token. Make them random, as above, since guesses aren't slowed on a private network. A token can't sign in if it has a space or over 246 bytes. Connections aren't encrypted, so use the ranch's own network or a VPN. Nothing is saved, and the ranch file is only read at startup. For 1000 telescopes, allow 2048 open files (`ulimit -Hn`).
+Each telescope in the ranch file needs a token. Make them random, as above, since guesses aren't slowed on a private network. The broker exits with 2 unless every token in both lists has from 16 to 246 bytes and no space. Connections aren't encrypted, so use the ranch's own network or a VPN. Nothing is saved, and the ranch file is only read at startup. For 1000 telescopes, allow 2048 open files (`ulimit -Hn`).
 
 ## The ranch file
 
@@ -122,7 +122,7 @@ No test reaches `bye try-later`.
 
 ### Checked as it runs
 
-- At startup, the ranch file's names and ranges, that the tokens match the telescopes, and that there's room for every client. The proofs rely on those names and ranges.
+- At startup, the ranch file's names and ranges, each token's size and that it has no space, that the tokens match the telescopes, and that there's room for every client. The proofs rely on those names and ranges.
 - That a height is a finite number, and that no sum overflows. Anything else would be a bug, and would panic. A panic ends its connection, or ends the broker if it's in the clock's task.
 
 The broker has to trust the ranch file's dimensions, and what each controller says about its own telescope and the tick that it had seen. An all clear can still grow old on the network, which is why the operator has to keep reading.

@@ -1,5 +1,7 @@
 // Who may sign in, and as what.
+import json
 import net
+import settings
 import server/auth_throttle
 import server/config
 import ./protocol { SignIn }
@@ -10,11 +12,15 @@ pub type Access { telescopes: config.Tokens, operators: config.Tokens }
 pub type Role = controller(telescope: Size) | operator
 pub type Denial = bad_token | try_later
 
+// Wrong guesses aren't slowed on a private network, so a token has to be too long to guess.
+const min_token_size = 16
+const max_token_size = protocol.max_line_size - "telescope ".size
+
 // A telescope with no token would block every closing, and a token with no telescope probably
 // belongs to one that the roof would hit. So both stop the broker from starting.
 pub fn from_env(ranch: Ranch) -> Access {
-  telescopes = config.tokens_from_env("TELESCOPE_TOKENS")
-  operators = config.tokens_from_env("OPERATOR_TOKENS")
+  telescopes = read_tokens("TELESCOPE_TOKENS")
+  operators = read_tokens("OPERATOR_TOKENS")
   for telescope in ranch.telescopes {
     if not telescopes.has(telescope.name) {
       fail config.exit_error(2, "TELESCOPE_TOKENS has no token for {telescope.name}")
@@ -32,6 +38,35 @@ pub fn from_env(ranch: Ranch) -> Access {
   }
 
   Access { telescopes, operators }
+}
+
+fn read_tokens(variable: Literal) -> config.Tokens {
+  tokens = config.tokens_from_env(variable)
+
+  // That only keeps the tokens' hashes, so the list has to be read again to see them.
+  list = settings.secret(variable) else panic("tokens_from_env has just read it")
+  if tokens_in(list.expose()).find_where(token => not is_good(token)) is some(index) {
+    // The error gives a place and not a name, since the name may have been swapped with the token.
+    fail config.invalid(
+      variable,
+      "token {index + 1} must have {min_token_size} to {max_token_size} bytes and no space",
+    )
+  }
+
+  tokens
+}
+
+// `list` has passed `config.tokens_from_env`, so it's in one of that function's two forms.
+fn tokens_in(list: Str) -> List<Text> {
+  if list.trim().starts_with("\{") {
+    (json.try_decode<Map<Text, Text>>(list) else panic("it maps tokens to names")).keys()
+  } else {
+    list.split(',').map(pair => Text(pair.cut(':').1 else panic("each pair is name:token")))
+  }
+}
+
+fn is_good(token: Str) -> Bool {
+  min_token_size <= token.size <= max_token_size and not token.bytes.any(byte => byte.is_space())
 }
 
 // The number of telescopes and operators that may sign in.
