@@ -40,10 +40,14 @@ test "the operator sees which controllers are connected" {
 
 test "every client gets a tick each second" {
   with_server(() => {
-    expect exchange("ann", "telescope ann-token-0123456789\n") == "welcome ann\ntick 0\n"
-    expect exchange("desk", "operator desk-token-0123456789\n") == "welcome operator\ntick 0\n"
+    first = current_tick()
+    expect exchange("ann", "telescope ann-token-0123456789\n") == "welcome ann\ntick {first}\n"
+    expect exchange("desk", "operator desk-token-0123456789\n")
+      == "welcome operator\ntick {first}\n"
     wait(2s)
-    for name in ["ann", "desk"] { expect exchange(name, "") == "tick 1\ntick 2\n" }
+    for name in ["ann", "desk"] {
+      expect exchange(name, "") == "tick {first + 1}\ntick {first + 2}\n"
+    }
   })
 }
 
@@ -93,6 +97,7 @@ test "a position goes out of date, and one that arrives late already is" {
 test "a position that was overtaken by a newer one can't clear a raised tube" {
   reconnects = each(false, true)
   with_everyone(() => {
+    first = current_tick()
     id = request_closing()
     _ = hold_poses(2, ann_up, bob_down)
     _ = send("bob", "parked {id}\n")
@@ -101,7 +106,7 @@ test "a position that was overtaken by a newer one can't clear a raised tube" {
       _ = sign_in("ann")
     }
 
-    answer = send("ann", "position 1 {ann_down}\nparked {id}\n")
+    answer = send("ann", "position {first + 1} {ann_down}\nparked {id}\n")
     expect receive("desk") == ""
     expect answer == "refused {id} stale\n"
 
@@ -128,15 +133,16 @@ test "a position that was held over a restart isn't taken for a recent one" {
 }
 
 test "a position that can't be trusted disconnects its controller" {
-  (line, reason) = each(
-    ("position 99 altaz 5 180", "future-tick"),
-    ("position 0 equatorial 0 0 east", "wrong-mount"),
-    ("position 0 altaz nan 180", "bad-line"),
-    ("position 0 altaz 175 180", "bad-line"),
-    ("position -1 altaz 5 180", "bad-line"),
-    ("position 0", "bad-line"),
-  )
   with_everyone(() => {
+    now = current_tick()
+    (line, reason) = each(
+      ("position {now + 99} altaz 5 180", "future-tick"),
+      ("position {now} equatorial 0 0 east", "wrong-mount"),
+      ("position {now} altaz nan 180", "bad-line"),
+      ("position {now} altaz 175 180", "bad-line"),
+      ("position -1 altaz 5 180", "bad-line"),
+      ("position {now}", "bad-line"),
+    )
     _ = publish("ann", ann_down)
     expect_goodbye("ann", "{line}\n", reason)
     expect send("desk", "status\n") == "status ann:disconnected bob:stale\n"
@@ -155,25 +161,27 @@ test "everyone is warned, and those in the way get their own deadlines" {
   with_everyone(() => {
     _ = publish("ann", ann_up)
     _ = publish("bob", bob_down)
-    expect current_tick() == 0
+    asked = current_tick()
     id = request_closing()
-    expect receive("ann") == "closing {id}\npark {id} 21\n"
+    expect receive("ann") == "closing {id}\npark {id} {asked + 21}\n"
     expect receive("bob") == "closing {id}\n"
-    expect publish("bob", bob_up) == "park {id} 46\n"
+    expect publish("bob", bob_up) == "park {id} {asked + 46}\n"
   })
 }
 
 test "a controller that signs in during a closing is warned before its first tick" {
   with_server(() => {
     _ = sign_in_operator()
+    asked = current_tick()
     id = request_closing()
     greeting = exchange("bob", "telescope bob-token-0123456789\n")
-    expect greeting == "welcome bob\nclosing {id}\npark {id} 46\ntick 0\n"
+    expect greeting == "welcome bob\nclosing {id}\npark {id} {asked + 46}\ntick {asked}\n"
   })
 }
 
 test "a reply is accepted only from a telescope that's out of the way, and lapses if it moves" {
   with_everyone(() => {
+    asked = current_tick()
     id = request_closing()
     _ = receive("ann")
     expect send("ann", "parked {id}\n") == "refused {id} stale\n"
@@ -182,7 +190,7 @@ test "a reply is accepted only from a telescope that's out of the way, and lapse
     _ = publish("ann", ann_down)
     expect send("desk", "status\n") == "status ann:unconfirmed bob:stale\n"
     expect send("ann", "parked {id}\n") == "accepted {id}\n"
-    expect publish("ann", ann_up) == "park {id} 21\n"
+    expect publish("ann", ann_up) == "park {id} {asked + 21}\n"
   })
 }
 
@@ -287,15 +295,16 @@ test "the all clear waits for the reply of a telescope that was in the way" {
 test "a missed deadline brings the list of obstructions, which is kept up to date" {
   with_everyone(() => {
     _ = hold_poses(1, ann_up, bob_up)
+    asked = current_tick()
     id = request_closing()
-    expect receive("ann") == "closing {id}\npark {id} 22\n"
+    expect receive("ann") == "closing {id}\npark {id} {asked + 21}\n"
     expect hold_poses(20, ann_up, bob_up) == ""
-    expect current_tick() == 21
+    expect current_tick() == asked + 20
     expect hold_poses(1, ann_up, bob_up) == "blocked {id} ann:in-path bob:in-path\n"
     expect hold_poses(1, ann_up, bob_down) == "blocked {id} ann:in-path bob:unconfirmed\n"
     _ = send("bob", "parked {id}\n")
     expect receive("desk") == "blocked {id} ann:in-path\n"
-    _ = send("ann", "position 23 {ann_down}\nparked {id}\n")
+    _ = send("ann", "position {asked + 22} {ann_down}\nparked {id}\n")
     expect receive("desk").ends_with("clear {id}\n")
   })
 }
@@ -320,8 +329,10 @@ test "the all clear is withdrawn when a tube rises" {
 
 test "the all clear is withdrawn when the positions go out of date" {
   with_all_clear(id => {
+    measured = current_tick()
     wait(5s)
-    expect exchange("desk", "").ends_with("tick 6\nblocked {id} ann:stale bob:stale\ntick 7\n")
+    expect exchange("desk", "")
+      .ends_with("tick {measured + 4}\nblocked {id} ann:stale bob:stale\ntick {measured + 5}\n")
   })
 }
 
@@ -360,7 +371,7 @@ test "the last reply can't give the all clear just as another tube rises" {
     _ = hold_poses(1, ann_up, bob_down)
     id = request_closing()
     _ = hold_poses(1, ann_down, bob_down)
-    lines = [("ann", "parked {id}\n"), ("bob", "position 2 {bob_up}\n")]
+    lines = [("ann", "parked {id}\n"), ("bob", "position {current_tick()} {bob_up}\n")]
     _ = simulate(only: [], () => tasks.map(lines, ((name, line)) => send(name, line)))
 
     // If the reply came first, the all clear was true, and must have been withdrawn.

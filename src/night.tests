@@ -83,6 +83,7 @@ fn Night.begin(edit self) {
   main_host().set_clock_speed(5)
   @desk.hear(exchange("desk", "operator desk-token-0123456789\n"))
   @watcher.hear(exchange("watcher", "operator desk-token-0123456789\n"))
+  @now = @desk.tick
 }
 
 fn Night.connected(self) -> List<Owner> {

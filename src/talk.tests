@@ -3,8 +3,8 @@ import settings
 import server/scenarios { wait, write_bytes }
 import ./access
 import ./clients {
-  ann_down, bob_down, bob_up, exchange, expect_goodbye, hold_poses, ranch_file, receive,
-  request_closing, send, sign_in, sign_in_operator, telescope_tokens, with_program,
+  ann_down, bob_down, bob_up, current_tick, exchange, expect_goodbye, hold_poses, ranch_file,
+  receive, request_closing, send, sign_in, sign_in_operator, telescope_tokens, with_program,
 }
 import ./hub { Hub }
 import ./main
@@ -97,10 +97,11 @@ test "nobody is told an all clear that has run out, however late the clock's tas
   with_everyone_on(
     () => untimed_broker(),
     () => {
-      publish_both_down(0)
+      first = current_tick()
+      publish_both_down(first)
       id = request_closing()
       wait(1s)
-      publish_both_down(1)
+      publish_both_down(first + 1)
       expect receive("desk") == "clear {id}\n"
 
       wait(10s)
@@ -122,15 +123,16 @@ test "an all clear doesn't grow old behind a slow reply" {
       _ = hold_poses(1, ann_down, bob_down)
       id = request_closing()
       wait(1s)
-      _ = send("ann", "position 2 {ann_down}\n")
+      now = current_tick()
+      _ = send("ann", "position {now} {ann_down}\n")
 
       // The all clear comes about while the first reply is being written, and ends during the
       // second.
       expect send("desk", "status\nstatus\nstatus\n") == ""
-      _ = send("bob", "position 2 {bob_down}\n")
+      _ = send("bob", "position {now} {bob_down}\n")
       wait(1s)
       expect receive("desk") == "status bob:unheard\nclear {id}\n"
-      _ = send("bob", "position 2 {bob_up}\n")
+      _ = send("bob", "position {now} {bob_up}\n")
       wait(2s)
       expect receive("desk") == "status\nblocked {id} bob:in-path\nstatus bob:in-path\n"
     },
@@ -141,11 +143,13 @@ test "a controller whose clearance lapses while it's being accepted is asked aga
   with_everyone_on(
     () => slow_broker("accepted", 6s),
     () => {
+      asked = current_tick()
       id = request_closing()
-      expect send("ann", "position 0 {ann_down}\n") == "closing {id}\npark {id} 21\n"
+      park = "park {id} {asked + 21}\n"
+      expect send("ann", "position {asked} {ann_down}\n") == "closing {id}\n{park}"
       expect send("ann", "parked {id}\n") == ""
       wait(6s)
-      expect receive("ann") == "accepted {id}\npark {id} 21\n"
+      expect receive("ann") == "accepted {id}\n{park}"
     },
   )
 }
@@ -171,14 +175,16 @@ test "a stalled controller goes stale, and hears the warning before its next tic
   with_everyone_on(
     () => slow_broker("refused", 6s),
     () => {
-      _ = send("ann", "position 0 {ann_down}\nparked 0\n")
+      asked = current_tick()
+      _ = send("ann", "position {asked} {ann_down}\nparked 0\n")
       id = request_closing()
       expect send("desk", "status\n") == "status ann:unheard bob:stale\n"
       wait(5s)
       expect send("desk", "status\n") == "status ann:stale bob:stale\n"
       wait(1s)
-      expect exchange("ann", "")
-        .starts_with("refused 0 not-current\nclosing {id}\npark {id} 21\ntick 6\n")
+      expect exchange("ann", "").starts_with(
+        "refused 0 not-current\nclosing {id}\npark {id} {asked + 21}\ntick {asked + 6}\n"
+      )
     },
   )
 }
@@ -217,7 +223,7 @@ test "a telescope soon holds just one place, however its old connection was left
     :half_a_line => "parked"
     :bad_line => "hello\n"
     :long_line => "x".repeat(300)
-    :future_tick => "position 99 {ann_down}\n"
+    :future_tick => "position 9000000000000000000 {ann_down}\n"
   }
 
   with_room_for(2, () => {
