@@ -79,13 +79,17 @@ pub fn request_closing() -> Text {
   reply.trim().strip_prefix("closing ") else panic("no closing in {reply}")
 }
 
+pub fn wait_for_tick(connection: Str, tick: Int) {
+  line = "tick {tick}\n"
+  expect write_bytes_until(connection, "", 2s, reply => reply.contains(line)).contains(line)
+}
+
 // Both telescopes publish these poses in each of the next few ticks. Returns what the operator
 // heard.
 pub fn hold_poses(ticks: Int, ann: Str, bob: Str) -> Text {
   for _ in 0..ticks {
     tick = current_tick() + 1
-    expect write_bytes_until("ann", "", 2s, reply => reply.contains("tick {tick}\n"))
-      .contains("tick")
+    wait_for_tick("ann", tick)
     _ = send("ann", "position {tick} {ann}\n")
     _ = send("bob", "position {tick} {bob}\n")
   }
