@@ -216,15 +216,19 @@ test "a reply to an earlier closing is refused, even after a restart" {
   })
 }
 
-// A reply from before a restart is only refused because the ids are unlikely to meet.
-test "each run's ids start far from the others', and stay exact as floats" {
+// A reply or a position from before a restart is only refused because the runs are unlikely to
+// meet.
+test "each run's ids and ticks start far from the others', and stay exact as floats" {
   with_server(() => {
-    var ids = List<Int>()
+    var numbers = List<Int>()
     for _ in 0..8 {
       _ = sign_in_operator()
       id = request_closing().to_int() else panic("an id is a number")
-      expect 0 <= id < 1 << 52 and ids.all(earlier => (id - earlier).abs() > 1 << 32)
-      ids.push(id)
+      for number in [id, current_tick()] {
+        expect 0 <= number < 1 << 52 and numbers.all(earlier => (number - earlier).abs() > 1 << 32)
+        numbers.push(number)
+      }
+
       close("desk")
       start([])
     }

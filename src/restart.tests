@@ -1,5 +1,5 @@
 // These tests restart the whole broker, and check what one run makes of another's.
-import server/scenarios { checkpoint, close, kill, move_clock, start, wait }
+import server/scenarios { checkpoint, close, kill, move_clock, send_sigterm, start, wait }
 import ./clients {
   current_tick, publish, ranch_file, receive, request_closing, send, sign_in, sign_in_operator,
   telescope_tokens, wait_for_tick, with_machine,
@@ -49,5 +49,37 @@ test "a position from before a restart never gives the all clear" {
     _ = sign_in("ann")
     expect send("ann", "position {first + 15} {ann_low}\nparked {id}\n") == "accepted {id}\n"
     expect receive("desk") == "clear {id}\n"
+  })
+}
+
+type Seconds = Int where 0 <= it <= 8
+type DateChange = unchanged | back_to_start | back_an_hour | forward_an_hour
+
+data Run { seconds: Seconds, is_killed: Bool, downtime: Seconds, date_change: DateChange }
+
+// A position only counts if it's dated from a sign-in to the present, so that's all in one run.
+test "no two runs share a tick, and every tick is exact as a float" (runs: [Run; 4]) {
+  with_machine(ranch_file, telescope_tokens, false, () => {
+    var earlier = List<Int>()
+    for run in runs {
+      began = checkpoint().at
+      start([])
+      first = current_tick()
+      wait(Duration.from_seconds(run.seconds))
+      expect current_tick() == first + run.seconds
+
+      // There's room to count for ages below 2^53, and the runs wouldn't meet in ten days.
+      expect 0 <= first < 1 << 52 and earlier.all(other => (first - other).abs() > 1 << 20)
+      earlier.push(first)
+
+      if run.is_killed { kill() } else { send_sigterm() }
+      wait(Duration.from_seconds(run.downtime))
+      match run.date_change {
+        :unchanged => {}
+        :back_to_start => move_clock(Duration.from_ms(began - checkpoint().at))
+        :back_an_hour => move_clock(-1h)
+        :forward_an_hour => move_clock(1h)
+      }
+    }
   })
 }
