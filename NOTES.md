@@ -1,7 +1,7 @@
 # Notes
 
 ## Open questions
-- **Should ticks be unique across restarts?** They start again at 0. A position that's resent from an earlier run still counts if its tick happens to be one that the new connection has been sent, and can give a false all clear. Controllers are told to read the mount afresh. Starting at a random tick, as ids do, would close this, but would change what clients see.
+None.
 
 ## Rules that must always hold
 1. I never get the all clear while a telescope is in the roof's path.
@@ -10,6 +10,7 @@
 4. A reply to an earlier closing never clears the current one.
 5. My telescope is warned before any all clear, and if it has been in the way, the all clear waits until I say that it's parked.
 6. When I ask to close, I'm not left waiting: once a deadline has passed, I have the all clear or the list of what's in the way, and I'm told when that changes.
+7. A position from before a restart never helps to give me the all clear.
 
 ## Other rules
 - A disconnected controller blocks the all clear, and the operator can't override it. It has to come back, or its telescope has to be taken out of the ranch file.
@@ -24,6 +25,7 @@
 - A late `parked` still counts, and can turn `blocked` into `clear`.
 - A controller's new connection replaces its old one, and starts with no position.
 - A connection that's ending is reset without its `bye` if it has stopped reading and there's no room to write one.
+- A position from an earlier run gets `bye future-tick` if its tick is ahead of this run's, and otherwise leaves the telescope `stale`.
 - Of two positions with the same tick, the one that was sent last counts.
 - A line that's malformed or out of range ends the connection, so a garbled position leaves its telescope disconnected.
 - A controller that's silent for 60 seconds is dropped. An operator may stay silent.

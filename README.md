@@ -39,10 +39,12 @@ Each message is a line of words, and a client's may have up to 256 bytes. A clie
 
 | Line | Meaning |
 |-|-|
-| `tick N` | The broker's clock, each second. |
+| `tick N` | The broker's clock, which rises by one each second. |
 | `closing ID` | The roof is about to close. Stop any upward slew at once, since a tube that's still low can get the all clear without a reply. Don't raise a tube until you hear `reopened`, even if you lose the connection. |
 | `reopened ID` | That closing is over, and the roof is open. |
 | `bye REASON` | The connection is ending: `bad-line`, `bad-token`, `try-later`, `future-tick`, `wrong-mount`, `replaced`, `idle`, `full` or `shutdown`. |
+
+Each run's ticks and ids count up from random numbers below 2^52, so they can have 16 digits. They're never negative, and stay below 2^53 (9,007,199,254,740,992). Keep them in 64-bit integers or double-precision floats, and send them back as plain digits. After a restart the tick may be lower than before, so always use the last one received.
 
 ### A controller
 
@@ -113,7 +115,7 @@ These stop at the bytes that are handed to the network library, which is trusted
 - That each connection is woken to look when something changes, and that a lost or silent one is noticed.
 - Reading a sign-in or an operator's line, acting on `close`, `reopen` and `parked`, and the rest of what's written, such as the names and reasons in a list.
 - That a stalled client holds up nobody else, and that a replaced connection soon gives up its place.
-- That a reply from before a restart is refused, which relies on ids starting at a random 52-bit number.
+- That a reply or a position from before a restart doesn't count, which relies on ids and ticks starting at random 52-bit numbers. Two runs of a year each share a tick about once in 70 million times.
 - That no token is logged, or given away by a refusal.
 
 Most of these tests run the whole broker on a simulated network. src/night.tests plays generated nights, and checks what every client believes after each event. src/talk.tests holds the broker up at the worst moments. test/run.stet takes 1000 controllers through a closing on real sockets.

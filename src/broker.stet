@@ -3,7 +3,7 @@
 import ./mount { Pose }
 import ./ranch { Ranch }
 
-// The whole seconds since the broker started. Each is announced to the clients as it begins.
+// The broker's clock, in whole seconds. Each is announced to the clients as it begins.
 pub type Tick = Int where it >= 0
 
 // One connection of a telescope's controller.
@@ -51,7 +51,7 @@ pub type Fault = replaced | future_tick | wrong_mount
 
 pub type Broker {
   pub readonly ranch: Frozen<Ranch>,
-  pub readonly now: Tick = 0,
+  pub readonly now: Tick,
   statuses: List<Status>,  // in the order of the ranch's telescopes
   session_count: Int = 0,
   phase: Phase = :unknown,
@@ -186,11 +186,12 @@ spec fn Broker.is_reason(self, status: Status, reason: Reason) -> Bool {
   }
 }
 
-pub fn Broker.new(take ranch: Ranch, first_id: Int) -> Broker {
+pub fn Broker.new(take ranch: Ranch, first_id: Int, first_tick: Tick) -> Broker {
   claim result.phase is :unknown and result.statuses.all(status => status == Status {})
+  claim result.now == first_tick
 
   statuses = List.filled(ranch.telescopes.size, Status {})
-  Broker { ranch: Frozen.of(ranch), statuses, next_id: first_id }
+  Broker { ranch: Frozen.of(ranch), now: first_tick, statuses, next_id: first_id }
 }
 
 pub fn Broker.advance(edit self, now: Tick) {

@@ -15,7 +15,8 @@ fn two_rods() -> Broker {
 
   Broker(
     Ranch { latitude: 0.0, roof_path_mm: 2000, max_position_age_seconds: max_age, telescopes },
-    7,
+    first_id: 7,
+    first_tick: 0,
   )
 }
 

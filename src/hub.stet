@@ -6,22 +6,29 @@ import ./mount { Pose }
 import ./ranch { Ranch }
 
 pub shared port Hub = SharedState<State>
-pub type State { broker: Broker, started: MonotonicTime }
+pub type State { broker: Broker, started: MonotonicTime, first_tick: Tick }
 
 pub const controller_news = tasks.Notify.new()
 pub const operator_news = tasks.Notify.new()
 
 pub fn new(take ranch: Ranch) -> SharedState<State> {
-  // Ids count up from a random number, so that a reply from before a restart matches no closing.
-  // They stay exact in a client that keeps its numbers as floats.
+  first_tick = random_start()
+  broker = Broker(ranch, first_id: random_start(), first_tick)
+  shared_state.new(State { broker, started: Clock.monotonic(), first_tick })
+}
+
+// Ids and ticks count up from random numbers, so that a reply or a position from before a restart
+// matches nothing in this run. The date wouldn't do, since it can be set back. With 52 bits, they
+// stay exact in a client that keeps its numbers as floats.
+fn random_start() -> Int {
   random = Random.bytes(8).be64(0) else panic("there are 8 bytes")
-  shared_state.new(State { broker: Broker(ranch, Int(random >> 12)), started: Clock.monotonic() })
+  Int(random >> 12)
 }
 
 // Brings the broker up to the present first, so that no rule relies on `keep_time` being punctual.
 fn change<R: Owned, E>(f: pure fn(edit Broker, edit Tx) -> R fails E) -> R fails E {
   shared_state.change(Hub, (state, tx) => {
-    now = Tick((Clock.monotonic() - state.started).seconds())
+    now = Tick(state.first_tick + (Clock.monotonic() - state.started).seconds())
     if now > state.broker.now {
       state.broker.advance(now)
       wake_everyone(edit tx)
@@ -46,9 +53,9 @@ pub fn peek<R: Owned>(f: pure fn(Broker) -> R) -> R {
 
 // Starts each tick on time, even if no client is saying anything.
 pub fn keep_time() {
-  started = shared_state.read(Hub, state => state.started)
+  (started, first_tick) = shared_state.read(Hub, state => (state.started, state.first_tick))
   loop {
-    next_tick = started + Duration.from_seconds(read_now(broker => broker.now) + 1)
+    next_tick = started + Duration.from_seconds(read_now(broker => broker.now) + 1 - first_tick)
     if tasks.sleep(next_tick - Clock.monotonic()) is not :woke { return }
   }
 }

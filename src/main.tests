@@ -119,16 +119,22 @@ test "a position that was overtaken by a newer one can't clear a raised tube" {
 test "a position that was held over a restart isn't taken for a recent one" {
   with_everyone(() => {
     wait(1s)
-    held = "position {current_tick()} {ann_down}\n"
+    held = current_tick()
     kill()
     for name in ["ann", "desk"] { close(name) }
     wait(10m)
     start([])
     wait(3s)
     _ = sign_in("ann")
-    _ = send("ann", held)
+    (answer, reason) = if held > current_tick() {
+      ("bye future-tick\n", "disconnected")
+    } else {
+      ("", "stale")
+    }
+
+    expect send("ann", "position {held} {ann_down}\n") == answer
     _ = sign_in_operator()
-    expect send("desk", "status\n") == "status ann:stale bob:disconnected\n"
+    expect send("desk", "status\n") == "status ann:{reason} bob:disconnected\n"
   })
 }
 
