@@ -128,8 +128,15 @@ pub fn controller_news(shown: ControllerView?, view: ControllerView) -> Text {
 }
 
 // Returns the lines that bring an operator up to date, given what it was last shown. The tick comes
-// last, so that it vouches for the verdict before it.
-pub fn operator_news(ranch: Ranch, shown: OperatorView?, view: OperatorView) -> Text {
+// last, so that it vouches for the verdict before it. An operator that has just asked to close is
+// told the phase and the verdict again, so a request that joins a closing is answered as a new one
+// is.
+pub fn operator_news(
+  ranch: Ranch,
+  shown: OperatorView?,
+  view: OperatorView,
+  has_asked: Bool,
+) -> Text {
   // `clear` is only written for an all clear, and names the closing that it's for.
   claim every line in lines_with("clear", result) {
     view.verdict is some(:all_clear)
@@ -138,7 +145,7 @@ pub fn operator_news(ranch: Ranch, shown: OperatorView?, view: OperatorView) -> 
   }
 
   // An all clear also ends with its closing, so the operator hears of that before anything else.
-  claim if shown?.phase != view.phase {
+  claim if has_asked or shown?.phase != view.phase {
     match view.phase {
       :unknown => true
       :closing(closing) => result.starts_with("closing {closing.id}\n")
@@ -149,14 +156,14 @@ pub fn operator_news(ranch: Ranch, shown: OperatorView?, view: OperatorView) -> 
   // A verdict that's new to the operator is never left out, and no tick comes before it.
   claim if view.phase is :closing(closing) and view.verdict is some(verdict) {
     start = if verdict is :all_clear { "clear {closing.id}\n" } else { "blocked {closing.id}" }
-    if shown?.phase != view.phase {
+    if has_asked or shown?.phase != view.phase {
       result.bytes.starts_with("closing {closing.id}\n".bytes + start.bytes)
     } else {
       shown?.verdict == verdict or result.starts_with(start)
     }
   }
 
-  is_new_phase = shown?.phase != view.phase
+  is_new_phase = has_asked or shown?.phase != view.phase
   var news = if is_new_phase { phase_line(view.phase) } else { "" }
   spec phase = news.bytes
   if view.phase is :closing(closing) and view.verdict is some(verdict) {

@@ -150,15 +150,14 @@ fn serve_operator(edit connection: Connection, ranch: Ranch) -> Literal {
 
   // No change of verdict is lost: the operator is only taken to know what was last sent, and the
   // latest view's news is on its way before this task waits for more.
-  claim before protocol.operator_news(_, known, _) {
-    known?.phase is not some(:closing(_))
-      or last protocol.operator_news(_, _, sent) returned _ and known == sent
+  claim before protocol.operator_news(_, known, _, _) {
+    known is none or last protocol.operator_news(_, _, sent, _) returned _ and known == sent
   }
 
   claim before Connection.read_line_or(_, _, _, _) {
     is_flushed()
       and last Broker.operator_view(_) returned latest
-      and last protocol.operator_news(_, _, told) returned news
+      and last protocol.operator_news(_, _, told, _) returned news
       and last Connection.send(_, bytes) returned _
       and told == latest
       and bytes == news.bytes
@@ -166,13 +165,14 @@ fn serve_operator(edit connection: Connection, ranch: Ranch) -> Literal {
 
   connection.idle_timeout = forever  // An operator may only listen.
   connection.send(protocol.welcome_line("operator"))
-  var shown: OperatorView? = none
+  var shown: OperatorView? = none, has_asked = false
   loop {
     connection.flush()  // Earlier replies go first, so that a verdict doesn't grow old behind them.
     view = hub.read_now(broker => broker.operator_view())
-    connection.send(protocol.operator_news(ranch, shown, view))
+    connection.send(protocol.operator_news(ranch, shown, view, has_asked))
     connection.flush()
     shown = view
+    has_asked = false
 
     connection.mark_idle()
     line = connection.read_line_or(
@@ -187,9 +187,7 @@ fn serve_operator(edit connection: Connection, ranch: Ranch) -> Literal {
       }
       :close => {
         hub.close()
-
-        // A request that joins a closing is answered as a new one is.
-        shown = OperatorView { ..view, phase: :unknown }
+        has_asked = true
       }
       :reopen(id) => if not hub.reopen(id) {
         connection.send(protocol.answer_line(id, :not_current))
