@@ -65,6 +65,13 @@ pub fn sign_in_operator(connection: Str = "desk") -> Text {
   send(connection, "operator desk-token-0123456789\n")
 }
 
+// Expects a welcome and a hold, and nothing else. Returns the hold's id.
+pub fn expect_hold(name: Str, greeting: Str) -> Text {
+  id = greeting.trim_prefix("welcome {name}\nhold ").trim()
+  expect greeting == "welcome {name}\nhold {id}\n" and id.parse_digits(10) is not none
+  id
+}
+
 pub fn with_everyone(scenario: fn()) {
   with_server(() => {
     for name in ["ann", "bob"] { _ = sign_in(name) }
@@ -79,9 +86,12 @@ pub fn request_closing() -> Text {
   reply.trim().strip_prefix("closing ") else panic("no closing in {reply}")
 }
 
-pub fn wait_for_tick(connection: Str, tick: Int) {
+// Returns what else the connection heard meanwhile.
+pub fn wait_for_tick(connection: Str, tick: Int) -> Text {
   line = "tick {tick}\n"
-  expect write_bytes_until(connection, "", 2s, reply => reply.contains(line)).contains(line)
+  heard = write_bytes_until(connection, "", 2s, reply => reply.contains(line))
+  expect heard.contains(line)
+  without_ticks(heard.bytes().utf8_lossy())
 }
 
 // Both telescopes publish these poses in each of the next few ticks. Returns what the operator
@@ -89,7 +99,7 @@ pub fn wait_for_tick(connection: Str, tick: Int) {
 pub fn hold_poses(ticks: Int, ann: Str, bob: Str) -> Text {
   for _ in 0..ticks {
     tick = current_tick() + 1
-    wait_for_tick("ann", tick)
+    _ = wait_for_tick("ann", tick)
     _ = send("ann", "position {tick} {ann}\n")
     _ = send("bob", "position {tick} {bob}\n")
   }

@@ -1,8 +1,9 @@
 // These tests restart the whole broker, and check what one run makes of another's.
 import server/scenarios { checkpoint, close, kill, move_clock, send_sigterm, start, wait }
 import ./clients {
-  current_tick, publish, ranch_file, receive, request_closing, send, sign_in, sign_in_operator,
-  telescope_tokens, wait_for_tick, with_machine,
+  current_tick, exchange, expect_hold, hold_poses, publish, ranch_file, receive, request_closing,
+  send, sign_in, sign_in_operator, telescope_tokens, wait_for_tick, with_everyone, with_machine,
+  with_server,
 }
 
 with scenarios
@@ -26,7 +27,7 @@ test "a position from before a restart never gives the all clear" {
     seventh = current_tick() + 6
     _ = sign_in("ann")
     wait(5s)
-    wait_for_tick("ann", seventh)
+    _ = wait_for_tick("ann", seventh)
     position = "position {seventh} {ann_low}\n"
     expect send("ann", position) == ""
     kill()
@@ -39,7 +40,7 @@ test "a position from before a restart never gives the all clear" {
     _ = sign_in_operator()
     id = request_closing()
     for tick in first + 1..=first + 15 {
-      wait_for_tick("bob", tick)
+      _ = wait_for_tick("bob", tick)
       _ = send("bob", "position {tick} {bob_low}\n")
       expect_resend_refused(position, id)
     }
@@ -81,5 +82,66 @@ test "no two runs share a tick, and every tick is exact as a float" (runs: [Run;
         :forward_an_hour => move_clock(1h)
       }
     }
+  })
+}
+
+test "after a restart everyone is told that the roof may be shut, until an operator reopens it" {
+  with_everyone(() => {
+    earlier = request_closing()
+    kill()
+    for name in ["ann", "bob", "desk"] { close(name) }
+    start([])
+
+    tick = "tick {current_tick()}\n"
+    greeting = exchange("ann", "telescope ann-token-0123456789\n")
+    hold = expect_hold("ann", greeting.trim_suffix(tick))
+    expect greeting.ends_with(tick) and hold != earlier
+    expect exchange("desk", "operator desk-token-0123456789\n")
+      == "welcome operator\nhold {hold}\n{tick}"
+
+    expect send("desk", "reopen {earlier}\n") == "refused {earlier} not-current\n"
+    expect receive("ann") == ""
+    expect send("desk", "reopen {hold}\n") == "reopened {hold}\n"
+    expect receive("ann") == "reopened {hold}\n"
+    expect send("desk", "reopen {hold}\n") == "refused {hold} not-current\n"
+    expect exchange("bob", "telescope bob-token-0123456789\n")
+      == "welcome bob\nreopened {hold}\n{tick}"
+  })
+}
+
+test "a hold asks nobody to park and has no verdict, and a closing replaces it" {
+  with_server(() => {
+    first = current_tick()
+    hold = expect_hold("ann", sign_in("ann"))
+    _ = sign_in_operator()
+    asked = first + 50
+    for tick in first + 1..=asked {
+      expect wait_for_tick("ann", tick) == ""
+      expect send("ann", "position {tick} altaz 75 5\n") == ""
+    }
+
+    expect receive("desk") == ""
+    expect send("desk", "status\n") == "status ann:in-path bob:disconnected\n"
+    expect send("ann", "parked {hold}\n") == "refused {hold} not-current\n"
+
+    id = request_closing()
+    expect id != hold
+    expect receive("ann") == "closing {id}\npark {id} {asked + 21}\n"
+    expect send("desk", "reopen {hold}\n") == "refused {hold} not-current\n"
+    expect exchange("bob", "telescope bob-token-0123456789\n")
+      == "welcome bob\nclosing {id}\npark {id} {asked + 46}\ntick {asked}\n"
+  })
+}
+
+test "a hold gives no all clear, even if every telescope is low and says that it has parked" {
+  with_server(() => {
+    hold = expect_hold("operator", sign_in_operator())
+    for name in ["ann", "bob"] { expect expect_hold(name, sign_in(name)) == hold }
+    expect hold_poses(2, ann_low, bob_low) == ""
+    for name in ["ann", "bob"] {
+      expect send(name, "parked {hold}\n") == "refused {hold} not-current\n"
+    }
+
+    expect send("desk", "status\n") == "status\n"
   })
 }
