@@ -10,7 +10,7 @@ import tasks
 import server/config
 import server/listener
 import ./access { Access }
-import ./broker { Broker }
+import ./broker { Broker, Phase }
 import ./hub { Hub }
 import ./protocol
 import ./ranch { Ranch }
@@ -32,6 +32,19 @@ claim before listener.Connection.send(_, bytes) inside talk.handle_connection {
       and view.phase is :closing(closing)
       and line == "clear {closing.id}".bytes
   }
+}
+
+// Likewise, nobody is told `reopened` unless that's the phase that the broker last gave. Only
+// `Broker.reopen` leads to that phase.
+claim before listener.Connection.send(_, bytes) inside talk.handle_connection {
+  every line in protocol.lines_with("reopened", bytes) {
+    (last Broker.controller_view(_, _) returned some(view) and is_reopening(line, view.phase))
+      or (last Broker.operator_view(_) returned view and is_reopening(line, view.phase))
+  }
+}
+
+spec fn is_reopening(line: [u8], phase: Phase) -> Bool {
+  phase is :reopened(id) and line == "reopened {id}".bytes
 }
 
 // There's no other way to write to a client. Reading flushes what `send` has held back.
@@ -60,7 +73,12 @@ claim before Broker.connect(_, telescope) inside talk.handle_connection {
 }
 
 claim before Broker.close(_) inside talk.handle_connection { is_operator() }
-claim before Broker.reopen(_, _) inside talk.handle_connection { is_operator() }
+
+claim before Broker.reopen(_, id) inside talk.handle_connection {
+  is_operator()
+    and last listener.Connection.read_line_or(_, _, _, _) returned some(line)
+    and protocol.parse_operator_command(line) == :reopen(id)
+}
 
 spec fn is_signed_in_as(telescope: Int) -> Bool {
   last Access.role(_, _, _, _) returned :controller(own) and own == telescope

@@ -69,6 +69,13 @@ fn parse_pose(words: [Str]) -> Pose? {
 }
 
 pub fn parse_operator_command(line: [u8]) -> OperatorCommand? {
+  claim if result is some(:reopen(id)) {
+    line.utf8() is some(text)
+      and text.words().list() is [verb, number]
+      and verb == "reopen"
+      and number.parse_digits(10) == id
+  }
+
   match (try line.utf8()).words().list() {
     ["status"] => :status
     ["close"] => :close
@@ -83,9 +90,16 @@ pub spec fn lines_with(word: [u8], text: [u8]) -> [[u8]] {
   text.parts('\n').filter(line => line.starts_with(word))
 }
 
-// Nothing in `text` can be taken for an all clear or a tick.
+// Nothing in `text` can be taken for an all clear, a tick or leave to raise a tube.
 pub spec fn is_reply(text: [u8]) -> Bool {
-  lines_with("clear", text) == [] and lines_with("tick", text) == []
+  lines_with("clear", text) == []
+    and lines_with("tick", text) == []
+    and lines_with("reopened", text) == []
+}
+
+// `text` begins by saying whether a tube may be raised.
+pub spec fn tells_of_roof(text: [u8]) -> Bool {
+  text.starts_with("hold ") or text.starts_with("closing ") or text.starts_with("reopened ")
 }
 
 // Returns the lines that bring a controller up to date, given what it was last shown. The tick
@@ -95,6 +109,9 @@ pub fn controller_news(shown: ControllerView?, view: ControllerView) -> Text {
   claim if view.phase is :closing(closing) and shown?.phase != view.phase {
     result.starts_with("closing {closing.id}\n")
   }
+
+  // Whatever the phase, it's never left to guess.
+  claim if shown?.phase != view.phase { tells_of_roof(result) }
 
   // It's given its deadline, unless it has been shown that already.
   claim if view.phase is :closing(closing) and view.park_by is some(deadline) {
@@ -144,6 +161,10 @@ pub fn operator_news(
       and line == "clear {closing.id}".bytes
   }
 
+  claim every line in lines_with("reopened", result) {
+    view.phase is :reopened(id) and line == "reopened {id}".bytes
+  }
+
   // An all clear also ends with its closing, so the operator hears of that before anything else.
   claim if has_asked or shown?.phase != view.phase {
     match view.phase {
@@ -174,7 +195,9 @@ pub fn operator_news(
 
   spec told = news.bytes[phase.size..]
   if shown?.now != view.now { news.add("tick {view.now}\n") }
-  proof three_lines("clear", phase, told, news.bytes[phase.size + told.size..])
+  spec tick = news.bytes[phase.size + told.size..]
+  proof three_lines("clear", phase, told, tick)
+  proof three_lines("reopened", phase, told, tick)
   news
 }
 

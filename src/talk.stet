@@ -78,6 +78,11 @@ fn serve_controller(edit connection: Connection, ranch: Ranch, link: Link) -> Li
     }
   }
 
+  // No tick comes before the controller has been told whether it may raise its tube.
+  claim before Connection.send(_, bytes) {
+    protocol.lines_with("tick", bytes) == [] or protocol.tells_of_roof(bytes) or was_told_of_roof()
+  }
+
   // A controller that owes a reply has been asked for it, and not just before its last `accepted`.
   claim before Connection.read_line_or(_, _, _, _) {
     last Broker.controller_view(_, _) returned some(view)
@@ -97,6 +102,7 @@ fn serve_controller(edit connection: Connection, ranch: Ranch, link: Link) -> Li
   connection.send(protocol.welcome_line(ranch.telescopes[link.session.telescope].name))
   var shown: ControllerView? = none
   loop {
+    invariant shown is none or was_told_of_roof()
     invariant if shown is some(known) and known.phase is :closing(closing) {
       was_warned(closing.id) and if known.park_by is not none { is_asked(closing.id) }
     }
@@ -124,6 +130,10 @@ fn serve_controller(edit connection: Connection, ranch: Ranch, link: Link) -> Li
       }
     }
   }
+}
+
+spec fn was_told_of_roof() -> Bool {
+  any Connection.send(_, bytes) returned _ { protocol.tells_of_roof(bytes) }
 }
 
 spec fn is_warning(bytes: [u8], id: Int) -> Bool { bytes.starts_with("closing {id}\n") }

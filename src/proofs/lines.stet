@@ -32,6 +32,8 @@ proof fn three_lines(word: [u8], a: [u8], b: [u8], c: [u8]) {
 
 proof fn one_reply(line: [u8]) {
   require is_one_line(line)
-  require not line.starts_with("clear"), not line.starts_with("tick")
+  require not line.starts_with("clear"),
+    not line.starts_with("tick"),
+    not line.starts_with("reopened")
   claim is_reply(line)
 }
