@@ -11,6 +11,8 @@ None.
 5. My telescope is warned before any all clear, and if it has been in the way, the all clear waits until I say that it's parked.
 6. When I ask to close, I'm not left waiting: once a deadline has passed, I have the all clear or the list of what's in the way, and I'm told when that changes.
 7. A position from before a restart never helps to give me the all clear.
+8. Before its first tick, my controller is always told `hold`, `closing` or `reopened`, and it's only told `reopened` once an operator has said so in this run.
+9. A hold never gives an all clear.
 
 ## Other rules
 - A disconnected controller blocks the all clear, and the operator can't override it. It has to come back, or its telescope has to be taken out of the ranch file.
@@ -31,6 +33,6 @@ None.
 - A controller that's silent for 60 seconds is dropped. An operator may stay silent.
 - A closing carries on if its operator disconnects.
 - A client that reads slowly first gets what the network has held for it. If that filled up, it misses the ticks and verdicts in between, and is then told how things stand.
-- After a restart, nobody is sent `reopened` until an operator has asked for a closing and ended it, since the roof may be shut.
+- The hold doesn't come back when the closing that replaced it is called off. That `reopen` frees the tubes, as any other does.
 - The error for a bad token gives its variable and its place in the list, and neither the token nor its name.
 - The broker exits with 2 if the ranch file is invalid, if it and TELESCOPE_TOKENS name different telescopes, if a telescope shares a token with an operator, or if it hasn't room for a connection from each telescope and each operator.

@@ -35,13 +35,14 @@ Each telescope in the ranch file needs a token. Make them random, as above, sinc
 
 ## The protocol
 
-Each message is a line of words, and a client's may have up to 256 bytes. A client first sends `telescope TOKEN` or `operator TOKEN`, and gets `welcome NAME` or `welcome operator`. Then every client gets these, starting with how things stand:
+Each message is a line of words, and a client's may have up to 256 bytes. A client first sends `telescope TOKEN` or `operator TOKEN`, and gets `welcome NAME` or `welcome operator`. Then every client gets these, starting with `hold`, `closing` or `reopened` to say how things stand:
 
 | Line | Meaning |
 |-|-|
 | `tick N` | The broker's clock, which rises by one each second. |
+| `hold ID` | The broker has started, and the roof may be shut. Don't raise a tube until you hear `reopened`, even if you lose the connection. One that's already up needn't park. |
 | `closing ID` | The roof is about to close. Stop any upward slew at once, since a tube that's still low can get the all clear without a reply. Don't raise a tube until you hear `reopened`, even if you lose the connection. |
-| `reopened ID` | That closing is over, and the roof is open. |
+| `reopened ID` | That closing or hold is over, and the roof is open. It frees you whichever id you last heard. |
 | `bye REASON` | The connection is ending: `bad-line`, `bad-token`, `try-later`, `future-tick`, `wrong-mount`, `replaced`, `idle`, `full` or `shutdown`. |
 
 Each run's ticks and ids count up from random numbers below 2^52, so they can have 16 digits. They're never negative, and stay below 2^53 (9,007,199,254,740,992). Keep them in 64-bit integers or double-precision floats, and send them back as plain digits. After a restart the tick may be lower than before, so always use the last one received.
@@ -67,7 +68,9 @@ If the telescope may be in the way at any time during a closing, its controller 
 |-|-|
 | `status` | `status NAME:REASON …`, which lists the obstructions now. An empty list isn't an all clear. |
 | `close` | `closing ID`, and later a verdict. |
-| `reopen ID` | `reopened ID`, or `refused ID not-current`. Send it once the roof is fully open, or to call a closing off. |
+| `reopen ID` | `reopened ID`, or `refused ID not-current`. It ends a closing or the hold. Send it once the roof is fully open, or to call a closing off while the roof is open. |
+
+Every run begins with a hold, which lasts until an operator sends `reopen` with its id, or `close`. It isn't a closing: there's no `park` and no verdict, `status` answers as it does between closings, and `parked` gets `not-current`. `close` replaces it with an ordinary closing, with a new id and full deadlines.
 
 The verdict is `clear ID` as soon as nothing is in the way, or `blocked ID NAME:REASON …` as soon as any obstruction is past its deadline. From then until `reopen`, every operator gets a new verdict when it changes.
 
@@ -90,12 +93,13 @@ Of the rules in src/broker.stet, for any order of events:
 - The verdict is the all clear exactly when a closing is under way and every telescope is connected, has an up-to-date position that's dated after the request and is below the path, and owes no reply.
 - A telescope that's disconnected, stale or in the path at any point in a closing owes a reply, and its controller is due a deadline. No other telescope does. Only its own reply, or the end of the closing, settles that.
 - A position is taken exactly when it comes from the telescope's current connection, is for its kind of mount, and is dated neither in the future, nor before the sign-in or another position. One that's dated too early leaves its telescope with no position.
-- A reply is accepted exactly when it names the current closing, and comes from the telescope's current connection while it's known to be low enough. Any other changes nothing. No closing's id is used twice in one run.
+- A reply is accepted exactly when it names the current closing, and comes from the telescope's current connection while it's known to be low enough. Any other changes nothing.
+- A run begins with a hold, which has no verdict. Only a `close`, or a `reopen` with its id, ends it, and it never comes back. No id is used twice in one run.
 - Once any obstruction is past its deadline, the verdict is a list of all the obstructing telescopes and no others, each with a reason that's true of it. There's no list before that, unless it withdraws an all clear. A closing's deadlines never move.
 
 Of what clients send:
 
-- Signing in takes a token that the library finds valid in that role's list. A controller only speaks for its token's telescope, and only an operator starts or ends a closing.
+- Signing in takes a token that the library finds valid in that role's list. A controller only speaks for its token's telescope, and only an operator starts or ends a closing, or ends the hold. Nothing is reopened except by an operator's line that says `reopen` with that id.
 - A controller's line is understood exactly when it has one of the forms above, with its numbers in range. A position or a reply reaches the rules with the tick, angles, side or id that the line gave, and no position that's read is skipped.
 - When a controller's connection is ended by a `bye` or by a failed read or write, the rules are told that it has gone.
 
@@ -103,6 +107,7 @@ Of what clients are sent:
 
 - On any connection, a line that begins with `clear` is the all clear that the rules last gave it, with that closing's id. An operator's earlier output is flushed before that verdict is read, and its connection isn't used again until the verdict is sent.
 - Each time that an operator's connection looks at the rules, a verdict that has changed is sent and flushed, ahead of the tick. So is the `reopened` or the new `closing` that ends one.
+- A controller is sent `hold`, `closing` or `reopened` before its first tick. On any connection, a line that begins with `reopened` has the id of a closing or hold that the rules say was reopened.
 - A controller is sent `closing ID` before any tick that it's sent during that closing. So a position that's dated after the request shows that the warning was heard, if its tick came from that connection.
 - Each time that a controller's connection looks at the rules and finds that it owes a reply, it's sent `park` for that closing, unless it has been since its last `accepted`.
 
@@ -113,7 +118,7 @@ These stop at the bytes that are handed to the network library, which is trusted
 - How high a mount reaches, against a model that turns it in three dimensions. The proofs take that height as given.
 - Keeping time: that the rules are brought up to the present before a client is answered, even if the clock's task is late or the date changes.
 - That each connection is woken to look when something changes, and that a lost or silent one is noticed.
-- Reading a sign-in or an operator's line, acting on `close`, `reopen` and `parked`, and the rest of what's written, such as the names and reasons in a list.
+- Reading a sign-in or an operator's line, acting on `close`, `reopen` and `parked`, and the rest of what's written, such as the names and reasons in a list, and that `hold` is sent just once, with its id.
 - That a stalled client holds up nobody else, and that a replaced connection soon gives up its place.
 - That a reply or a position from before a restart doesn't count, which relies on ids and ticks starting at random 52-bit numbers. Two runs of a year each share a tick about once in 70 million times.
 - That no token is logged, or given away by a refusal.

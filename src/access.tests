@@ -1,7 +1,7 @@
 // These tests start the real main with different lists of tokens.
 import json
 import server/scenarios { checkpoint, start }
-import ./clients { ranch_file, send, telescope_tokens, with_machine }
+import ./clients { expect_hold, ranch_file, send, telescope_tokens, with_machine }
 
 with scenarios
 
@@ -24,7 +24,7 @@ fn expect_no_start(holder: Holder, list: Str, secrets: [Str]) {
 fn expect_sign_in(holder: Holder, list: Str, token: Str) {
   with_machine(ranch_file, telescope_tokens, false, () => {
     start(["{holder.variable}={list}"])
-    expect send("client", "{holder.role} {token}\n") == "welcome {holder.welcome}\n"
+    _ = expect_hold(holder.welcome, send("client", "{holder.role} {token}\n"))
   })
 }
 

@@ -24,8 +24,9 @@ type Status {
 // A closing lasts from the operator's request until the operator says that the roof is open again.
 pub data Closing { id: Int, began: Tick }
 
-// The operator's last word on the roof. After a restart there's none, and the roof may be shut.
-pub type Phase = unknown | closing(Closing) | reopened(id: Int)
+// The operator's last word on the roof. After a restart there's none, and the roof may be shut, so
+// every run begins with a hold.
+pub type Phase = hold(id: Int) | closing(Closing) | reopened(id: Int)
 
 // Why the roof can't close over a telescope.
 pub type Reason =
@@ -54,7 +55,7 @@ pub type Broker {
   pub readonly now: Tick,
   statuses: List<Status>,  // in the order of the ranch's telescopes
   session_count: Int = 0,
-  phase: Phase = :unknown,
+  phase: Phase,
   had_verdict: Bool = false,  // This closing had a verdict before the latest change.
   next_id: Int,
 }
@@ -132,6 +133,7 @@ pub type Broker {
   }
 
   // With `close`'s claim, these say that no id is used twice.
+  claim if @phase is :hold(id) { id < @next_id }
   claim if @phase is :closing(closing) { closing.id < @next_id }
   claim every pub method { @next_id >= old @next_id }
   claim every pub method except [close, reopen] { @phase == old @phase }
@@ -187,11 +189,17 @@ spec fn Broker.is_reason(self, status: Status, reason: Reason) -> Bool {
 }
 
 pub fn Broker.new(take ranch: Ranch, first_id: Int, first_tick: Tick) -> Broker {
-  claim result.phase is :unknown and result.statuses.all(status => status == Status {})
+  claim result.phase == :hold(first_id) and result.statuses.all(status => status == Status {})
   claim result.now == first_tick
 
   statuses = List.filled(ranch.telescopes.size, Status {})
-  Broker { ranch: Frozen.of(ranch), now: first_tick, statuses, next_id: first_id }
+  Broker {
+    ranch: Frozen.of(ranch),
+    now: first_tick,
+    statuses,
+    phase: :hold(first_id),
+    next_id: first_id + 1,
+  }
 }
 
 pub fn Broker.advance(edit self, now: Tick) {
@@ -281,7 +289,8 @@ fn Broker.update(edit self, telescope: Size, session_number: Int?, reading: Read
   if @phase is :closing(_) { status.demand_clearance(@ranch, @now) }
 }
 
-// A second request joins the closing that's under way, so that repeats can't put off a deadline.
+// A closing replaces the hold. A second request joins the closing that's under way, so that repeats
+// can't put off a deadline.
 pub fn Broker.close(edit self) {
   claim old @phase is :closing(_) or @phase == :closing(Closing { id: old @next_id, began: @now })
 
@@ -291,12 +300,12 @@ pub fn Broker.close(edit self) {
   demand_clearances(edit @statuses, @ranch, @now)
 }
 
-// Returns false if `id` isn't the closing that's under way.
+// Returns false if `id` isn't the closing or the hold that's under way.
 pub fn Broker.reopen(edit self, id: Int) -> Bool {
-  claim result == (old @phase is :closing(closing) and closing.id == id)
+  claim result == (old @phase == :hold(id) or old @phase is :closing(closing) and closing.id == id)
   claim if result { @phase == :reopened(id) } else { identical(self, old self) }
 
-  if not @is_closing(id) { return false }
+  if @phase != :hold(id) and not @is_closing(id) { return false }
   @phase = :reopened(id)
   @had_verdict = false
   for edit status in @statuses { status.owes_clearance = false }
@@ -435,6 +444,9 @@ pub fn Broker.operator_view(self) -> OperatorView {
   claim if result.verdict is some(:all_clear) {
     every i in 0..@ranch.telescopes.size { is_known_low(@statuses[i], @ranch, @now) }
   }
+
+  // A hold only keeps tubes from rising. It asks nobody to park, so it can vouch for nothing.
+  claim if result.phase is :hold(_) { result.verdict is none }
 
   claim result.now == @now and result.phase == @phase and result.verdict == @verdict()
 

@@ -15,7 +15,7 @@ fn two_rods() -> Broker {
 
   Broker(
     Ranch { latitude: 0.0, roof_path_mm: 2000, max_position_age_seconds: max_age, telescopes },
-    first_id: 7,
+    first_id: 6,
     first_tick: 0,
   )
 }
@@ -67,6 +67,7 @@ data Request { id: Int, second: Int, event: Int, is_answered: Bool = false }
 data Trial {
   broker: Broker = two_rods(),
   seen: [Seen; 2] = [Seen {}, Seen {}],
+  is_held: Bool = true,
   request: Request? = none,
   request_count: Int = 0,
   second: Int = 0,
@@ -108,12 +109,17 @@ fn Trial.run(edit self, step: Step) {
     }
     :ask => {
       @broker.close()
+      @is_held = false
       if @request is none {
         @request = Request { id: 7 + @request_count, second: @second, event: @event }
         @request_count += 1
       }
     }
-    :open_roof => expect @broker.reopen(6 + @request_count) == (@request.take() is not none)
+    :open_roof => {
+      expect not @broker.reopen(5 + @request_count)
+      expect @broker.reopen(6 + @request_count) == (@request.take() is not none or @is_held)
+      @is_held = false
+    }
   }
 
   for edit seen in @seen {
@@ -127,7 +133,8 @@ fn Trial.run(edit self, step: Step) {
 fn Trial.compare(edit self) {
   view = @broker.operator_view()
   edit request = @request else {
-    expect view.verdict is none and view.phase is not :closing(_)
+    expect view.verdict is none
+    expect view.phase == if @is_held { :hold(6) } else { :reopened(6 + @request_count) }
     return
   }
 

@@ -67,7 +67,8 @@ claim before Broker.confirm(_, session, id) inside talk.handle_connection {
   is_signed_in_as(session.telescope) and has_just_said(:parked(id))
 }
 
-// Nobody else can take a telescope's place, and only an operator starts or ends a closing.
+// Nobody else can take a telescope's place, and only an operator starts or ends a closing, or
+// ends the hold.
 claim before Broker.connect(_, telescope) inside talk.handle_connection {
   is_signed_in_as(telescope)
 }

@@ -4,9 +4,9 @@ import server/scenarios {
   checkpoint, close, kill, move_clock, run_command, send_sigterm, start, wait,
 }
 import ./clients {
-  ann_down, ann_up, bob_down, bob_up, current_tick, exchange, expect_goodbye, hold_poses, publish,
-  ranch_file, receive, request_closing, send, sign_in, sign_in_operator, telescope_tokens,
-  with_all_clear, with_everyone, with_machine, with_server,
+  ann_down, ann_up, bob_down, bob_up, current_tick, exchange, expect_goodbye, expect_hold,
+  hold_poses, publish, ranch_file, receive, request_closing, send, sign_in, sign_in_operator,
+  telescope_tokens, with_all_clear, with_everyone, with_machine, with_server,
 }
 
 with scenarios
@@ -29,9 +29,9 @@ fn expect_refusal(line: Str, reason: Str) {
 
 test "the operator sees which controllers are connected" {
   with_server(() => {
-    expect sign_in_operator() == "welcome operator\n"
+    _ = expect_hold("operator", sign_in_operator())
     expect send("desk", "status\n") == "status ann:disconnected bob:disconnected\n"
-    expect sign_in("bob") == "welcome bob\n"
+    _ = expect_hold("bob", sign_in("bob"))
     expect send("desk", "status\n") == "status ann:disconnected bob:stale\n"
     close("bob")
     expect send("desk", "status\n") == "status ann:disconnected bob:disconnected\n"
@@ -41,9 +41,11 @@ test "the operator sees which controllers are connected" {
 test "every client gets a tick each second" {
   with_server(() => {
     first = current_tick()
-    expect exchange("ann", "telescope ann-token-0123456789\n") == "welcome ann\ntick {first}\n"
+    hold = expect_hold("bob", sign_in("bob"))
+    expect exchange("ann", "telescope ann-token-0123456789\n")
+      == "welcome ann\nhold {hold}\ntick {first}\n"
     expect exchange("desk", "operator desk-token-0123456789\n")
-      == "welcome operator\ntick {first}\n"
+      == "welcome operator\nhold {hold}\ntick {first}\n"
     wait(2s)
     for name in ["ann", "desk"] {
       expect exchange(name, "") == "tick {first + 1}\ntick {first + 2}\n"
@@ -208,7 +210,7 @@ test "a reply to an earlier closing is refused, even after a restart" {
       kill()
       start([])
       for name in ["ann", "desk"] { close(name) }
-      expect sign_in("ann") == "welcome ann\n"
+      _ = expect_hold("ann", sign_in("ann"))
       _ = sign_in_operator()
     } else {
       expect send("desk", "reopen {earlier}\n") == "reopened {earlier}\n"
@@ -228,13 +230,13 @@ test "each run's ids and ticks start far from the others', and stay exact as flo
   with_server(() => {
     var numbers = List<Int>()
     for _ in 0..8 {
-      _ = sign_in_operator()
-      id = request_closing().to_int() else panic("an id is a number")
-      for number in [id, current_tick()] {
+      ids = [expect_hold("operator", sign_in_operator()), request_closing()]
+      fresh = ids.map(id => id.to_int() else panic("an id is a number")) + [current_tick()]
+      for number in fresh {
         expect 0 <= number < 1 << 52 and numbers.all(earlier => (number - earlier).abs() > 1 << 32)
-        numbers.push(number)
       }
 
+      numbers.extend(fresh)
       close("desk")
       start([])
     }
@@ -422,7 +424,7 @@ test "a refusal says nothing about the tokens, and no token is logged" {
       expect_refusal("telescope ann ann-token-0123456789", "bad-line")
     }
 
-    expect send("ann", "telescope first-other-secret\n") == "welcome ann\n"
+    _ = expect_hold("ann", send("ann", "telescope first-other-secret\n"))
     expect since.places_reached("listening on") == [:log]
     for secret in ["token-012345678", "other-secret"] { expect since.places_reached(secret) == [] }
   })
@@ -432,7 +434,7 @@ test "a controller's new connection replaces its old one, and its position" {
   with_server(() => {
     _ = sign_in("ann")
     _ = publish("ann", ann_down)
-    expect send("ann again", "telescope ann-token-0123456789\n") == "welcome ann\n"
+    _ = expect_hold("ann", send("ann again", "telescope ann-token-0123456789\n"))
     expect_goodbye("ann", "", "replaced")
     _ = sign_in_operator()
     expect send("desk", "status\n") == "status ann:stale bob:disconnected\n"

@@ -40,7 +40,7 @@ fn Belief.hear(edit self, text: Str) {
   for line in text.lines() {
     match line.words().list() {
       ["tick", tick] => @tick = tick.to_int() else panic("a bad tick in {line}")
-      ["closing" | "reopened", _] => self = Belief { tick: @tick, roof: line }
+      ["hold" | "closing" | "reopened", _] => self = Belief { tick: @tick, roof: line }
       ["clear" | "blocked", ..] => @verdict = line
       ["park", _, _] => @park = line
       ["accepted", _] => @park = ""
@@ -75,6 +75,7 @@ data Night {
   desk: Belief = Belief {},
   watcher: Belief = Belief {},
   roof: Text = "",
+  hold_id: Text? = none,
   request: Request? = none,
   earlier_id: Text = "0",
 }
@@ -84,6 +85,10 @@ fn Night.begin(edit self) {
   @desk.hear(exchange("desk", "operator desk-token-0123456789\n"))
   @watcher.hear(exchange("watcher", "operator desk-token-0123456789\n"))
   @now = @desk.tick
+  id = @desk.roof.strip_prefix("hold ") else panic("the run didn't begin with a hold")
+  expect id != @earlier_id
+  @hold_id = id
+  @roof = @desk.roof
 }
 
 fn Night.connected(self) -> List<Owner> {
@@ -137,21 +142,25 @@ fn Night.play(edit self, event: Event) {
       @desk.hear(exchange("desk", "close\n"))
       if @request is none {
         id = @desk.roof.strip_prefix("closing ") else panic("the request got no closing")
-        expect id != @earlier_id
+        expect id != @earlier_id and @hold_id != id
+        @earlier_id = @hold_id.take() else @earlier_id
         @request = Request { id, tick: @now }
         @roof = @desk.roof
       }
     }
-    :open_roof => if @request.take() is some(request) {
-      @desk.hear(exchange("desk", "reopen {request.id}\n"))
-      @roof = "reopened {request.id}"
-      @earlier_id = request.id
+    :open_roof => {
+      expect exchange("desk", "reopen {@earlier_id}\n") == "refused {@earlier_id} not-current\n"
+      if (@request.take()?.id else @hold_id.take()) is some(id) {
+        @desk.hear(exchange("desk", "reopen {id}\n"))
+        @roof = "reopened {id}"
+        @earlier_id = id
+      }
     }
     :restart => {
       kill()
       for name in ["desk", "watcher"] + @connected().map(owner => owner.name) { close(name) }
       start([])
-      self = Night { earlier_id: @request?.id else @earlier_id }
+      self = Night { earlier_id: @request?.id else @hold_id else @earlier_id }
       @begin()
     }
   }
@@ -173,7 +182,8 @@ fn Night.reply(edit self, owner: Owner, is_late: Bool) {
       controller.must_reply = false
     }
   } else {
-    expect @say(owner, "parked {@earlier_id}") == "refused {@earlier_id} not-current\n"
+    id = copy if is_late { @earlier_id } else { @hold_id else @earlier_id }
+    expect @say(owner, "parked {id}") == "refused {id} not-current\n"
   }
 }
 
@@ -252,5 +262,6 @@ test "every client believes what's true through a missed deadline, a reopening a
       + [:report(:bob, 0, true), :behave(:bob), :open_roof]
       + [:ask, :reply(:ann, true), :second, :second, :second, :all_down, :behave(:ann)]
       + [:restart, :ask, :sign_in(:ann), :reply(:ann, true), :hang_up(:ann)]
+      + [:restart, :behave(:ann), :restart, :behave(:bob), :open_roof, :sign_in(:ann), :ask]
   )
 }

@@ -168,7 +168,7 @@ pub fn operator_news(
   // An all clear also ends with its closing, so the operator hears of that before anything else.
   claim if has_asked or shown?.phase != view.phase {
     match view.phase {
-      :unknown => true
+      :hold(id) => result.starts_with("hold {id}\n")
       :closing(closing) => result.starts_with("closing {closing.id}\n")
       :reopened(id) => result.starts_with("reopened {id}\n")
     }
@@ -214,7 +214,7 @@ fn phase_line(phase: Phase) -> Text {
   claim is_one_line(result)
 
   match phase {
-    :unknown => ""
+    :hold(id) => "hold {id}\n"
     :closing(closing) => "closing {closing.id}\n"
     :reopened(id) => "reopened {id}\n"
   }

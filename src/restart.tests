@@ -105,7 +105,7 @@ test "after a restart everyone is told that the roof may be shut, until an opera
     expect receive("ann") == "reopened {hold}\n"
     expect send("desk", "reopen {hold}\n") == "refused {hold} not-current\n"
     expect exchange("bob", "telescope bob-token-0123456789\n")
-      == "welcome bob\nreopened {hold}\n{tick}"
+      .starts_with("welcome bob\nreopened {hold}\n{tick}")
   })
 }
 

@@ -3,8 +3,9 @@ import settings
 import server/scenarios { wait, write_bytes }
 import ./access
 import ./clients {
-  ann_down, bob_down, bob_up, current_tick, exchange, expect_goodbye, hold_poses, ranch_file,
-  receive, request_closing, send, sign_in, sign_in_operator, telescope_tokens, with_program,
+  ann_down, bob_down, bob_up, current_tick, exchange, expect_goodbye, expect_hold, hold_poses,
+  ranch_file, receive, request_closing, send, sign_in, sign_in_operator, telescope_tokens,
+  with_program,
 }
 import ./hub { Hub }
 import ./main
@@ -196,7 +197,7 @@ fn with_room_for(connections: Int, scenario: fn()) {
 // Signs in as ann, and asks for this many replies of 40 bytes without reading any. The broker's
 // writes wait once 64 KB is unread.
 fn stall(connection: Str, replies: Size, last_line: Str = "") {
-  expect send(connection, "telescope ann-token-0123456789\n") == "welcome ann\n"
+  _ = expect_hold("ann", send(connection, "telescope ann-token-0123456789\n"))
   _ = write_bytes(connection, "parked 9000000000000000000\n".repeat(replies) + last_line, 0s)
   wait(100ms)
 }
@@ -205,8 +206,8 @@ test "a controller that keeps stalling and reconnecting can't lock the operator 
   with_room_for(3, () => {
     for connection in ["first", "second", "third"] { stall(connection, 4000) }
     wait(2s)
-    expect sign_in_operator() == "welcome operator\n"
-    expect sign_in("bob") == "welcome bob\n"
+    _ = expect_hold("operator", sign_in_operator())
+    _ = expect_hold("bob", sign_in("bob"))
   })
 }
 
@@ -228,9 +229,9 @@ test "a telescope soon holds just one place, however its old connection was left
 
   with_room_for(2, () => {
     stall("old", replies, last_line)
-    expect sign_in("ann") == "welcome ann\n"
+    _ = expect_hold("ann", sign_in("ann"))
     wait(3s)
-    expect sign_in_operator() == "welcome operator\n"
+    _ = expect_hold("operator", sign_in_operator())
     expect send("desk", "status\n") == "status ann:stale bob:disconnected\n"
     expect_goodbye("bob", "", "full")
   })
@@ -241,6 +242,6 @@ test "a connection with no room for its goodbye gives up its place" {
     // The replies leave 12 bytes of the 64 KB, and the goodbye has 13.
     stall("old", 1637, "parked 0\nparked 0\nhello\n")
     wait(3s)
-    expect sign_in_operator() == "welcome operator\n"
+    _ = expect_hold("operator", sign_in_operator())
   })
 }
