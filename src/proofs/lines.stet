@@ -26,7 +26,7 @@ proof fn three_lines(word: [u8], a: [u8], b: [u8], c: [u8]) {
 
   // The lines come off the front, one at a time.
   first_line(word, a, b + c)
-  first_line(word, b, c)
+  first_line(word, b, c)  // The prover can do without this one, but a reader would miss it.
   first_line(word, c, [])
 }
 
