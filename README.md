@@ -123,7 +123,7 @@ These stop at the bytes that are handed to the network library, which is trusted
 - That a reply or a position from before a restart doesn't count, which relies on ids and ticks starting at random 52-bit numbers. Two runs of a year each share a tick about once in 70 million times.
 - That no token is logged, or given away by a refusal.
 
-Most of these tests run the whole broker on a simulated network. src/night.tests plays generated nights, and checks what every client believes after each event. src/talk.tests holds the broker up at the worst moments. test/run.stet takes 1000 controllers through a closing on real sockets.
+Most of these tests run the whole broker on a simulated network. src/night.tests plays generated nights, and checks what every client believes after each event. src/talk.tests holds the broker up at the worst moments. src/restart.tests restarts it, and src/access.tests starts it with generated tokens. test/run.stet takes 1000 controllers through the hold and a closing on real sockets, and checks that the fullest ranch that the broker accepts has room for everyone.
 
 No test reaches `bye try-later`.
 

@@ -1,6 +1,6 @@
-// Takes the built broker through a whole closing on real sockets, with the largest ranch that it
-// allows, the longest names and the fewest open files that it will start with. Then checks that
-// the largest ranch that it starts with under a lower limit fits exactly.
+// Takes the built broker through its hold and a whole closing on real sockets, with the largest
+// ranch that it allows, the longest names and the fewest open files that it will start with. Then
+// checks that the largest ranch that it starts with under a lower limit fits exactly.
 import exec
 import io
 import net
@@ -55,9 +55,14 @@ fn save_ranch(count: Size) {
 fn close_roof(port: net.Port) {
   var operator = Client(port, "operator {operator_token(0)}"), controllers = List<Client>()
   for i in 0..telescope_count { controllers.push(Client(port, "telescope {token(i)}")) }
+  hold = operator.wait_for("hold ")
   for edit controller in controllers {
+    if controller.wait_for("hold ") != hold { panic("the wrong hold") }
     controller.send("position {controller.wait_for("tick ")} altaz 75 180")
   }
+
+  operator.send("reopen {hold}")
+  for edit controller in controllers { _ = controller.wait_for("reopened {hold}") }
 
   operator.send("close")
   id = operator.wait_for("closing ")
