@@ -19,6 +19,8 @@ type Status {
   reading: Reading? = none,
   newest_tick: Tick = 0,         // the latest of its sign-ins and of its positions' dates
   owes_clearance: Bool = false,  // It has been in this closing's way, and hasn't replied since.
+  is_secured: Bool = false,      // An operator says that it's empty, or fixed below the path.
+  earliest_check: Tick,          // The tube may have moved since a check that's dated before this.
 }
 
 // A closing lasts from the operator's request until the operator says that the roof is open again.
@@ -28,8 +30,9 @@ pub data Closing { id: Int, began: Tick }
 // every run begins with a hold.
 pub type Phase = hold(id: Int) | closing(Closing) | reopened(id: Int)
 
-// Why the roof can't close over a telescope.
+// Why a telescope doesn't allow the all clear.
 pub type Reason =
+  | secured  // Only an operator's word says that it's out of the way.
   | disconnected
   | stale
   | in_path
@@ -38,6 +41,9 @@ pub type Reason =
 
 pub type Verdict = all_clear | blocked(List<Obstruction>)
 pub type Answer = accepted | not_current | refused(Reason)
+
+// Why an operator can't secure or release a pier.
+pub type Refusal = unknown | future_tick | connected | stale
 
 // All that a controller has to be told.
 pub data ControllerView { now: Tick, phase: Phase, park_by: Tick? }
@@ -119,6 +125,34 @@ pub type Broker {
     }
   }
 
+  // A pier is never secured while its controller is connected.
+  claim every status in @statuses { status.session_number is none or not status.is_secured }
+
+  // Only an operator's word secures a pier, and only a sign-in or a release ends that.
+  claim every pub method except [secure] {
+    every i, status in @statuses { not status.is_secured or (old @statuses)[i].is_secured }
+  }
+
+  claim every pub method except [connect, release] {
+    every i, status in @statuses { status.is_secured or not (old @statuses)[i].is_secured }
+  }
+
+  // However a controller goes, no check that's dated up to then can count. Nothing else spoils a
+  // check, apart from a release.
+  claim every pub method except [release] {
+    every i, status in @statuses {
+      has_gone = (old @statuses)[i].session_number is not none and status.session_number is none
+      status.earliest_check == if has_gone { @now + 1 } else { (old @statuses)[i].earliest_check }
+    }
+  }
+
+  // A check that's spoiled stays so, and one that's dated from the next tick isn't spoiled yet.
+  claim every pub method {
+    every i, status in @statuses { status.earliest_check >= (old @statuses)[i].earliest_check }
+  }
+
+  claim every status in @statuses { status.earliest_check <= @now + 1 }
+
   // A closing keeps its id and its deadlines, and once it has a verdict it always has one.
   claim every pub method except [reopen] {
     if old @phase is :closing(_) {
@@ -180,7 +214,8 @@ spec fn Broker.is_reason(self, status: Status, reason: Reason) -> Bool {
     status.reading is some(reading) and @now < reading.tick + @ranch.max_position_age_seconds
   is_low = is_known_low(status, @ranch, @now)
   match reason {
-    :disconnected => not is_connected
+    :secured => status.is_secured
+    :disconnected => not is_connected and not status.is_secured
     :stale => is_connected and not is_fresh
     :in_path => is_connected and is_fresh and not is_low
     :unconfirmed => is_low and status.owes_clearance
@@ -189,10 +224,10 @@ spec fn Broker.is_reason(self, status: Status, reason: Reason) -> Bool {
 }
 
 pub fn Broker.new(take ranch: Ranch, first_id: Int, first_tick: Tick) -> Broker {
-  claim result.phase == :hold(first_id) and result.statuses.all(status => status == Status {})
-  claim result.now == first_tick
+  claim result.phase == :hold(first_id) and result.now == first_tick
+  claim result.statuses.all(status => status == Status { earliest_check: first_tick })
 
-  statuses = List.filled(ranch.telescopes.size, Status {})
+  statuses = List.filled(ranch.telescopes.size, Status { earliest_check: first_tick })
   Broker {
     ranch: Frozen.of(ranch),
     now: first_tick,
@@ -211,7 +246,8 @@ pub fn Broker.advance(edit self, now: Tick) {
   if @phase is :closing(_) { demand_clearances(edit @statuses, @ranch, now) }
 }
 
-// A new connection replaces the telescope's old one, which may have died without a word.
+// A new connection replaces the telescope's old one, which may have died without a word. The
+// controller can move the tube, so its pier is no longer secured.
 pub fn Broker.connect(edit self, telescope: Size) -> Session {
   claim result.telescope == telescope and @is_current(result)
   claim old @session_count < result.number <= @session_count
@@ -240,7 +276,9 @@ pub fn Broker.disconnect(edit self, session: Session) {
 
   claim every i, status in @statuses { i == session.telescope or status == (old @statuses)[i] }
 
-  if @is_current(session) { @update(session.telescope, none, none) }
+  if not @is_current(session) { return }
+  @update(session.telescope, none, none)
+  @statuses[session.telescope].earliest_check = @now + 1
 }
 
 // A position that's dated before an earlier one, or before the sign-in, leaves its telescope with
@@ -286,6 +324,7 @@ fn Broker.update(edit self, telescope: Size, session_number: Int?, reading: Read
   edit status = @statuses[telescope]
   status.session_number = session_number
   status.reading = reading
+  status.is_secured = false
   if @phase is :closing(_) { status.demand_clearance(@ranch, @now) }
 }
 
@@ -339,6 +378,53 @@ pub fn Broker.confirm(edit self, session: Session, id: Int) -> Answer {
   :accepted
 }
 
+// Takes an operator's word that a pier is empty, or that its tube is fixed below the path. `tick`
+// is the last that the operator had seen before the check began. Returns none if it's accepted.
+pub fn Broker.secure(edit self, name: Str, tick: Tick) -> Refusal? {
+  claim if @ranch.find(name) is some(pier) {
+    was = (old @statuses)[pier]
+    is_connected = was.session_number is not none
+    match result {
+      some(:unknown) => false
+      some(:future_tick) => tick > @now
+      some(:connected) => tick <= @now and is_connected
+      some(:stale) => tick <= @now and not is_connected and tick < was.earliest_check
+      none => not is_connected and was.earliest_check <= tick <= @now and @statuses[pier].is_secured
+    }
+  } else {
+    result is some(:unknown)
+  }
+
+  claim result is none or identical(self, old self)
+  claim every i, status in @statuses { @ranch.find(name) == i or status == (old @statuses)[i] }
+
+  pier = @ranch.find(name) else return :unknown
+  if tick > @now { return :future_tick }
+  if @statuses[pier].session_number is not none { return :connected }
+  if tick < @statuses[pier].earliest_check { return :stale }
+  @remember_verdict()
+  @statuses[pier].is_secured = true
+  none
+}
+
+// Withdraws that word. It counts even if the pier isn't secured, since a `secure` may be on its
+// way.
+pub fn Broker.release(edit self, name: Str) -> Refusal? {
+  claim if @ranch.find(name) is some(pier) {
+    result is none and not @statuses[pier].is_secured and @statuses[pier].earliest_check == @now + 1
+  } else {
+    result is some(:unknown) and identical(self, old self)
+  }
+
+  claim every i, status in @statuses { @ranch.find(name) == i or status == (old @statuses)[i] }
+
+  pier = @ranch.find(name) else return :unknown
+  @remember_verdict()
+  @statuses[pier].is_secured = false
+  @statuses[pier].earliest_check = @now + 1
+  none
+}
+
 fn Broker.is_closing(self, id: Int) -> Bool { @phase is :closing(closing) and closing.id == id }
 
 // Called before a change, so that an all clear that the change spoils is withdrawn at once, and not
@@ -362,6 +448,7 @@ fn Status.hazard(self, ranch: Ranch, now: Tick) -> Reason? {
 }
 
 fn Broker.reason(self, status: Status) -> Reason? {
+  if status.is_secured { return :secured }
   if status.hazard(@ranch, @now) is some(reason) { return reason }
   :closing(closing) = @phase else return none
   if status.owes_clearance { return :unconfirmed }

@@ -1,7 +1,7 @@
 // Shares one Broker among the connections, keeps its time, and wakes them when it changes.
 import shared_state { SharedState, Tx }
 import tasks
-import ./broker { Answer, Broker, Session, Tick }
+import ./broker { Answer, Broker, Refusal, Session, Tick }
 import ./mount { Pose }
 import ./ranch { Ranch }
 
@@ -111,5 +111,19 @@ pub fn reopen(id: Int) -> Bool {
   change((broker, tx) => {
     wake_everyone(edit tx)
     broker.reopen(id)
+  })
+}
+
+pub fn secure(name: Str, tick: Tick) -> Refusal? {
+  change((broker, tx) => {
+    tx.wake_all(operator_news)
+    broker.secure(name, tick)
+  })
+}
+
+pub fn release(name: Str) -> Refusal? {
+  change((broker, tx) => {
+    tx.wake_all(operator_news)
+    broker.release(name)
   })
 }

@@ -13,7 +13,7 @@ import ./access { Access }
 import ./broker { Broker, Phase }
 import ./hub { Hub }
 import ./protocol
-import ./ranch { Ranch }
+import ./ranch { Name, Ranch }
 import ./talk
 
 data Options {
@@ -76,9 +76,16 @@ claim before Broker.connect(_, telescope) inside talk.handle_connection {
 claim before Broker.close(_) inside talk.handle_connection { is_operator() }
 
 claim before Broker.reopen(_, id) inside talk.handle_connection {
-  is_operator()
-    and last listener.Connection.read_line_or(_, _, _, _) returned some(line)
-    and protocol.parse_operator_command(line) == :reopen(id)
+  operator_has_just_said(:reopen(id))
+}
+
+// A pier is only secured or released by an operator's own line, with that line's name and tick.
+claim before Broker.secure(_, name, tick) inside talk.handle_connection {
+  Name.of(name) is some(pier) and operator_has_just_said(:secure(pier, tick))
+}
+
+claim before Broker.release(_, name) inside talk.handle_connection {
+  Name.of(name) is some(pier) and operator_has_just_said(:release(pier))
 }
 
 spec fn is_signed_in_as(telescope: Int) -> Bool {
@@ -90,6 +97,12 @@ spec fn is_operator() -> Bool { last Access.role(_, _, _, _) returned :operator 
 spec fn has_just_said(command: protocol.ControllerCommand) -> Bool {
   last listener.Connection.read_line_or(_, _, _, _) returned some(line)
     and protocol.parse_controller_command(line) == command
+}
+
+spec fn operator_has_just_said(command: protocol.OperatorCommand) -> Bool {
+  is_operator()
+    and last listener.Connection.read_line_or(_, _, _, _) returned some(line)
+    and protocol.parse_operator_command(line) == command
 }
 
 // The exit code is 2 for a bad option, ranch file or token list, or too little room for the

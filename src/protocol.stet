@@ -2,7 +2,7 @@
 part proofs/lines
 
 import ./broker {
-  Answer, ControllerView, Fault, Obstruction, OperatorView, Phase, Reason, Tick, Verdict,
+  Answer, ControllerView, Fault, Obstruction, OperatorView, Phase, Reason, Refusal, Tick, Verdict,
 }
 import ./mount { Azimuth, Elevation, HourAngle, PierSide, Pose }
 import ./ranch { Name, Ranch }
@@ -11,7 +11,13 @@ pub const max_line_size = 256
 
 pub type SignIn = telescope(token: Text) | operator(token: Text)
 pub type ControllerCommand = position(tick: Tick, pose: Pose) | parked(id: Int)
-pub type OperatorCommand = status | close | reopen(id: Int)
+
+pub type OperatorCommand =
+  | status
+  | close
+  | reopen(id: Int)
+  | secure(name: Name, tick: Tick)
+  | release(name: Name)
 
 pub fn parse_sign_in(line: [u8]) -> SignIn? {
   match (try line.utf8()).words().list() {
@@ -76,10 +82,27 @@ pub fn parse_operator_command(line: [u8]) -> OperatorCommand? {
       and number.parse_digits(10) == id
   }
 
+  claim if result is some(:secure(name, tick)) {
+    line.utf8() is some(text)
+      and text.words().list() is [verb, pier, number]
+      and verb == "secure"
+      and pier == name
+      and number.parse_digits(10) == tick
+  }
+
+  claim if result is some(:release(name)) {
+    line.utf8() is some(text)
+      and text.words().list() is [verb, pier]
+      and verb == "release"
+      and pier == name
+  }
+
   match (try line.utf8()).words().list() {
     ["status"] => :status
     ["close"] => :close
     ["reopen", id] => :reopen(try id.parse_digits(10))
+    ["secure", name, tick] => :secure(try Name.of(name), try Tick.of(try tick.parse_digits(10)))
+    ["release", name] => :release(try Name.of(name))
     else => none
   }
 }
@@ -243,6 +266,15 @@ pub fn answer_line(id: Int, answer: Answer) -> Text {
   }
 }
 
+pub fn pier_answer_line(name: Name, refusal: Refusal?) -> Text {
+  claim is_reply(result) by { one_reply(result) }
+
+  match refusal {
+    none => "accepted {name}\n"
+    some(reason) => "refused {name} {refusal_word(reason)}\n"
+  }
+}
+
 pub fn status_line(ranch: Ranch, obstructions: [Obstruction]) -> Text {
   claim is_reply(result) by { one_reply(result) }
 
@@ -257,11 +289,19 @@ fn listed(ranch: Ranch, obstructions: [Obstruction]) -> Text {
 }
 
 table word(reason: Reason) -> Str {
+  :secured      => "secured"
   :disconnected => "disconnected"
   :stale        => "stale"
   :in_path      => "in-path"
   :unconfirmed  => "unconfirmed"
   :unheard      => "unheard"
+}
+
+table refusal_word(refusal: Refusal) -> Str {
+  :unknown     => "unknown"
+  :future_tick => "future-tick"
+  :connected   => "connected"
+  :stale       => "stale"
 }
 
 pub table fault_word(fault: Fault) -> Literal {

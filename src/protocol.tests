@@ -39,6 +39,25 @@ test "an operator's line is refused if any part is missing or extra" {
   expect parse_operator_command(line) is none
 }
 
+test "a line about a pier is refused unless it has a possible name, and a tick just to secure it" {
+  line = each(
+    "secure",
+    "secure bob",
+    "secure 7 bob",
+    "secure bob -7",
+    "secure bob 7.0",
+    "secure bob 9223372036854775808",
+    "secure bob 7 8",
+    "secure Bob 7",
+    "secure {"b".repeat(33)} 7",
+    "release",
+    "release bob 7",
+    "release bob:secured",
+    "release {"b".repeat(33)}",
+  )
+  expect parse_operator_command(line) is none
+}
+
 test "a controller that missed a reopening is warned of the next closing, and asked again" {
   shown = ControllerView { now: 3, phase: :closing(Closing { id: 7, began: 2 }), park_by: 23 }
   view = ControllerView { now: 9, phase: :closing(Closing { id: 8, began: 5 }), park_by: 26 }

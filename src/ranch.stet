@@ -29,6 +29,12 @@ pub data Ranch is Json {
 
 // Returns the telescope's place in the file, which is how the broker refers to it.
 pub fn Ranch.find(self, name: Str) -> Size? {
+  claim if result is some(i) {
+    i < @telescopes.size and @telescopes[i].name == name
+  } else {
+    every telescope in @telescopes { telescope.name != name }
+  }
+
   @telescopes.find_where(telescope => telescope.name == name)
 }
 

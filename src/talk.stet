@@ -202,6 +202,9 @@ fn serve_operator(edit connection: Connection, ranch: Ranch) -> Literal {
       :reopen(id) => if not hub.reopen(id) {
         connection.send(protocol.answer_line(id, :not_current))
       }
+      :secure(name, tick) =>
+        connection.send(protocol.pier_answer_line(name, hub.secure(name, tick)))
+      :release(name) => connection.send(protocol.pier_answer_line(name, hub.release(name)))
     }
   }
 }
