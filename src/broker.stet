@@ -49,7 +49,7 @@ pub type Refusal = unknown | future_tick | connected | stale
 pub data ControllerView { now: Tick, phase: Phase, park_by: Tick? }
 
 // All that an operator has to be told.
-pub data OperatorView { now: Tick, phase: Phase, verdict: Verdict? }
+pub data OperatorView { now: Tick, phase: Phase, verdict: Verdict?, secured: List<Size> }
 
 pub data Obstruction { telescope: Size, reason: Reason }
 
@@ -476,6 +476,23 @@ pub fn Broker.obstructions(self) -> List<Obstruction> {
   found
 }
 
+// Returns the secured piers, in the ranch file's order.
+fn Broker.secured_piers(self) -> List<Size> {
+  claim every pier in result { pier < @statuses.size and @statuses[pier].is_secured }
+  claim every i, status in @statuses {
+    not status.is_secured or any pier in result { pier == i }
+  }
+
+  claim every i in 1..result.size { result[i - 1] < result[i] }
+
+  var found = List<Size>()
+  for pier, status in @statuses {
+    if status.is_secured { found.push(pier) }
+  }
+
+  found
+}
+
 // The request came partway through a tick, so the telescope's time is counted from the next one.
 fn Broker.deadline(self, closing: Closing, telescope: Size) -> Tick {
   closing.began + 1 + @ranch.telescopes[telescope].park_seconds
@@ -536,6 +553,7 @@ pub fn Broker.operator_view(self) -> OperatorView {
   claim if result.phase is :hold(_) { result.verdict is none }
 
   claim result.now == @now and result.phase == @phase and result.verdict == @verdict()
+  claim result.secured == @secured_piers()
 
-  OperatorView { now: @now, phase: @phase, verdict: @verdict() }
+  OperatorView { now: @now, phase: @phase, verdict: @verdict(), secured: @secured_piers() }
 }

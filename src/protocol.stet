@@ -168,7 +168,7 @@ pub fn controller_news(shown: ControllerView?, view: ControllerView) -> Text {
 }
 
 // Returns the lines that bring an operator up to date, given what it was last shown. The tick comes
-// last, so that it vouches for the verdict before it. An operator that has just asked to close is
+// last, so that it confirms the verdict before it. An operator that has just asked to close is
 // told the phase and the verdict again, so a request that joins a closing is answered as a new one
 // is.
 pub fn operator_news(
@@ -217,10 +217,12 @@ pub fn operator_news(
   }
 
   spec told = news.bytes[phase.size..]
+  if (shown?.secured else []) != view.secured { news.add("secured{named(ranch, view.secured)}\n") }
+  spec secured = news.bytes[phase.size + told.size..]
   if shown?.now != view.now { news.add("tick {view.now}\n") }
-  spec tick = news.bytes[phase.size + told.size..]
-  proof three_lines("clear", phase, told, tick)
-  proof three_lines("reopened", phase, told, tick)
+  spec tick = news.bytes[phase.size + told.size + secured.size..]
+  proof four_lines("clear", phase, told, secured, tick)
+  proof four_lines("reopened", phase, told, secured, tick)
   news
 }
 
@@ -286,6 +288,12 @@ fn listed(ranch: Ranch, obstructions: [Obstruction]) -> Text {
   claim not result.bytes.has('\n')
 
   obstructions.map(each => " {ranch.telescopes[each.telescope].name}:{word(each.reason)}").join("")
+}
+
+fn named(ranch: Ranch, piers: [Size]) -> Text {
+  claim not result.bytes.has('\n')
+
+  piers.map(pier => " {ranch.telescopes[pier].name}").join("")
 }
 
 table word(reason: Reason) -> Str {

@@ -30,6 +30,15 @@ proof fn three_lines(word: [u8], a: [u8], b: [u8], c: [u8]) {
   first_line(word, c, [])
 }
 
+proof fn four_lines(word: [u8], a: [u8], b: [u8], c: [u8], d: [u8]) {
+  require word.size > 0, is_one_line(a), is_one_line(b), is_one_line(c), is_one_line(d)
+  claim lines_with(word, a + b + c + d)
+    == line_with(word, a) + line_with(word, b) + line_with(word, c) + line_with(word, d)
+
+  first_line(word, a, b + c + d)
+  three_lines(word, b, c, d)
+}
+
 proof fn one_reply(line: [u8]) {
   require is_one_line(line)
   require not line.starts_with("clear"),
