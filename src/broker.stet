@@ -39,7 +39,11 @@ pub type Reason =
   | unconfirmed  // It's out of the way now, but may only be passing through.
   | unheard      // It hasn't shown that it has the warning.
 
-pub type Verdict = all_clear | blocked(List<Obstruction>)
+pub type Verdict =
+  | all_clear
+  | vouched(secured: List<Size>)  // Nothing else is in the way.
+  | blocked(List<Obstruction>)
+
 pub type Answer = accepted | not_current | refused(Reason)
 
 // Why an operator can't secure or release a pier.
@@ -196,15 +200,20 @@ spec fn Broker.is_cleared(self, status: Status) -> Bool {
     }
 }
 
+// Neither the telescope's controller nor an operator has shown that it's out of the way.
+spec fn Broker.is_in_way(self, status: Status) -> Bool {
+  not status.is_secured and not @is_cleared(status)
+}
+
 // The closing has had a verdict, or nothing is in its way, or something is past its deadline.
 spec fn Broker.is_verdict_due(self) -> Bool {
   :closing(closing) = @phase else return false
-  is_all_cleared = every status in @statuses { @is_cleared(status) }
+  is_way_free = every status in @statuses { not @is_in_way(status) }
   is_overdue = any i, status in @statuses {
-    @now > closing.began + @ranch.telescopes[i].park_seconds and not @is_cleared(status)
+    @now > closing.began + @ranch.telescopes[i].park_seconds and @is_in_way(status)
   }
 
-  @had_verdict or is_all_cleared or is_overdue
+  @had_verdict or is_way_free or is_overdue
 }
 
 // The reason is true of the telescope, and is the first of those in README.md's table that is.
@@ -503,21 +512,31 @@ fn Broker.deadline(self, closing: Closing, telescope: Size) -> Tick {
 pub fn Broker.verdict(self) -> Verdict? {
   claim (result is some(:all_clear))
     == (@phase is :closing(_) and every status in @statuses { @is_cleared(status) })
-  claim if result is some(:blocked(listed)) { listed == @obstructions() }
+  claim (result is some(:vouched(_)))
+    == (@phase is :closing(_)
+      and (any status in @statuses { status.is_secured })
+      and every status in @statuses { status.is_secured or @is_cleared(status) })
+  claim if result is some(:vouched(piers)) { piers == @secured_piers() }
+  claim if result is some(:blocked(listed)) {
+    listed == @obstructions().filter(each => each.reason is not :secured)
+  }
+
   claim (result is not none) == @is_verdict_due()
 
   // Nobody waits past the deadline of a telescope that's still in the way.
   claim if @phase is :closing(closing) {
     every i, status in @statuses {
-      if @now > closing.began + @ranch.telescopes[i].park_seconds and not @is_cleared(status) {
+      if @now > closing.began + @ranch.telescopes[i].park_seconds and @is_in_way(status) {
         result is some(:blocked(_))
       }
     }
   }
 
   :closing(closing) = @phase else return none
-  remaining = @obstructions()
+  var remaining = @obstructions()
   if remaining.is_empty() { return :all_clear }
+  remaining.retain(each => each.reason is not :secured)
+  if remaining.is_empty() { return :vouched(@secured_piers()) }
   is_overdue = remaining.any(each => @now >= @deadline(closing, each.telescope))
   if @had_verdict or is_overdue { :blocked(remaining) } else { none }
 }
@@ -547,6 +566,18 @@ pub fn Broker.operator_view(self) -> OperatorView {
   // The operator is never told to close the roof on a telescope that it may hit.
   claim if result.verdict is some(:all_clear) {
     every i in 0..@ranch.telescopes.size { is_known_low(@statuses[i], @ranch, @now) }
+  }
+
+  // The all clear never rests on anyone's word, and `vouched` names all that does.
+  claim if result.verdict is some(:all_clear) { result.secured.is_empty() }
+  claim if result.verdict is some(:vouched(piers)) {
+    every i, status in @statuses {
+      if piers.has(i) {
+        status.is_secured and status.session_number is none
+      } else {
+        is_known_low(status, @ranch, @now) and not status.owes_clearance
+      }
+    }
   }
 
   // A hold only keeps tubes from rising. It asks nobody to park, so it can vouch for nothing.

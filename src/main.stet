@@ -34,6 +34,13 @@ claim before listener.Connection.send(_, bytes) inside talk.handle_connection {
   }
 }
 
+// The same goes for `vouched`.
+claim before listener.Connection.send(_, bytes) inside talk.handle_connection {
+  every line in protocol.lines_with("vouched", bytes) {
+    last Broker.operator_view(_) returned view and protocol.is_vouching(line, view)
+  }
+}
+
 // Likewise, nobody is told `reopened` unless that's the phase that the broker last gave. Only
 // `Broker.reopen` leads to that phase.
 claim before listener.Connection.send(_, bytes) inside talk.handle_connection {

@@ -113,9 +113,10 @@ pub spec fn lines_with(word: [u8], text: [u8]) -> [[u8]] {
   text.parts('\n').filter(line => line.starts_with(word))
 }
 
-// Nothing in `text` can be taken for an all clear, a tick or leave to raise a tube.
+// Nothing in `text` can be taken for a tick, or for leave to move the roof or raise a tube.
 pub spec fn is_reply(text: [u8]) -> Bool {
   lines_with("clear", text) == []
+    and lines_with("vouched", text) == []
     and lines_with("tick", text) == []
     and lines_with("reopened", text) == []
 }
@@ -123,6 +124,13 @@ pub spec fn is_reply(text: [u8]) -> Bool {
 // `text` begins by saying whether a tube may be raised.
 pub spec fn tells_of_roof(text: [u8]) -> Bool {
   text.starts_with("hold ") or text.starts_with("closing ") or text.starts_with("reopened ")
+}
+
+// The view's verdict is `vouched`, and `line` says so of the view's closing.
+pub spec fn is_vouching(line: [u8], view: OperatorView) -> Bool {
+  view.verdict is some(:vouched(_))
+    and view.phase is :closing(closing)
+    and line.starts_with("vouched {closing.id}")
 }
 
 // Returns the lines that bring a controller up to date, given what it was last shown. The tick
@@ -148,7 +156,7 @@ pub fn controller_news(shown: ControllerView?, view: ControllerView) -> Text {
   }
 
   claim every line in lines_with("tick", result) { line == "tick {view.now}".bytes }
-  claim lines_with("clear", result) == []
+  claim lines_with("clear", result) == [] and lines_with("vouched", result) == []
 
   is_new_phase = shown?.phase != view.phase
   var news = if is_new_phase { phase_line(view.phase) } else { "" }
@@ -164,6 +172,7 @@ pub fn controller_news(shown: ControllerView?, view: ControllerView) -> Text {
   proof three_lines("reopened", phase, park, tick)
   proof three_lines("tick", phase, park, tick)
   proof three_lines("clear", phase, park, tick)
+  proof three_lines("vouched", phase, park, tick)
   news
 }
 
@@ -184,6 +193,8 @@ pub fn operator_news(
       and line == "clear {closing.id}".bytes
   }
 
+  claim every line in lines_with("vouched", result) { is_vouching(line, view) }
+
   claim every line in lines_with("reopened", result) {
     view.phase is :reopened(id) and line == "reopened {id}".bytes
   }
@@ -199,7 +210,12 @@ pub fn operator_news(
 
   // A verdict that's new to the operator is never left out, and no tick comes before it.
   claim if view.phase is :closing(closing) and view.verdict is some(verdict) {
-    start = if verdict is :all_clear { "clear {closing.id}\n" } else { "blocked {closing.id}" }
+    start = match verdict {
+      :all_clear => "clear {closing.id}\n"
+      :vouched(_) => "vouched {closing.id}"
+      :blocked(_) => "blocked {closing.id}"
+    }
+
     if has_asked or shown?.phase != view.phase {
       result.bytes.starts_with("closing {closing.id}\n".bytes + start.bytes)
     } else {
@@ -222,6 +238,7 @@ pub fn operator_news(
   if shown?.now != view.now { news.add("tick {view.now}\n") }
   spec tick = news.bytes[phase.size + told.size + secured.size..]
   proof four_lines("clear", phase, told, secured, tick)
+  proof four_lines("vouched", phase, told, secured, tick)
   proof four_lines("reopened", phase, told, secured, tick)
   news
 }
@@ -231,6 +248,7 @@ fn verdict_line(ranch: Ranch, id: Int, verdict: Verdict) -> Text {
 
   match verdict {
     :all_clear => "clear {id}\n"
+    :vouched(piers) => "vouched {id}{named(ranch, piers)}\n"
     :blocked(obstructions) => "blocked {id}{listed(ranch, obstructions)}\n"
   }
 }

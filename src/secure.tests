@@ -2,12 +2,15 @@
 import tasks
 import server/scenarios { close, kill, start, wait }
 import ./clients {
-  current_tick, exchange, expect_goodbye, expect_hold, receive, send, sign_in, sign_in_operator,
-  wait_for_tick, with_server,
+  current_tick, exchange, expect_goodbye, expect_hold, publish, receive, request_closing, send,
+  sign_in, sign_in_operator, wait_for_tick, with_server,
 }
 
 with scenarios
 
+const ann_low = "altaz 5 5"
+const ann_high = "altaz 75 5"
+const bob_low = "equatorial -3 0 east"
 const bob_high = "equatorial -3 0 west"
 
 // Waits for each of these ticks, and has the controller publish the pose in it.
@@ -16,6 +19,18 @@ fn publish_during(first: Int, last: Int, name: Str, pose: Str) {
     expect wait_for_tick(name, tick) == ""
     expect send(name, "position {tick} {pose}\n") == ""
   }
+}
+
+// Runs `scenario` with the current tick, once bob is secured and ann has published the pose in it.
+fn with_bob_secured(ann: Str, scenario: fn(Int)) {
+  with_server(() => {
+    t = current_tick()
+    _ = sign_in_operator()
+    _ = sign_in("ann")
+    expect send("desk", "secure bob {t}\n") == "accepted bob\nsecured bob\n"
+    publish_during(t + 1, t + 1, "ann", ann)
+    scenario(t + 1)
+  })
 }
 
 test "a pier is only secured by a check that began after its controller had gone" {
@@ -147,5 +162,124 @@ test "a pier ends up not secured if a release or a sign-in races the operator's 
     heard = receive("watcher")
     expect heard == "" or heard == "secured bob\nsecured\n"
     expect send("watcher", "status\n") == "status ann:disconnected bob:{reason}\n"
+  })
+}
+
+test "a closing is vouched for at once if every pier is secured, and a hold never is" {
+  with_server(() => {
+    t = current_tick()
+    hold = expect_hold("operator", sign_in_operator())
+    expect send("desk", "secure bob {t}\n") == "accepted bob\nsecured bob\n"
+    expect send("desk", "secure bob {t}\n") == "accepted bob\n"
+    expect send("desk", "status\n") == "status ann:disconnected bob:secured\n"
+    expect exchange("relief", "operator desk-token-0123456789\n")
+      == "welcome operator\nhold {hold}\nsecured bob\ntick {t}\n"
+    expect send("relief", "secure ann {t}\n") == "accepted ann\nsecured ann bob\n"
+    expect receive("desk") == "secured ann bob\n"
+
+    news = send("relief", "close\n")
+    id = news.cut('\n').0.trim_prefix("closing ")
+    expect news == "closing {id}\nvouched {id} ann bob\n"
+    expect receive("desk") == news
+    expect exchange("late", "operator desk-token-0123456789\n")
+      .starts_with("welcome operator\n{news}secured ann bob\ntick ")
+  })
+}
+
+test "`vouched` waits for the other telescopes, is withdrawn, and comes again in the next closing" {
+  with_bob_secured(ann_high, t => {
+    id = request_closing()
+    expect receive("ann") == "closing {id}\npark {id} {t + 21}\n"
+    publish_during(t + 1, t + 2, "ann", ann_high)
+    publish_during(t + 3, t + 3, "ann", ann_low)
+    expect receive("desk") == ""
+    expect send("ann", "parked {id}\n") == "accepted {id}\n"
+    expect receive("desk") == "vouched {id} bob\n"
+
+    // Bob's deadline passes.
+    publish_during(t + 4, t + 50, "ann", ann_low)
+    expect receive("desk") == ""
+    expect publish("ann", ann_high) == "park {id} {t + 21}\n"
+    expect receive("desk") == "blocked {id} ann:in-path\n"
+
+    publish_during(t + 51, t + 51, "ann", ann_low)
+    expect receive("desk") == "blocked {id} ann:unconfirmed\n"
+    expect send("desk", "reopen {id}\n") == "reopened {id}\n"
+    next = request_closing()
+    expect publish("ann", ann_low) == "reopened {id}\nclosing {next}\n"
+    expect receive("desk") == ""
+    publish_during(t + 52, t + 52, "ann", ann_low)
+    expect receive("desk") == "vouched {next} bob\n"
+  })
+}
+
+test "a secured pier's controller withdraws `vouched` by signing in, and is then like any other" {
+  with_bob_secured(ann_low, t => {
+    id = request_closing()
+    expect receive("ann") == "closing {id}\n"
+    publish_during(t + 1, t + 1, "ann", ann_low)
+    expect receive("desk") == "vouched {id} bob\n"
+    expect_goodbye("stranger", "telescope bob-token-9876543210\n", "bad-token")
+    publish_during(t + 2, t + 3, "ann", ann_low)
+    expect receive("desk") == ""
+
+    expect exchange("bob", "telescope bob-token-0123456789\n")
+      == "welcome bob\nclosing {id}\npark {id} {t + 46}\ntick {t + 3}\n"
+    expect receive("desk") == "blocked {id} bob:stale\nsecured\n"
+    expect publish("bob", bob_low) == ""
+    expect receive("desk") == "blocked {id} bob:unconfirmed\n"
+    expect send("bob", "parked {id}\n") == "accepted {id}\n"
+    expect receive("desk") == "clear {id}\n"
+    close("bob")
+    expect receive("desk") == "blocked {id} bob:disconnected\n"
+  })
+}
+
+test "securing an overdue pier turns `blocked` into `vouched`, and releasing it turns that back" {
+  with_server(() => {
+    t = current_tick()
+    _ = sign_in_operator()
+    _ = sign_in("ann")
+    _ = publish("ann", ann_low)
+    id = request_closing()
+    expect receive("ann") == "closing {id}\n"
+    publish_during(t + 1, t + 45, "ann", ann_low)
+    expect receive("desk") == ""
+    publish_during(t + 46, t + 46, "ann", ann_low)
+    expect receive("desk") == "blocked {id} bob:disconnected\n"
+
+    accepted = "accepted bob\nvouched {id} bob\nsecured bob\n"
+    expect send("desk", "secure bob {t}\n") == accepted
+    expect send("desk", "close\n") == "closing {id}\nvouched {id} bob\n"
+    publish_during(t + 47, t + 48, "ann", ann_low)
+    expect send("desk", "release bob\n") == "accepted bob\nblocked {id} bob:disconnected\nsecured\n"
+    publish_during(t + 49, t + 49, "ann", ann_low)
+    expect send("desk", "secure bob {t}\n") == "refused bob stale\n"
+    expect send("desk", "secure bob {t + 48}\n") == "refused bob stale\n"
+    expect send("desk", "secure bob {t + 49}\n") == accepted
+  })
+}
+
+test "a secured pier's deadline brings no list, and another's brings one without it" {
+  with_server(() => {
+    t = current_tick()
+    _ = sign_in_operator()
+    _ = send("desk", "secure ann {t}\n")
+    id = request_closing()
+    wait(45s)
+    expect receive("desk") == ""
+    expect wait_for_tick("desk", t + 46) == "blocked {id} bob:disconnected\n"
+  })
+}
+
+test "securing the only overdue pier leaves a list of those that still have time" {
+  with_server(() => {
+    t = current_tick()
+    _ = sign_in_operator()
+    id = request_closing()
+    wait(21s)
+    expect receive("desk") == "blocked {id} ann:disconnected bob:disconnected\n"
+    expect send("desk", "secure ann {t}\n")
+      == "accepted ann\nblocked {id} bob:disconnected\nsecured ann\n"
   })
 }

@@ -153,9 +153,10 @@ spec fn was_sent_park(id: Int) -> Bool {
 }
 
 fn serve_operator(edit connection: Connection, ranch: Ranch) -> Literal {
-  // An all clear is sent as soon as it's read, with no earlier output left to hold it up.
+  // Leave to move the roof is sent as soon as it's read, with no earlier output left to hold it up.
   claim before Connection.send(_, bytes) {
-    protocol.lines_with("clear", bytes) == [] or is_view_fresh()
+    (protocol.lines_with("clear", bytes) == [] and protocol.lines_with("vouched", bytes) == [])
+      or is_view_fresh()
   }
 
   // No change of verdict is lost: the operator is only taken to know what was last sent, and the

@@ -42,6 +42,7 @@ proof fn four_lines(word: [u8], a: [u8], b: [u8], c: [u8], d: [u8]) {
 proof fn one_reply(line: [u8]) {
   require is_one_line(line)
   require not line.starts_with("clear"),
+    not line.starts_with("vouched"),
     not line.starts_with("tick"),
     not line.starts_with("reopened")
   claim is_reply(line)
