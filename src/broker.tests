@@ -51,6 +51,8 @@ type Step =
   | all_down       // A second passes, and everyone who's connected reports that it's down.
   | ask
   | open_roof
+  | secure(Which, age: Seconds)
+  | release(Which)
 
 // The model keeps no debts. It remembers when things happened, counting in events.
 data Seen {
@@ -62,11 +64,17 @@ data Seen {
   last_reply: Int = -1,
 }
 
+data Pier {
+  is_secured: Bool = false,
+  disturbed: List<Int> = [],  // the seconds at which it was seen connected, or was released
+}
+
 data Request { id: Int, second: Int, event: Int, is_answered: Bool = false }
 
 data Trial {
   broker: Broker = two_rods(),
   seen: [Seen; 2] = [Seen {}, Seen {}],
+  piers: [Pier; 2] = [Pier {}, Pier {}],
   is_held: Bool = true,
   request: Request? = none,
   request_count: Int = 0,
@@ -84,7 +92,10 @@ fn Trial.run(edit self, step: Step) {
       @second += seconds
       @broker.advance(@second)
     }
-    :sign_in(i) => @seen[i] = Seen { session: @broker.connect(i), dates: [@second] }
+    :sign_in(i) => {
+      @seen[i] = Seen { session: @broker.connect(i), dates: [@second] }
+      @piers[i].is_secured = false
+    }
     :hang_up(i) => if @seen[i].session.take() is some(session) { @broker.disconnect(session) }
     :report(i, lag, is_up) => if @seen[i].session is some(session) and lag <= @second {
       @broker.publish(session, @second - lag, if is_up { upright } else { tilted })
@@ -120,9 +131,20 @@ fn Trial.run(edit self, step: Step) {
       expect @broker.reopen(6 + @request_count) == (@request.take() is not none or @is_held)
       @is_held = false
     }
+    :secure(i, age) => if age <= @second {
+      counts = @piers[i].disturbed.all(at => at < @second - age)
+      expect (@broker.secure("rod-{i}", @second - age) is none) == counts
+      if counts { @piers[i].is_secured = true }
+    }
+    :release(i) => {
+      expect @broker.release("rod-{i}") is none
+      @piers[i].is_secured = false
+      @piers[i].disturbed.push(@second)
+    }
   }
 
-  for edit seen in @seen {
+  for i, edit seen in @seen {
+    if seen.session is not none { @piers[i].disturbed.push_unique(@second) }
     if seen.is_in_way(@second) { seen.last_in_way = @event }
   }
 
@@ -132,6 +154,8 @@ fn Trial.run(edit self, step: Step) {
 
 fn Trial.compare(edit self) {
   view = @broker.operator_view()
+  secured = [0, 1].filter(i => @piers[i].is_secured)
+  expect view.secured.map(pier => Int(pier)) == secured
   edit request = @request else {
     expect view.verdict is none
     expect view.phase == if @is_held { :hold(6) } else { :reopened(6 + @request_count) }
@@ -141,6 +165,7 @@ fn Trial.compare(edit self) {
   expect view.phase is :closing(closing) and closing.id == request.id
   var remaining = List<Int>()
   for i, seen in @seen {
+    if secured.has(i) { continue }
     deadline = request.second + 1 + park_times[i]
     must_reply = seen.last_in_way >= max(request.event, seen.last_reply)
     if must_reply or not (seen.measured is some(at) and at > request.second) {
@@ -156,7 +181,8 @@ fn Trial.compare(edit self) {
 
   if remaining.is_empty() {
     request.is_answered = true
-    expect view.verdict is some(:all_clear)
+    expect view.verdict
+      == if secured.is_empty() { Verdict.all_clear } else { :vouched(view.secured) }
   } else if request.is_answered {
     expect view.verdict is some(:blocked(found))
       and found.map(each => Int(each.telescope)) == remaining
@@ -166,12 +192,15 @@ fn Trial.compare(edit self) {
 }
 
 test "the broker agrees with a model of what has happened" (steps: List<Step>) {
-  // Starting from an all clear as well reaches the states that take many steps to set up.
-  var from_start = Trial {}, from_all_clear = Trial {}
+  // Starting from a verdict as well reaches the states that take many steps to set up.
+  var from_start = Trial {}, from_all_clear = Trial {}, from_vouched = Trial {}
   for step in [Step.behave(0), :behave(1), :ask, :all_down] { from_all_clear.run(step) }
   expect from_all_clear.broker.verdict() is some(:all_clear)
+  for step in [Step.secure(0, 0), :behave(1), :ask, :all_down] { from_vouched.run(step) }
+  expect from_vouched.broker.verdict() is some(:vouched(_))
   for step in steps {
     from_start.run(step)
     from_all_clear.run(step)
+    from_vouched.run(step)
   }
 }

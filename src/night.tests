@@ -18,6 +18,7 @@ const max_age = 3
 const events_per_tick = 20
 
 type Lag = Int where 0 <= it <= max_age
+type CheckAge = Int where -1 <= it <= 2
 
 type Event =
   | second
@@ -29,19 +30,32 @@ type Event =
   | all_down       // A second passes, and everyone who's connected reports that it's down.
   | ask
   | open_roof
+  | secure(Owner, age: CheckAge)
+  | release(Owner)
   | restart
 
 type Events = List<Event> where it.size <= 24
 
 // What a client has made of its lines.
-data Belief { tick: Int = -1, roof: Text = "", verdict: Text = "", park: Text = "" }
+data Belief {
+  tick: Int = -1,
+  roof: Text = "",
+  verdict: Text = "",
+  park: Text = "",
+  secured: Text = "",
+}
 
 fn Belief.hear(edit self, text: Str) {
   for line in text.lines() {
     match line.words().list() {
       ["tick", tick] => @tick = tick.to_int() else panic("a bad tick in {line}")
-      ["hold" | "closing" | "reopened", _] => self = Belief { tick: @tick, roof: line }
-      ["clear" | "blocked", ..] => @verdict = line
+      ["hold" | "closing" | "reopened", _] => self = Belief {
+        tick: @tick,
+        roof: line,
+        secured: @secured,
+      }
+      ["clear" | "vouched" | "blocked", ..] => @verdict = line
+      ["secured", ..] => @secured = line.trim_prefix("secured")
       ["park", _, _] => @park = line
       ["accepted", _] => @park = ""
       ["welcome" | "refused" | "status", ..] => {}
@@ -65,13 +79,20 @@ fn Controller.danger(self, now: Int) -> Literal? {
   if @is_up { "in-path" } else { none }
 }
 
+data Pier {
+  is_secured: Bool = false,
+  disturbed: List<Int> = [],  // the ticks in which it was connected or released
+}
+
 data Request { id: Text, tick: Int, is_answered: Bool = false }
 
 // The desk gives the commands. The watcher only listens, so nothing but a change prompts its news.
 data Night {
+  first_tick: Int = 0,
   now: Int = 0,
   events_in_tick: Int = 0,
   controllers: [Controller; 2] = [Controller {}, Controller {}],
+  piers: [Pier; 2] = [Pier {}, Pier {}],
   desk: Belief = Belief {},
   watcher: Belief = Belief {},
   roof: Text = "",
@@ -84,6 +105,7 @@ fn Night.begin(edit self) {
   main_host().set_clock_speed(5)
   @desk.hear(exchange("desk", "operator desk-token-0123456789\n"))
   @watcher.hear(exchange("watcher", "operator desk-token-0123456789\n"))
+  @first_tick = @desk.tick
   @now = @desk.tick
   id = @desk.roof.strip_prefix("hold ") else panic("the run didn't begin with a hold")
   expect id != @earlier_id
@@ -114,6 +136,7 @@ fn Night.play(edit self, event: Event) {
     :sign_in(owner) => {
       if @controllers[Int(owner)].is_connected { @play(:hang_up(owner)) }
       @controllers[Int(owner)] = Controller { is_connected: true, dates: [@now] }
+      @piers[Int(owner)].is_secured = false
       _ = @say(owner, "telescope {owner.name}-token-0123456789")
     }
     :hang_up(owner) => if @controllers[Int(owner)].is_connected {
@@ -156,6 +179,12 @@ fn Night.play(edit self, event: Event) {
         @earlier_id = id
       }
     }
+    :secure(owner, age) => @secure(owner, @now - age)
+    :release(owner) => {
+      @ask_about_pier("release {owner.name}", "accepted {owner.name}")
+      @piers[Int(owner)].is_secured = false
+      @piers[Int(owner)].disturbed.push(@now)
+    }
     :restart => {
       kill()
       for name in ["desk", "watcher"] + @connected().map(owner => owner.name) { close(name) }
@@ -187,6 +216,27 @@ fn Night.reply(edit self, owner: Owner, is_late: Bool) {
   }
 }
 
+fn Night.secure(edit self, owner: Owner, tick: Int) {
+  answer = if tick > @now {
+    "refused {owner.name} future-tick"
+  } else if @controllers[Int(owner)].is_connected {
+    "refused {owner.name} connected"
+  } else if tick < @first_tick or @piers[Int(owner)].disturbed.any(at => at >= tick) {
+    "refused {owner.name} stale"
+  } else {
+    "accepted {owner.name}"
+  }
+
+  @ask_about_pier("secure {owner.name} {tick}", answer)
+  if answer.starts_with("accepted") { @piers[Int(owner)].is_secured = true }
+}
+
+fn Night.ask_about_pier(edit self, line: Str, answer: Str) {
+  heard = exchange("desk", "{line}\n")
+  expect heard.starts_with("{answer}\n")
+  @desk.hear(heard)
+}
+
 fn Night.listen(edit self) {
   connected = @connected()
   names = ["desk", "watcher"] + connected.map(owner => owner.name)
@@ -198,12 +248,25 @@ fn Night.listen(edit self) {
   // Not even an all clear that's taken back at once may come while a telescope could be hit.
   if heard.any(text => text.contains("clear")) {
     expect @controllers.all(controller => controller.danger(@now) is none)
+    expect @piers.all(pier => not pier.is_secured)
+  }
+
+  if heard.any(text => text.contains("vouched")) {
+    for i, pier in @piers {
+      expect pier.is_secured or @controllers[i].danger(@now) is none
+    }
   }
 }
 
 fn Night.compare(edit self) {
-  var listed = ""
+  var status = "", listed = "", secured = ""
   for owner in Owner.all {
+    if @piers[Int(owner)].is_secured {
+      status.add(" {owner.name}:secured")
+      secured.add(" {owner.name}")
+      continue
+    }
+
     edit controller = @controllers[Int(owner)]
     var reason = controller.danger(@now), park = ""
     if edit @request is some(request) {
@@ -221,8 +284,13 @@ fn Night.compare(edit self) {
       controller.must_reply = false
     }
 
-    if reason is some(word) { listed.add(" {owner.name}:{word}") }
+    if reason is some(word) {
+      status.add(" {owner.name}:{word}")
+      listed.add(" {owner.name}:{word}")
+    }
+
     if controller.is_connected {
+      @piers[Int(owner)].disturbed.push_unique(@now)
       expect controller.belief == Belief { tick: @now, roof: @roof, park }
     }
   }
@@ -230,11 +298,20 @@ fn Night.compare(edit self) {
   var verdict = ""
   if edit @request is some(request) and (listed == "" or request.is_answered) {
     request.is_answered = true
-    verdict = if listed == "" { "clear {request.id}" } else { "blocked {request.id}{listed}" }
+    verdict = if listed != "" {
+      "blocked {request.id}{listed}"
+    } else if secured != "" {
+      "vouched {request.id}{secured}"
+    } else {
+      "clear {request.id}"
+    }
   }
 
-  for belief in [@desk, @watcher] { expect belief == Belief { tick: @now, roof: @roof, verdict } }
-  expect exchange("desk", "status\n") == "status{listed}\n"
+  for belief in [@desk, @watcher] {
+    expect belief == Belief { tick: @now, roof: @roof, verdict, secured }
+  }
+
+  expect exchange("desk", "status\n") == "status{status}\n"
 }
 
 fn play_night(events: [Event]) {
@@ -250,10 +327,15 @@ fn play_night(events: [Event]) {
 }
 
 const to_all_clear: List<Event> = [:behave(:ann), :behave(:bob), :ask, :all_down]
+const to_vouched: List<Event> = [:behave(:ann), :secure(:bob, 0), :ask, :all_down]
 
 // Starting from an all clear as well reaches the states that take many events to set up.
 test "every client believes what's true, whatever happens" (from_all_clear: Bool, events: Events) {
   play_night(if from_all_clear { to_all_clear + events } else { events })
+}
+
+test "every client believes what's true, whatever happens after `vouched`" (events: Events) {
+  play_night(to_vouched + events)
 }
 
 test "every client believes what's true through a missed deadline, a reopening and a restart" {
@@ -263,5 +345,15 @@ test "every client believes what's true through a missed deadline, a reopening a
       + [:ask, :reply(:ann, true), :second, :second, :second, :all_down, :behave(:ann)]
       + [:restart, :ask, :sign_in(:ann), :reply(:ann, true), :hang_up(:ann)]
       + [:restart, :behave(:ann), :restart, :behave(:bob), :open_roof, :sign_in(:ann), :ask]
+  )
+}
+
+test "every client believes what's true as piers are secured, released and taken back" {
+  play_night(
+    to_vouched
+      + [:hang_up(:ann), :secure(:ann, 0), :second, :secure(:ann, 1), :secure(:ann, 0)]
+      + [:open_roof, :ask, :release(:bob), :secure(:bob, 0), :second, :secure(:bob, 0)]
+      + [:behave(:ann), :behave(:bob), :hang_up(:bob), :second, :secure(:bob, -1)]
+      + [:secure(:bob, 0), :restart, :secure(:bob, 1), :secure(:bob, 0), :ask]
   )
 }
