@@ -1,6 +1,6 @@
 // These tests hold the broker up at the worst moments, which a scene doesn't do by itself.
 import settings
-import server/scenarios { wait, write_bytes }
+import server/scenarios { close, wait, write_bytes }
 import ./access
 import ./clients {
   ann_down, bob_down, bob_up, current_tick, exchange, expect_goodbye, expect_hold, hold_poses,
@@ -113,6 +113,49 @@ test "nobody is told an all clear that has run out, however late the clock's tas
       } else {
         expect send("desk", "status\n") == "status ann:stale bob:stale\n{blocked}"
       }
+    },
+  )
+}
+
+test "a disconnection or a release is dated by the present, however late the clock's task is" {
+  is_release = each(true, false)
+  with_everyone_on(
+    () => untimed_broker(),
+    () => {
+      first = current_tick()
+      if is_release { close("bob") }
+      wait(10s)
+      if is_release {
+        expect send("desk", "release bob\n") == "accepted bob\n"
+      } else {
+        close("bob")
+      }
+
+      wait(1s)
+      expect send("desk", "secure bob {first + 10}\n") == "refused bob stale\n"
+      expect send("desk", "secure bob {first + 11}\n") == "accepted bob\nsecured bob\n"
+    },
+  )
+}
+
+test "`vouched` isn't sent if it ends while the operator's `accepted` is being written" {
+  with_everyone_on(
+    () => slow_broker("accepted", 1s),
+    () => {
+      close("bob")
+      _ = send("ann", "position {current_tick()} {ann_down}\n")
+      id = request_closing()
+      wait(1s)
+      now = current_tick()
+      _ = send("ann", "position {now} {ann_down}\n")
+      _ = sign_in_operator("watcher")
+
+      expect send("desk", "secure bob {now}\n") == ""
+      expect receive("watcher") == "vouched {id} bob\nsecured bob\n"
+      _ = sign_in("bob")
+      expect receive("watcher") == "blocked {id} bob:stale\nsecured\n"
+      wait(1s)
+      expect receive("desk") == "accepted bob\nblocked {id} bob:stale\n"
     },
   )
 }

@@ -1,6 +1,7 @@
 // Takes the built broker through its hold and a whole closing on real sockets, with the largest
-// ranch that it allows, the longest names and the fewest open files that it will start with. Then
-// checks that the largest ranch that it starts with under a lower limit fits exactly.
+// ranch that it allows, the longest names and the fewest open files that it will start with.
+// Secures every pier of that ranch in a second run. Then checks that the largest ranch that it
+// starts with under a lower limit fits exactly.
 import exec
 import io
 import net
@@ -34,6 +35,15 @@ fn Client.wait_for(edit self, prefix: Str) -> Text {
   }
 
   panic("the connection closed before {prefix}")
+}
+
+// Panics unless this is the next line, apart from ticks.
+fn Client.expect_line(edit self, expected: Str) {
+  var line = @wait_for("")
+  while line.starts_with("tick ") { line = @wait_for("") }
+  if line != expected {
+    panic("got {line.first_bytes(80)}, and not {expected.first_bytes(80)}")
+  }
 }
 
 fn name(index: Int) -> Text { "pier-{index.zero_pad(27)}" }
@@ -84,6 +94,33 @@ fn close_roof(port: net.Port) {
 
   _ = controllers.remove(0)
   if operator.wait_for("blocked {id} ") != "{name(0)}:disconnected" { panic("no withdrawal") }
+}
+
+fn secure_every_pier(port: net.Port) {
+  var operator = Client(port, "operator {operator_token(0)}"), names = ""
+  tick = operator.wait_for("tick ")
+  for i in reverse 0..telescope_count {
+    names = " {name(i)}{names}"
+    operator.send("secure {name(i)} {tick}")
+    operator.expect_line("accepted {name(i)}")
+    operator.expect_line("secured{names}")
+  }
+
+  operator.send("status")
+  operator.expect_line("status{names.words().map(pier => " {pier}:secured").join("")}")
+  operator.send("close")
+  id = operator.wait_for("closing ")
+  operator.expect_line("vouched {id}{names}")
+
+  var controller = Client(port, "telescope {token(0)}")
+  _ = controller.wait_for("park {id} ")
+  operator.expect_line("blocked {id} {name(0)}:stale")
+  operator.expect_line("secured{names.trim_prefix(" {name(0)}")}")
+
+  operator.send("release {name(1)}")
+  operator.expect_line("accepted {name(1)}")
+  operator.expect_line("blocked {id} {name(0)}:stale {name(1)}:disconnected")
+  operator.expect_line("secured{names.trim_prefix(" {name(0)} {name(1)}")}")
 }
 
 // Returns none if the broker refuses to start with this limit on open files. Its soft limit is the
@@ -161,6 +198,7 @@ fn main() {
   })
 
   with_broker(port, largest, () => close_roof(port))
+  with_broker(port, largest, () => secure_every_pier(port))
 
   // Room grows by several places at a time as the limit on files rises, which can hide a miscount.
   // So here it's the ranch that grows, by one telescope at a time.
