@@ -63,7 +63,8 @@ pub type Fault = replaced | future_tick | wrong_mount
 pub type Broker {
   pub readonly ranch: Frozen<Ranch>,
   pub readonly now: Tick,
-  statuses: List<Status>,  // in the order of the ranch's telescopes
+  statuses: List<Status>,    // in the order of the ranch's telescopes
+  secured: List<Size> = [],  // kept, so that operators needn't search `statuses` at each position
   session_count: Int = 0,
   phase: Phase,
   had_verdict: Bool = false,  // This closing had a verdict before the latest change.
@@ -128,6 +129,13 @@ pub type Broker {
       status.reading is none or status.reading == (old @statuses)[i].reading
     }
   }
+
+  // `secured` has just the secured piers, in the ranch file's order.
+  claim every pier in @secured { pier < @statuses.size and @statuses[pier].is_secured }
+  claim every i, status in @statuses {
+    not status.is_secured or any pier in @secured { pier == i }
+  }
+  claim every i in 1..@secured.size { @secured[i - 1] < @secured[i] }
 
   // A pier is never secured while its controller is connected.
   claim every status in @statuses { status.session_number is none or not status.is_secured }
@@ -330,10 +338,10 @@ fn Broker.update(edit self, telescope: Size, session_number: Int?, reading: Read
   }
 
   @remember_verdict()
+  @set_secured(telescope, false)
   edit status = @statuses[telescope]
   status.session_number = session_number
   status.reading = reading
-  status.is_secured = false
   if @phase is :closing(_) { status.demand_clearance(@ranch, @now) }
 }
 
@@ -412,7 +420,7 @@ pub fn Broker.secure(edit self, name: Str, tick: Tick) -> Refusal? {
   if @statuses[pier].session_number is not none { return :connected }
   if tick < @statuses[pier].earliest_check { return :stale }
   @remember_verdict()
-  @statuses[pier].is_secured = true
+  @set_secured(pier, true)
   none
 }
 
@@ -429,9 +437,33 @@ pub fn Broker.release(edit self, name: Str) -> Refusal? {
 
   pier = @ranch.find(name) else return :unknown
   @remember_verdict()
-  @statuses[pier].is_secured = false
+  @set_secured(pier, false)
   @statuses[pier].earliest_check = @now + 1
   none
+}
+
+fn Broker.set_secured(edit self, pier: Size, is_secured: Bool) {
+  proved require not is_secured or pier < @statuses.size and @statuses[pier].session_number is none
+
+  if @statuses[pier].is_secured == is_secured { return }
+  @statuses[pier].is_secured = is_secured
+  @secured = secured_piers(@statuses)
+}
+
+fn secured_piers(statuses: [Status]) -> List<Size> {
+  claim every pier in result { pier < statuses.size and statuses[pier].is_secured }
+  claim every i, status in statuses {
+    not status.is_secured or any pier in result { pier == i }
+  }
+
+  claim every i in 1..result.size { result[i - 1] < result[i] }
+
+  var found = List<Size>()
+  for pier, status in statuses {
+    if status.is_secured { found.push(pier) }
+  }
+
+  found
 }
 
 fn Broker.is_closing(self, id: Int) -> Bool { @phase is :closing(closing) and closing.id == id }
@@ -485,23 +517,6 @@ pub fn Broker.obstructions(self) -> List<Obstruction> {
   found
 }
 
-// Returns the secured piers, in the ranch file's order.
-fn Broker.secured_piers(self) -> List<Size> {
-  claim every pier in result { pier < @statuses.size and @statuses[pier].is_secured }
-  claim every i, status in @statuses {
-    not status.is_secured or any pier in result { pier == i }
-  }
-
-  claim every i in 1..result.size { result[i - 1] < result[i] }
-
-  var found = List<Size>()
-  for pier, status in @statuses {
-    if status.is_secured { found.push(pier) }
-  }
-
-  found
-}
-
 // The request came partway through a tick, so the telescope's time is counted from the next one.
 fn Broker.deadline(self, closing: Closing, telescope: Size) -> Tick {
   closing.began + 1 + @ranch.telescopes[telescope].park_seconds
@@ -516,7 +531,7 @@ pub fn Broker.verdict(self) -> Verdict? {
     == (@phase is :closing(_)
       and (any status in @statuses { status.is_secured })
       and every status in @statuses { status.is_secured or @is_cleared(status) })
-  claim if result is some(:vouched(piers)) { piers == @secured_piers() }
+  claim if result is some(:vouched(piers)) { piers == @secured }
   claim if result is some(:blocked(listed)) {
     listed == @obstructions().filter(each => each.reason is not :secured)
   }
@@ -535,8 +550,11 @@ pub fn Broker.verdict(self) -> Verdict? {
   :closing(closing) = @phase else return none
   var remaining = @obstructions()
   if remaining.is_empty() { return :all_clear }
-  remaining.retain(each => each.reason is not :secured)
-  if remaining.is_empty() { return :vouched(@secured_piers()) }
+  if not @secured.is_empty() {
+    remaining.retain(each => each.reason is not :secured)
+    if remaining.is_empty() { return :vouched(@secured) }
+  }
+
   is_overdue = remaining.any(each => @now >= @deadline(closing, each.telescope))
   if @had_verdict or is_overdue { :blocked(remaining) } else { none }
 }
@@ -584,7 +602,7 @@ pub fn Broker.operator_view(self) -> OperatorView {
   claim if result.phase is :hold(_) { result.verdict is none }
 
   claim result.now == @now and result.phase == @phase and result.verdict == @verdict()
-  claim result.secured == @secured_piers()
+  claim result.secured == @secured
 
-  OperatorView { now: @now, phase: @phase, verdict: @verdict(), secured: @secured_piers() }
+  OperatorView { now: @now, phase: @phase, verdict: @verdict(), secured: @secured }
 }
