@@ -1,6 +1,6 @@
 # Shared Roof Closing Notices
 
-A TCP broker that warns the telescopes under a shared roof before it closes, and gathers clearance from those standing in its way. Controllers publish where their tubes point. The operator asks to close, and gets the all clear or a list of the remaining obstructions.
+A TCP broker that warns the telescopes under a shared roof before it closes, and gathers clearance from those standing in its way. Controllers publish where their tubes point. The operator asks to close, and gets the all clear or a list of the remaining obstructions. A pier that's out of service can be checked by hand and secured.
 
 ## Running it
 
@@ -66,23 +66,58 @@ If the telescope may be in the way at any time during a closing, its controller 
 
 | Send | Get |
 |-|-|
-| `status` | `status NAME:REASON …`, which lists the obstructions now. An empty list isn't an all clear. |
+| `status` | `status NAME:REASON …`, which lists the obstructions and the secured piers now. An empty list isn't an all clear. |
 | `close` | `closing ID`, and later a verdict. |
 | `reopen ID` | `reopened ID`, or `refused ID not-current`. It ends a closing or the hold. Send it once the roof is fully open, or to call a closing off while the roof is open. |
+| `secure NAME TICK` | `accepted NAME`, or `refused NAME REASON`. See [Securing a pier](#securing-a-pier). |
+| `release NAME` | `accepted NAME`, or `refused NAME unknown`. It withdraws a `secure`. |
 
 Every run begins with a hold, which lasts until an operator sends `reopen` with its id, or `close`. It isn't a closing: there's no `park` and no verdict, `status` answers as it does between closings, and `parked` gets `not-current`. `close` replaces it with an ordinary closing, with a new id and full deadlines.
 
-The verdict is `clear ID` as soon as nothing is in the way, or `blocked ID NAME:REASON …` as soon as any obstruction is past its deadline. From then until `reopen`, every operator gets a new verdict when it changes.
+| Verdict | When it's given |
+|-|-|
+| `clear ID` | As soon as nothing is in the way, and no pier is secured. |
+| `vouched ID NAME …` | As soon as nothing is in the way, and these piers are secured. They rest on an operator's word alone. |
+| `blocked ID NAME:REASON …` | As soon as any obstruction is past its deadline, or spoils a `clear` or a `vouched`. It leaves out secured piers, whose deadlines don't count. |
 
-**Keep reading while the roof moves. Stop it on `blocked`, on `reopened` or a `closing` with another id, on a lost connection, or if the ticks stop.** Another operator may call the closing off, and the tubes are then free to rise with no `blocked`. Keep reading between closings too, since unread lines wait in the network, an old `clear` among them.
+From the first verdict until `reopen`, every operator gets a new one when it changes. Every list is in the ranch file's order.
+
+**Keep reading while the roof moves, after `vouched` just as after `clear`. Stop it on `blocked`, on `reopened` or a `closing` with another id, on a lost connection, or if the ticks stop.** Another operator may call the closing off, and the tubes are then free to rise with no `blocked`. Keep reading between closings too, since unread lines wait in the network, an old `clear` or `vouched` among them.
 
 | Reason | The telescope |
 |-|-|
+| `secured` | is secured. Only `status` gives this reason. |
 | `disconnected` | has no controller connected. |
 | `stale` | has no position, or one that's out of date. |
 | `in-path` | reaches into the roof's path. |
 | `unconfirmed` | was asked to park and is now low enough, but has no accepted `parked`. |
 | `unheard` | has published no position since the warning. |
+
+### Securing a pier
+
+A pier whose controller is offline blocks every closing. `secure NAME TICK` gives an operator's word that it's empty, or that its tube is fixed below the path. The broker can't check that, and ignores the controller's last position. So before you send it:
+
+1. Wait until `status` lists the pier as `disconnected`. A controller that has lost its power or its cable counts as connected for up to 60 seconds.
+2. Wait for the next tick, and note it. That's TICK, however long the check then takes.
+3. Go and see that the pier is empty, or that the tube, the counterweights and all that rides on them are below the roof's path.
+4. See that nothing can move them: lock the mount and cut its power. A controller that's only off the network can still slew.
+
+Send `release NAME` before anyone works on the pier again. It also spoils any check that's under way, even if the pier wasn't secured.
+
+A refusal changes nothing, and gives the first of these reasons that applies. A NAME that no telescope could have gets `bye bad-line`.
+
+| Reason | Meaning |
+|-|-|
+| `unknown` | The ranch has no such telescope. |
+| `future-tick` | TICK hasn't begun. |
+| `connected` | The pier's controller is connected. |
+| `stale` | TICK is before this run's first tick, or the controller was connected or the pier was released at some time since TICK began. |
+
+**After a refusal or a restart, check the pier again. Don't just send a newer tick,** since the tube may have moved.
+
+A pier stays secured through the hold, closings and reopenings, even if the operator disconnects. Only `release`, a restart or its controller's sign-in ends that. After a sign-in it's an ordinary telescope with no position, which owes a reply during a closing, and it isn't secured again when it disconnects.
+
+Every operator gets `secured NAME …`, the whole list, whenever it changes, and on signing in unless it's empty. When it becomes empty, the line is just `secured`. It comes after any `accepted`, news of the roof and verdict, and before the tick. Controllers aren't told.
 
 ## What's proved, and what's tested
 
@@ -90,22 +125,25 @@ The verdict is `clear ID` as soon as nothing is in the way, or `blocked ID NAME:
 
 Of the rules in src/broker.stet, for any order of events:
 
-- The verdict is the all clear exactly when a closing is under way and every telescope is connected, has an up-to-date position that's dated after the request and is below the path, and owes no reply.
+- The verdict is the all clear exactly when a closing is under way and every telescope is connected, has an up-to-date position that's dated after the request and is below the path, and owes no reply. So there's no all clear while any pier is secured.
+- The verdict is `vouched` exactly when a closing is under way, at least one pier is secured, and every other telescope meets those conditions. It lists all the secured piers and no others, in the ranch file's order.
+- `secure` is accepted exactly when the pier exists, its controller isn't connected, and the tick has begun, is in this run, and is later than the pier's last disconnection and release. Otherwise it changes nothing, and gets the first reason that applies. Nothing else secures a pier.
+- A pier stays secured until it's released or its controller signs in, and no longer.
 - A telescope that's disconnected, stale or in the path at any point in a closing owes a reply, and its controller is due a deadline. No other telescope does. Only its own reply, or the end of the closing, settles that.
 - A position is taken exactly when it comes from the telescope's current connection, is for its kind of mount, and is dated neither in the future, nor before the sign-in or another position. One that's dated too early leaves its telescope with no position.
 - A reply is accepted exactly when it names the current closing, and comes from the telescope's current connection while it's known to be low enough. Any other changes nothing.
 - A run begins with a hold, which has no verdict. Only a `close`, or a `reopen` with its id, ends it, and it never comes back. No id is used twice in one run.
-- Once any obstruction is past its deadline, the verdict is a list of all the obstructing telescopes and no others, each with a reason that's true of it. There's no list before that, unless it withdraws an all clear. A closing's deadlines never move.
+- Once any obstruction is past its deadline, the verdict is `blocked`, with all the obstructing telescopes and no others, each with a reason that's true of it. A secured pier isn't one of them. There's no `blocked` before that, unless it withdraws an all clear or `vouched`, which it does at once. A closing's deadlines never move.
 
 Of what clients send:
 
-- Signing in takes a token that the library finds valid in that role's list. A controller only speaks for its token's telescope, and only an operator starts or ends a closing, or ends the hold. Nothing is reopened except by an operator's line that says `reopen` with that id.
+- Signing in takes a token that the library finds valid in that role's list. A controller only speaks for its token's telescope, and only an operator starts or ends a closing, or ends the hold. Nothing is reopened except by an operator's line that says `reopen` with that id. The rules are only asked to secure or release a pier by an operator's line that says so, with that name and tick.
 - A controller's line is understood exactly when it has one of the forms above, with its numbers in range. A position or a reply reaches the rules with the tick, angles, side or id that the line gave, and no position that's read is skipped.
 - When a controller's connection is ended by a `bye` or by a failed read or write, the rules are told that it has gone.
 
 Of what clients are sent:
 
-- On any connection, a line that begins with `clear` is the all clear that the rules last gave it, with that closing's id. An operator's earlier output is flushed before that verdict is read, and its connection isn't used again until the verdict is sent.
+- On any connection, a line that begins with `clear` is the all clear that the rules last gave it, with that closing's id. A line that begins with `vouched` is only sent when that's the verdict that they last gave it, and goes on with that closing's id. An operator's earlier output is flushed before either verdict is read, and its connection isn't used again until the verdict is sent.
 - Each time that an operator's connection looks at the rules, a verdict that has changed is sent and flushed, ahead of the tick. So is the `reopened` or the new `closing` that ends one.
 - A controller is sent `hold`, `closing` or `reopened` before its first tick. On any connection, a line that begins with `reopened` has the id of a closing or hold that the rules say was reopened.
 - A controller is sent `closing ID` before any tick that it's sent during that closing. So a position that's dated after the request shows that the warning was heard, if its tick came from that connection.
@@ -118,12 +156,12 @@ These stop at the bytes that are handed to the network library, which is trusted
 - How high a mount reaches, against a model that turns it in three dimensions. The proofs take that height as given.
 - Keeping time: that the rules are brought up to the present before a client is answered, even if the clock's task is late or the date changes.
 - That each connection is woken to look when something changes, and that a lost or silent one is noticed.
-- Reading a sign-in or an operator's line, acting on `close`, `reopen` and `parked`, and the rest of what's written, such as the names and reasons in a list, and that `hold` is sent just once, with its id.
+- Reading a sign-in or an operator's line, acting on `close`, `reopen`, `secure`, `release` and `parked`, and the rest of what's written, such as the `secured` line, the names and reasons in `vouched` and other lists, and that `hold` is sent just once, with its id.
 - That a stalled client holds up nobody else, and that a replaced connection soon gives up its place.
-- That a reply or a position from before a restart doesn't count, which relies on ids and ticks starting at random 52-bit numbers. Two runs of a year each share a tick about once in 70 million times.
+- That a reply, a position or a `secure` from before a restart doesn't count, which relies on ids and ticks starting at random 52-bit numbers. Two runs of a year each share a tick about once in 70 million times.
 - That no token is logged, or given away by a refusal.
 
-Most of these tests run the whole broker on a simulated network. src/night.tests plays generated nights, and checks what every client believes after each event. src/talk.tests holds the broker up at the worst moments. src/restart.tests restarts it, and src/access.tests starts it with generated tokens. test/run.stet takes 1000 controllers through the hold and a closing on real sockets, and checks that the fullest ranch that the broker accepts has room for everyone.
+Most of these tests run the whole broker on a simulated network. src/night.tests plays generated nights, and checks what every client believes after each event. src/talk.tests holds the broker up at the worst moments. src/restart.tests restarts it, src/secure.tests secures its piers, and src/access.tests starts it with generated tokens. test/run.stet takes 1000 controllers through the hold and a closing on real sockets, secures 1000 piers, and checks that the fullest ranch that the broker accepts has room for everyone.
 
 No test reaches `bye try-later`.
 
@@ -132,4 +170,4 @@ No test reaches `bye try-later`.
 - At startup, the ranch file's names and ranges, each token's size and that it has no space, that the tokens match the telescopes, and that there's room for every client. The proofs rely on those names and ranges.
 - That a height is a finite number, and that no sum overflows. Anything else would be a bug, and would panic. A panic ends its connection, or ends the broker if it's in the clock's task.
 
-The broker has to trust the ranch file's dimensions, and what each controller says about its own telescope and the tick that it had seen. An all clear can still grow old on the network, which is why the operator has to keep reading.
+The broker has to trust the ranch file's dimensions, what each controller says about its own telescope, what an operator says about a pier, and the tick that each had seen. An all clear or a `vouched` can still grow old on the network, which is why the operator has to keep reading.
