@@ -1,14 +1,14 @@
 # Notes
 
 ## Open questions
-None.
+- **Should a short telescope keep back `clear` and `vouched` while it's `disconnected`, `stale` or `unheard`?** It still does. The ticket on short telescopes wants the verdict "without waiting for it", but it doesn't name SPEC.md's rules on old positions and disconnected controllers (2 and 3 below), or the warning in rule 5, so those stand. Only the wait for its `parked` is gone. One position that's up to date and dated after the request ends the rest, and an offline pier can be secured. To ignore a short telescope altogether, those three rules would each need an exception.
 
 ## Rules that must always hold
 1. I never get the all clear while a telescope is in the roof's path.
 2. I never get the all clear while a telescope's position is out of date.
 3. A disconnected controller never counts as parked.
 4. A reply to an earlier closing never clears the current one.
-5. My telescope is warned before any all clear, and if it has been in the way, the all clear waits until I say that it's parked.
+5. My telescope is warned before any all clear, and if it isn't short and has been in the way, the all clear waits until I say that it's parked.
 6. When I ask to close, I'm not left waiting: once the deadline of a pier that isn't secured has passed, I have the all clear, `vouched` or the list of what's in the way, and I'm told when that changes.
 7. A position from before a restart never helps to give me the all clear or `vouched`.
 8. Before its first tick, my controller is always told `hold`, `closing` or `reopened`, and it's only told `reopened` once an operator has said so in this run.
@@ -16,6 +16,8 @@ None.
 10. A pier only counts as secured on an operator's word that's dated in this run, after its controller was last connected and after its last release.
 11. I only get `vouched` while every pier that it names is secured and every other would allow the all clear.
 12. I never get `clear` while any pier is secured.
+13. My short telescope is never asked to park, and nobody waits for its `parked`.
+14. A telescope that can reach the roof's path in some pose never counts as short.
 
 ## Other rules
 - A disconnected controller blocks the all clear until it comes back. An operator may secure its pier, which allows `vouched` instead.
