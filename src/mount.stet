@@ -98,3 +98,31 @@ fn Tube.reach(self, slope: Slope) -> F64 { cylinder_reach(@front_mm, @back_mm, @
 fn cylinder_reach(front: Millimeters, back: Millimeters, radius: Millimeters, slope: Slope) -> F64 {
   max(F64(front) * slope.rise, -F64(back) * slope.rise) + F64(radius) * slope.run
 }
+
+// A short telescope stays more than a millimeter below the roof's path, however it points. Squares
+// are compared, so nothing is rounded.
+pub fn Mount.is_short(self, roof_path_mm: Millimeters) -> Bool {
+  (pivot_mm, reach_squared) = match self {
+    :altaz(mount) => (mount.pivot_mm, mount.tube.farthest_squared(0))
+    :equatorial(mount) => (
+      mount.pivot_mm,
+      max(
+        mount.tube.farthest_squared(mount.tube_offset_mm),
+        mount.counterweight.farthest_squared(),
+      ),
+    )
+  }
+
+  headroom = roof_path_mm - 1 - pivot_mm
+  headroom > 0 and reach_squared < square(headroom)
+}
+
+// Returns the square of the distance from the pivot to the tube's farthest part, which is on the
+// rim of its longer end.
+fn Tube.farthest_squared(self, offset_mm: Millimeters) -> Int {
+  square(max(@front_mm, @back_mm)) + square(@radius_mm + offset_mm)
+}
+
+fn Counterweight.farthest_squared(self) -> Int { square(@length_mm) + square(@radius_mm) }
+
+fn square(length: Int) -> Int { length * length }

@@ -48,6 +48,74 @@ test "a tube that's a hair from the zenith still counts its rim" {
   expect Mount.equatorial(disc).top_mm(87.91866253895697, pose) == 1
 }
 
+test "a short telescope has more than a millimeter to spare, and its reach isn't rounded" {
+  expect dobsonian.is_short(1815) and not dobsonian.is_short(1814)  // It reaches 1813.94 mm.
+  expect german.is_short(1919) and not german.is_short(1918)        // 1917.88 mm
+
+  exact = AltAz { pivot_mm: 1000, tube: Tube { front_mm: 100, back_mm: 400, radius_mm: 300 } }
+  expect Mount.altaz(exact).is_short(1502) and not Mount.altaz(exact).is_short(1501)
+}
+
+test "a telescope whose pivot is at or above the path isn't short" {
+  expect not each(dobsonian, german).is_short(each(0, 1, 999, 1000))
+}
+
+// Returns the greatest height in a search of the poses. The tube swings about one axis, and an
+// equatorial mount's other axis is tilted by the latitude, so that any part can come uppermost.
+fn highest_top(mount: Mount) -> Int {
+  angles = List.filled_by(181, step => Elevation(F64(step - 90)))
+  tops = match mount {
+    :altaz(_) => angles.filter_map(altitude => mount.top_mm(0.0, :altaz(altitude, 0.0)))
+    :equatorial(_) => [Elevation(-90.0), 90.0].flat_map(declination => {
+      PierSide.all.flat_map(side => {
+        angles.filter_map(latitude => mount.top_mm(latitude, :equatorial(6.0, declination, side)))
+      })
+    })
+  }
+
+  tops.max() else panic("no poses")
+}
+
+// With these, no height is over the limit for a path, and the search misses the top by under 1 mm.
+type Length = Int where 0 <= it <= 10_000
+
+test "a telescope is short under a path that's clear of its highest pose, and never otherwise" (
+  is_altaz: Bool,
+  sizes: [Length; 7],
+  path: Millimeters,
+) {
+  [pivot_mm, front_mm, back_mm, radius_mm, tube_offset_mm, length_mm, weight_radius] = sizes
+  shape = Tube { front_mm, back_mm, radius_mm }
+  counterweight = Counterweight { length_mm, radius_mm: weight_radius }
+  mount: Mount = if is_altaz {
+    :altaz(AltAz { pivot_mm, tube: shape })
+  } else {
+    :equatorial(Equatorial { pivot_mm, tube: shape, tube_offset_mm, counterweight })
+  }
+
+  top = highest_top(mount)
+  expect not mount.is_short(Millimeters(top)) and mount.is_short(Millimeters(top + 3))
+  expect path > top or not mount.is_short(path)
+}
+
+test "no pose takes a short telescope into the path" (
+  mount: Mount,
+  latitude: Elevation,
+  elevation: Elevation,
+  hours: HourAngle,
+  side: PierSide,
+) {
+  pose: Pose = if mount is :altaz(_) {
+    :altaz(elevation, 0.0)
+  } else {
+    :equatorial(hours, elevation, side)
+  }
+
+  for top in [mount.top_mm(latitude, pose) else panic("no height"), highest_top(mount)] {
+    expect not mount.is_short(Millimeters.of(top) else 100_000)  // the highest path that it touches
+  }
+}
+
 // The rest builds each mount in three dimensions, turns it as its motors would, and looks for the
 // highest of many points on the rims. It shares no formula with the code.
 data Point { x: F64, y: F64, z: F64 }  // east, north and up
