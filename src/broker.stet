@@ -93,10 +93,15 @@ pub type Broker {
     every i, status in @statuses { status.newest_tick == (old @statuses)[i].newest_tick }
   }
 
-  // During a closing, every telescope that may be in the way owes a reply.
+  // During a closing, every telescope that may be in the way owes a reply, unless it's short.
   claim if @phase is :closing(_) {
-    every status in @statuses { status.owes_clearance or is_known_low(status, @ranch, @now) }
+    every i, status in @statuses {
+      status.owes_clearance or is_known_low(status, @ranch, @now) or @ranch.is_short(i)
+    }
   }
+
+  // A short one never does.
+  claim every i, status in @statuses { not (status.owes_clearance and @ranch.is_short(i)) }
 
   // Nobody else is made to owe one, and no debt is carried into the next closing.
   claim every pub method {
@@ -342,7 +347,7 @@ fn Broker.update(edit self, telescope: Size, session_number: Int?, reading: Read
   edit status = @statuses[telescope]
   status.session_number = session_number
   status.reading = reading
-  if @phase is :closing(_) { status.demand_clearance(@ranch, @now) }
+  if @phase is :closing(_) { status.demand_clearance(@ranch, telescope, @now) }
 }
 
 // A closing replaces the hold. A second request joins the closing that's under way, so that repeats
@@ -473,11 +478,12 @@ fn Broker.is_closing(self, id: Int) -> Bool { @phase is :closing(closing) and cl
 fn Broker.remember_verdict(edit self) { @had_verdict = @had_verdict or @verdict() is not none }
 
 fn demand_clearances(edit statuses: List<Status>, ranch: Ranch, now: Tick) {
-  for edit status in statuses { status.demand_clearance(ranch, now) }
+  for telescope, edit status in statuses { status.demand_clearance(ranch, telescope, now) }
 }
 
-fn Status.demand_clearance(edit self, ranch: Ranch, now: Tick) {
-  if @hazard(ranch, now) is not none { @owes_clearance = true }
+// A short telescope is only let off the reply. It still has to be connected and to publish.
+fn Status.demand_clearance(edit self, ranch: Ranch, telescope: Size, now: Tick) {
+  if @hazard(ranch, now) is not none and not ranch.is_short(telescope) { @owes_clearance = true }
 }
 
 // Says why the telescope may be in the roof's way, or returns none if it's known not to be.

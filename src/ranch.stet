@@ -38,6 +38,10 @@ pub fn Ranch.find(self, name: Str) -> Size? {
   @telescopes.find_where(telescope => telescope.name == name)
 }
 
+pub fn Ranch.is_short(self, telescope: Size) -> Bool {
+  @telescopes[telescope].mount.is_short(@roof_path_mm)
+}
+
 pub fn Ranch.repeated_name(self) -> Text? {
   var seen = Set<Text>()
   for telescope in @telescopes {

@@ -1,0 +1,176 @@
+// These tests close the roof over telescopes that can't reach it, through the whole broker.
+import server/scenarios { close }
+import ./clients {
+  current_tick, exchange, publish, ranch_file, receive, request_closing, send, sign_in,
+  sign_in_operator, telescope_tokens, wait_for_tick, with_machine,
+}
+
+with scenarios
+
+const ann_high = ("ann", "altaz 75 5")
+const ann_low = ("ann", "altaz 5 5")
+const bob_low = ("bob", "equatorial -3 0 east")
+const cat_raised = ("cat", "altaz 68 0")  // 1116 mm, which is as high as it goes
+
+fn tube(front: Int, back: Int, radius: Int) -> Text {
+  "\"tube\":\{\"front_mm\":{front},\"back_mm\":{back},\"radius_mm\":{radius}}"
+}
+
+fn altaz(pivot: Int, shape: Str) -> Text { "\"type\":\"altaz\",\"pivot_mm\":{pivot},{shape}" }
+
+fn equatorial(pivot: Int, shape: Str, offset: Int, weights: (Int, Int)) -> Text {
+  "\"type\":\"equatorial\",\"pivot_mm\":{pivot},{shape},\"tube_offset_mm\":{offset},"
+    + "\"counterweight\":\{\"length_mm\":{weights.0},\"radius_mm\":{weights.1}}"
+}
+
+// Runs the example ranch with these names and mounts after ann and bob.
+fn with_more(mounts: [(Text, Text)], scenario: fn()) {
+  var added = "", tokens: Text = telescope_tokens
+  for (name, mount) in mounts {
+    added.add(",\{\"name\":\"{name}\",\"park_seconds\":30,\"mount\":\{{mount}}}")
+    tokens.add(",{name}:{name}-token-0123456789")
+  }
+
+  with_machine(ranch_file.replace("]", "{added}]"), tokens, true, () => {
+    _ = sign_in_operator()
+    scenario()
+  })
+}
+
+fn with_cat(scenario: fn()) {
+  with_more([("cat", altaz(900, tube(200, 100, 80)))], scenario)
+}
+
+// Each controller publishes its pose in each of these ticks, and is told nothing but the tick.
+fn publish_during(first: Int, last: Int, poses: [(Str, Str)]) {
+  for tick in first..=last {
+    expect wait_for_tick(poses[0].0, tick) == ""
+    for (name, pose) in poses { expect send(name, "position {tick} {pose}\n") == "" }
+  }
+}
+
+// Signs the controllers in, has them publish, and asks to close. Only ann may be in the path.
+// Returns the request's tick and the closing's id.
+fn begin_closing(poses: [(Str, Str)]) -> (Int, Text) {
+  for (name, _) in poses { _ = sign_in(name) }
+  t = current_tick() + 1
+  publish_during(t, t, poses)
+  id = request_closing()
+  for pose in poses {
+    park = if pose == ann_high { "park {id} {t + 21}\n" } else { "" }
+    expect receive(pose.0) == "closing {id}\n{park}"
+  }
+
+  (t, id)
+}
+
+// Returns all that the new connection is told.
+fn reconnect(name: Str) -> Text {
+  close(name)
+  exchange(name, "telescope {name}-token-0123456789\n")
+}
+
+// The operator has had no verdict until then. Returns what it's told next.
+fn park_ann(id: Str) -> Text {
+  expect publish("ann", ann_low.1) == "" and receive("desk") == ""
+  expect send("ann", "parked {id}\n") == "accepted {id}\n"
+  receive("desk")
+}
+
+// Cat reconnects two ticks into a closing, which is then played up to its fourth tick.
+fn close_as_cat_reconnects(poses: [(Str, Str)]) -> (Int, Text) {
+  (t, id) = begin_closing(poses)
+  publish_during(t + 1, t + 2, poses)
+  expect reconnect("cat") == "welcome cat\nclosing {id}\ntick {t + 2}\n"
+  publish_during(t + 3, t + 4, poses)
+  (t, id)
+}
+
+test "a short telescope that reconnects needn't park, and is answered if it says that it has" {
+  with_cat(() => {
+    (_, id) = close_as_cat_reconnects([ann_high, bob_low, cat_raised])
+    expect park_ann(id) == "clear {id}\n"
+
+    next = (id.to_int() else panic("a bad id")) + 1
+    expect send("cat", "parked {id}\n") == "accepted {id}\n"
+    expect send("cat", "parked {next}\n") == "refused {next} not-current\n"
+    expect send("desk", "reopen {id}\n") == "reopened {id}\n"
+    expect receive("cat") == "reopened {id}\n"
+  })
+}
+
+test "`vouched` doesn't wait for a short telescope's reply" {
+  with_cat(() => {
+    expect send("desk", "secure bob {current_tick()}\n") == "accepted bob\nsecured bob\n"
+    (_, id) = close_as_cat_reconnects([ann_high, cat_raised])
+    expect park_ann(id) == "vouched {id} bob\n"
+  })
+}
+
+test "a short telescope that has been stale needn't park" {
+  with_cat(() => {
+    everyone = [ann_high, bob_low, cat_raised]
+    (t, id) = begin_closing(everyone)
+    publish_during(t + 1, t + 1, everyone)
+    publish_during(t + 2, t + 7, [ann_high, bob_low])
+    publish_during(t + 8, t + 9, everyone)
+    expect send("desk", "status\n") == "status ann:in-path\n"
+    expect park_ann(id) == "clear {id}\n"
+    expect receive("cat") == ""
+  })
+}
+
+test "a low telescope that isn't short still owes a reply when it reconnects" {
+  with_cat(() => {
+    everyone = [ann_high, bob_low, cat_raised]
+    (t, id) = begin_closing(everyone)
+    publish_during(t + 1, t + 2, everyone)
+    expect reconnect("bob") == "welcome bob\nclosing {id}\npark {id} {t + 46}\ntick {t + 2}\n"
+    expect reconnect("cat") == "welcome cat\nclosing {id}\ntick {t + 2}\n"
+    publish_during(t + 3, t + 4, everyone)
+    expect park_ann(id) == ""
+    expect send("desk", "status\n") == "status bob:unconfirmed\n"
+    expect send("bob", "parked {id}\n") == "accepted {id}\n"
+    expect receive("desk") == "clear {id}\n"
+  })
+}
+
+test "a telescope that comes within a millimeter of the path is asked to park" {
+  // Each reaches exactly 500 mm: by its front, by its back or by its counterweights.
+  mounts = [1198, 1199].flat_map(pivot => [
+    ("front-{pivot}", altaz(pivot, tube(400, 100, 300))),
+    ("back-{pivot}", equatorial(pivot, tube(300, 400, 100), offset: 200, weights: (240, 70))),
+    ("weights-{pivot}", equatorial(pivot, tube(200, 100, 50), offset: 100, weights: (480, 140))),
+  ])
+
+  with_more(mounts, () => {
+    (t, id) = begin_closing([ann_high, bob_low])
+    publish_during(t + 1, t + 2, [ann_high, bob_low])
+    for (name, _) in mounts {
+      park = if name.ends_with("1199") { "park {id} {t + 31}\n" } else { "" }
+      expect exchange(name, "telescope {name}-token-0123456789\n")
+        == "welcome {name}\nclosing {id}\n{park}tick {t + 2}\n"
+    }
+  })
+}
+
+test "a short telescope that's disconnected, stale or unheard still keeps back the all clear" {
+  with_cat(() => {
+    (t, id) = begin_closing([ann_low, bob_low, cat_raised])
+    publish_during(t + 1, t + 1, [ann_low, bob_low])
+    expect send("desk", "status\n") == "status cat:unheard\n"
+    publish_during(t + 2, t + 30, [ann_low, bob_low])
+    expect receive("desk") == ""
+    publish_during(t + 31, t + 31, [ann_low, bob_low])
+    expect receive("desk") == "blocked {id} cat:stale\n"
+    expect send("cat", "parked {id}\n") == "refused {id} stale\n"
+
+    // Each time, one position is enough.
+    expect publish("cat", cat_raised.1) == "" and receive("desk") == "clear {id}\n"
+    close("cat")
+    expect receive("desk") == "blocked {id} cat:disconnected\n"
+    expect sign_in("cat") == "welcome cat\nclosing {id}\n"
+    expect receive("desk") == "blocked {id} cat:stale\n"
+    expect publish("cat", cat_raised.1) == "" and receive("desk") == "clear {id}\n"
+  })
+}
