@@ -8,9 +8,11 @@ const tilted: Pose = :altaz(87.0, 0.0)  // 1999 mm
 const max_age = 3
 const park_times = [2, 4]
 
-fn two_rods() -> Broker {
+// A short rod stands 2 mm lower.
+fn two_rods(is_short: [Bool; 2] = [false, false]) -> Broker {
   telescopes = List.filled_by(2, i => {
-    Telescope { name: "rod-{i}", park_seconds: park_times[i], mount: :altaz(rod) }
+    mount = if is_short[i] { AltAz { ..rod, pivot_mm: 998 } } else { rod }
+    Telescope { name: "rod-{i}", park_seconds: park_times[i], mount: :altaz(mount) }
   })
 
   Broker(
@@ -59,7 +61,7 @@ data Seen {
   session: Session? = none,
   dates: List<Int> = [],  // when it signed in, and when each position since was measured
   measured: Int? = none,
-  is_up: Bool = false,
+  is_up: Bool = false,  // in the path
   last_in_way: Int = -1,
   last_reply: Int = -1,
 }
@@ -72,7 +74,8 @@ data Pier {
 data Request { id: Int, second: Int, event: Int, is_answered: Bool = false }
 
 data Trial {
-  broker: Broker = two_rods(),
+  broker: Broker,
+  is_short: [Bool; 2],
   seen: [Seen; 2] = [Seen {}, Seen {}],
   piers: [Pier; 2] = [Pier {}, Pier {}],
   is_held: Bool = true,
@@ -81,6 +84,8 @@ data Trial {
   second: Int = 0,
   event: Int = 0,
 }
+
+fn Trial.new(is_short: [Bool; 2]) -> Trial { Trial { broker: two_rods(is_short), is_short } }
 
 fn Seen.is_in_way(self, second: Int) -> Bool {
   @session is none or @is_up or not (@measured is some(at) and second < at + max_age)
@@ -101,7 +106,7 @@ fn Trial.run(edit self, step: Step) {
       @broker.publish(session, @second - lag, if is_up { upright } else { tilted })
       @seen[i].dates.push(@second - lag)
       @seen[i].measured = if @seen[i].dates.max() == @second - lag { @second - lag } else { none }
-      @seen[i].is_up = is_up
+      @seen[i].is_up = is_up and not @is_short[i]
     }
     :reply(i, is_late) => if @seen[i].session is some(session) {
       answer = @broker.confirm(session, 6 + @request_count - if is_late { 1 } else { 0 })
@@ -167,8 +172,9 @@ fn Trial.compare(edit self) {
   for i, seen in @seen {
     if secured.has(i) { continue }
     deadline = request.second + 1 + park_times[i]
-    must_reply = seen.last_in_way >= max(request.event, seen.last_reply)
-    if must_reply or not (seen.measured is some(at) and at > request.second) {
+    must_reply = not @is_short[i] and seen.last_in_way >= max(request.event, seen.last_reply)
+    is_warned = seen.measured is some(at) and at > request.second
+    if must_reply or seen.is_in_way(@second) or not is_warned {
       remaining.push(i)
       if @second >= deadline { request.is_answered = true }
     }
@@ -191,9 +197,9 @@ fn Trial.compare(edit self) {
   }
 }
 
-test "the broker agrees with a model of what has happened" (steps: List<Step>) {
+fn run_trials(is_short: [Bool; 2], steps: [Step]) {
   // Starting from a verdict as well reaches the states that take many steps to set up.
-  var from_start = Trial {}, from_all_clear = Trial {}, from_vouched = Trial {}
+  var from_start = Trial(is_short), from_all_clear = Trial(is_short), from_vouched = Trial(is_short)
   for step in [Step.behave(0), :behave(1), :ask, :all_down] { from_all_clear.run(step) }
   expect from_all_clear.broker.verdict() is some(:all_clear)
   for step in [Step.secure(0, 0), :behave(1), :ask, :all_down] { from_vouched.run(step) }
@@ -203,4 +209,12 @@ test "the broker agrees with a model of what has happened" (steps: List<Step>) {
     from_all_clear.run(step)
     from_vouched.run(step)
   }
+}
+
+test "the broker agrees with a model of what has happened" (steps: List<Step>) {
+  run_trials([false, false], steps)
+}
+
+test "the broker agrees with that model when telescopes are short" (steps: List<Step>) {
+  for is_short in [[true, false], [false, true], [true, true]] { run_trials(is_short, steps) }
 }

@@ -68,7 +68,7 @@ data Controller {
   is_connected: Bool = false,
   dates: List<Int> = [],  // when it signed in, and when each position since was measured
   measured: Int? = none,
-  is_up: Bool = false,
+  is_up: Bool = false,  // in the path
   must_reply: Bool = false,
   belief: Belief = Belief {},
 }
@@ -88,6 +88,7 @@ data Request { id: Text, tick: Int, is_answered: Bool = false }
 
 // The desk gives the commands. The watcher only listens, so nothing but a change prompts its news.
 data Night {
+  short: Owner?,
   first_tick: Int = 0,
   now: Int = 0,
   events_in_tick: Int = 0,
@@ -148,7 +149,7 @@ fn Night.play(edit self, event: Event) {
       edit controller = @controllers[Int(owner)]
       controller.dates.push(@now - lag)
       controller.measured = if controller.dates.max() == @now - lag { @now - lag } else { none }
-      controller.is_up = is_up
+      controller.is_up = is_up and @short != owner
     }
     :reply(owner, is_late) => if @controllers[Int(owner)].is_connected { @reply(owner, is_late) }
     :behave(owner) => {
@@ -189,7 +190,7 @@ fn Night.play(edit self, event: Event) {
       kill()
       for name in ["desk", "watcher"] + @connected().map(owner => owner.name) { close(name) }
       start([])
-      self = Night { earlier_id: @request?.id else @hold_id else @earlier_id }
+      self = Night { short: @short, earlier_id: @request?.id else @hold_id else @earlier_id }
       @begin()
     }
   }
@@ -271,12 +272,12 @@ fn Night.compare(edit self) {
     var reason = controller.danger(@now), park = ""
     if edit @request is some(request) {
       deadline = request.tick + 1 + owner.park_seconds
-      if reason is not none { controller.must_reply = true }
+      if reason is not none and @short != owner { controller.must_reply = true }
       if controller.must_reply {
         park = "park {request.id} {deadline}"
         reason = reason else "unconfirmed"
       } else if (controller.measured else -1) <= request.tick {
-        reason = "unheard"
+        reason = reason else "unheard"
       }
 
       if reason is not none and @now >= deadline { request.is_answered = true }
@@ -314,13 +315,15 @@ fn Night.compare(edit self) {
   expect exchange("desk", "status\n") == "status{status}\n"
 }
 
-fn play_night(events: [Event]) {
-  ranch = ranch_file
+fn play_night(events: [Event], is_ann_short: Bool = false) {
+  (before, after) = ranch_file.cut_text(`"pivot_mm": 1000`)  // Ann's comes first.
+  pivot = if is_ann_short { 885 } else { 1000 }
+  ranch = "{before}\"pivot_mm\": {pivot}{after else panic("no pivot")}"
     .replace(`"max_position_age_seconds": 5`, `"max_position_age_seconds": 3`)
     .replace(`"park_seconds": 20`, `"park_seconds": 2`)
     .replace(`"park_seconds": 45`, `"park_seconds": 4`)
   with_machine(ranch, telescope_tokens, true, () => {
-    var night = Night {}
+    var night = Night { short: if is_ann_short { :ann } else { none } }
     night.begin()
     for event in events { night.play(event) }
   })
@@ -336,6 +339,23 @@ test "every client believes what's true, whatever happens" (from_all_clear: Bool
 
 test "every client believes what's true, whatever happens after `vouched`" (events: Events) {
   play_night(to_vouched + events)
+}
+
+test "every client believes what's true, whatever happens to a short telescope" (
+  from_all_clear: Bool,
+  events: Events,
+) {
+  play_night(if from_all_clear { to_all_clear + events } else { events }, is_ann_short: true)
+}
+
+test "every client believes what's true as a short telescope rises, drops out and is secured" {
+  play_night(
+    to_vouched
+      + [:report(:ann, 0, true), :hang_up(:ann), :second, :secure(:ann, 0), :sign_in(:ann)]
+      + [:reply(:ann, false), :report(:ann, 0, true), :second, :second, :second, :all_down]
+      + [:restart, :sign_in(:ann), :ask, :behave(:bob), :report(:ann, 0, true), :all_down],
+    is_ann_short: true,
+  )
 }
 
 test "every client believes what's true through a missed deadline, a reopening and a restart" {
