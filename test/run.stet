@@ -1,14 +1,14 @@
 // Takes the built broker through its hold and a whole closing on real sockets, with the largest
 // ranch that it allows, the longest names and the fewest open files that it will start with.
-// Secures every pier of that ranch in a second run. Then checks that the largest ranch that it
-// starts with under a lower limit fits exactly.
+// Secures every pier of that ranch in a second run, and closes over as many short telescopes in a
+// third. Then checks that the largest ranch that it starts with under a lower limit fits exactly.
 import exec
 import io
 import net
 import settings
 import streams
 
-data Layout { telescopes: Size, operators: Size, max_files: Int }
+data Layout { telescopes: Size, operators: Size, max_files: Int, roof_path_mm: Int = 1700 }
 
 const telescope_count = 1000
 
@@ -52,13 +52,13 @@ fn token(index: Int) -> Text { "token-{index.zero_pad(26)}" }
 
 fn operator_token(index: Int) -> Text { "operator-{index.zero_pad(23)}" }
 
-fn save_ranch(count: Size) {
+fn save_ranch(count: Size, roof_path_mm: Int) {
   mount = `{"type":"altaz","pivot_mm":1000,"tube":{"front_mm":800,"back_mm":400,"radius_mm":150}}`
   telescopes = List.filled_by(count, i => {
     "\{\"name\":\"{name(i)}\",\"park_seconds\":600,\"mount\":{mount}}"
   })
 
-  roof = `"latitude":31.5,"roof_path_mm":1700,"max_position_age_seconds":60`
+  roof = "\"latitude\":31.5,\"roof_path_mm\":{roof_path_mm},\"max_position_age_seconds\":60"
   io.save("ranch.json", "\{{roof},\"telescopes\":[{telescopes.join(",")}]}")
 }
 
@@ -123,11 +123,33 @@ fn secure_every_pier(port: net.Port) {
   operator.expect_line("secured{names.trim_prefix(" {name(0)} {name(1)}")}")
 }
 
+// They all sign in during the closing with their tubes up, and none of them replies.
+fn close_over_short_telescopes(port: net.Port) {
+  var operator = Client(port, "operator {operator_token(0)}"), controllers = List<Client>()
+  operator.send("close")
+  id = operator.wait_for("closing ")
+
+  // Each publishes once, so that has to be dated after the request. The first tick may be its own.
+  for _ in 0..2 { _ = operator.wait_for("tick ") }
+  for i in 0..telescope_count { controllers.push(Client(port, "telescope {token(i)}")) }
+  for i, edit controller in controllers {
+    controller.expect_line("welcome {name(i)}")
+    controller.expect_line("closing {id}")
+    line = controller.wait_for("")
+    tick = line.strip_prefix("tick ") else panic("got {line}, and not a tick")
+    controller.send("position {tick} altaz 80 180")
+  }
+
+  operator.expect_line("clear {id}")
+  operator.send("reopen {id}")
+  for edit controller in controllers { controller.expect_line("reopened {id}") }
+}
+
 // Returns none if the broker refuses to start with this limit on open files. Its soft limit is the
 // usual 1024 at most, which it has to raise for itself.
 fn start_broker(port: net.Port, layout: Layout) -> exec.Child? {
-  Layout { telescopes, operators, max_files } = layout
-  save_ranch(telescopes)
+  Layout { telescopes, operators, max_files, roof_path_mm } = layout
+  save_ranch(telescopes, roof_path_mm)
   program = Env.get("PROGRAM") else panic("PROGRAM isn't set")
   tokens = List.filled_by(telescopes, i => "{name(i)}:{token(i)}").join(",")
   desks = List.filled_by(operators, i => "desk-{i}:{operator_token(i)}").join(",")
@@ -199,6 +221,8 @@ fn main() {
 
   with_broker(port, largest, () => close_roof(port))
   with_broker(port, largest, () => secure_every_pier(port))
+  high_roof = Layout { ..largest, roof_path_mm: 1815 }
+  with_broker(port, high_roof, () => close_over_short_telescopes(port))
 
   // Room grows by several places at a time as the limit on files rises, which can hide a miscount.
   // So here it's the ranch that grows, by one telescope at a time.
