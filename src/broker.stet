@@ -511,6 +511,11 @@ pub fn Broker.obstructions(self) -> List<Obstruction> {
 
   claim every each in result { @is_reason(@statuses[each.telescope], each.reason) }
 
+  // Nobody waits for a short telescope's reply.
+  claim every each in result {
+    not (each.reason is :unconfirmed and @ranch.is_short(each.telescope))
+  }
+
   claim every i, status in @statuses {
     @is_cleared(status) or any each in result { each.telescope == i }
   }
@@ -576,6 +581,9 @@ pub fn Broker.controller_view(self, session: Session) -> ControllerView? {
       view.park_by is none
     }
   }
+
+  // A short telescope is never asked to park.
+  claim if result is some(view) and @ranch.is_short(session.telescope) { view.park_by is none }
 
   if not @is_current(session) { return none }
   var park_by: Tick? = none

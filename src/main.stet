@@ -54,6 +54,15 @@ spec fn is_reopening(line: [u8], phase: Phase) -> Bool {
   phase is :reopened(id) and line == "reopened {id}".bytes
 }
 
+// Nobody is told to park unless the broker has just given a deadline, which it never does for a
+// short telescope.
+claim before listener.Connection.send(_, bytes) inside talk.handle_connection {
+  protocol.lines_with("park", bytes) == []
+    or last Broker.controller_view(_, session) returned some(view)
+      and is_signed_in_as(session.telescope)
+      and view.park_by is not none
+}
+
 // There's no other way to write to a client. Reading flushes what `send` has held back.
 claim never uses Net.write except [
   listener.serve,

@@ -102,6 +102,25 @@ fn cylinder_reach(front: Millimeters, back: Millimeters, radius: Millimeters, sl
 // A short telescope stays more than a millimeter below the roof's path, however it points. Squares
 // are compared, so nothing is rounded.
 pub fn Mount.is_short(self, roof_path_mm: Millimeters) -> Bool {
+  claim result == match self {
+    :altaz(mount) => tube_fits(mount.tube, 0, roof_path_mm - 1 - mount.pivot_mm)
+    :equatorial(mount) => {
+      room = roof_path_mm - 1 - mount.pivot_mm
+      tube_fits(mount.tube, mount.tube_offset_mm, room)
+        and is_nearer(mount.counterweight.length_mm, mount.counterweight.radius_mm, room)
+    }
+  }
+
+  // However it's turned, no part can rise above the pivot by more than its distance from it. That's
+  // never enough for a part of a short telescope to reach the path.
+  claim every spot: Spot {
+    if result and @covers(spot) {
+      @pivot_mm() < roof_path_mm and spot.distance_squared() < squared(roof_path_mm - @pivot_mm())
+    }
+  } by {
+    if self is :equatorial(mount) { within_rim(mount.tube, mount.tube_offset_mm, spot) }
+  }
+
   (pivot_mm, reach_squared) = match self {
     :altaz(mount) => (mount.pivot_mm, mount.tube.farthest_squared(0))
     :equatorial(mount) => (
@@ -126,3 +145,61 @@ fn Tube.farthest_squared(self, offset_mm: Millimeters) -> Int {
 fn Counterweight.farthest_squared(self) -> Int { square(@length_mm) + square(@radius_mm) }
 
 fn square(length: Int) -> Int { length * length }
+
+// A point that's measured from the pivot: the way that the tube points, along the axis that it
+// swings on, and square to both.
+data Spot { ahead: Int, out: Int, across: Int }
+
+spec fn Spot.distance_squared(self) -> Int { squared(@ahead) + squared(@out) + squared(@across) }
+
+spec fn Mount.covers(self, spot: Spot) -> Bool {
+  match self {
+    :altaz(mount) => mount.tube.covers(0, spot)
+    :equatorial(mount) =>
+      mount.tube.covers(mount.tube_offset_mm, spot) or mount.counterweight.covers(spot)
+  }
+}
+
+spec fn Tube.covers(self, offset_mm: Int, spot: Spot) -> Bool {
+  -@back_mm <= spot.ahead <= @front_mm
+    and squared(spot.out - offset_mm) + squared(spot.across) <= squared(@radius_mm)
+}
+
+spec fn Counterweight.covers(self, spot: Spot) -> Bool {
+  -@length_mm <= spot.out <= 0 and squared(spot.ahead) + squared(spot.across) <= squared(@radius_mm)
+}
+
+// No part of a tube is farther from the pivot than the outer edge of its longer end.
+proof fn within_rim(tube: Tube, offset_mm: Millimeters, spot: Spot) {
+  claim if tube.covers(offset_mm, spot) {
+    spot.distance_squared()
+      <= squared(max(tube.front_mm, tube.back_mm)) + squared(tube.radius_mm + offset_mm)
+  }
+
+  if tube.covers(offset_mm, spot) {
+    prove spot.out - offset_mm <= tube.radius_mm
+    prove offset_mm * (spot.out - offset_mm) <= offset_mm * tube.radius_mm
+    prove squared(spot.out) + squared(spot.across) <= squared(tube.radius_mm + offset_mm)
+    prove squared(spot.ahead) <= squared(max(tube.front_mm, tube.back_mm))
+  }
+}
+
+// Both of the tube's rims are less than `limit` from the pivot.
+spec fn tube_fits(tube: Tube, offset_mm: Int, limit: Int) -> Bool {
+  width = tube.radius_mm + offset_mm
+  is_nearer(tube.front_mm, width, limit) and is_nearer(tube.back_mm, width, limit)
+}
+
+// The square root of length² + width² is less than `limit`.
+spec fn is_nearer(length: Int, width: Int, limit: Int) -> Bool {
+  limit > 0 and squared(length) + squared(width) < squared(limit)
+}
+
+spec fn squared(length: Int) -> Int { length * length }
+
+spec fn Mount.pivot_mm(self) -> Int {
+  match self {
+    :altaz(mount) => mount.pivot_mm
+    :equatorial(mount) => mount.pivot_mm
+  }
+}

@@ -113,11 +113,12 @@ pub spec fn lines_with(word: [u8], text: [u8]) -> [[u8]] {
   text.parts('\n').filter(line => line.starts_with(word))
 }
 
-// Nothing in `text` can be taken for a tick, or for leave to move the roof or raise a tube.
+// Nothing in `text` can be taken for a tick, a `park`, or leave to move the roof or raise a tube.
 pub spec fn is_reply(text: [u8]) -> Bool {
   lines_with("clear", text) == []
     and lines_with("vouched", text) == []
     and lines_with("tick", text) == []
+    and lines_with("park", text) == []
     and lines_with("reopened", text) == []
 }
 
@@ -149,6 +150,9 @@ pub fn controller_news(shown: ControllerView?, view: ControllerView) -> Text {
     shown?.phase == view.phase and shown?.park_by is not none
       or lines_with("park", result) == ["park {closing.id} {deadline}".bytes]
   }
+
+  // It's only asked to park if it has a deadline.
+  claim view.park_by is not none or lines_with("park", result) == []
 
   // It's only told that it may raise its tube when the roof is open.
   claim every line in lines_with("reopened", result) {
@@ -194,6 +198,7 @@ pub fn operator_news(
   }
 
   claim every line in lines_with("vouched", result) { is_vouching(line, view) }
+  claim lines_with("park", result) == []
 
   claim every line in lines_with("reopened", result) {
     view.phase is :reopened(id) and line == "reopened {id}".bytes
@@ -240,6 +245,7 @@ pub fn operator_news(
   proof four_lines("clear", phase, told, secured, tick)
   proof four_lines("vouched", phase, told, secured, tick)
   proof four_lines("reopened", phase, told, secured, tick)
+  proof four_lines("park", phase, told, secured, tick)
   news
 }
 

@@ -39,6 +39,9 @@ pub fn Ranch.find(self, name: Str) -> Size? {
 }
 
 pub fn Ranch.is_short(self, telescope: Size) -> Bool {
+  // The broker's claims share this function with its code, so they rest on this one.
+  claim result == @telescopes[telescope].mount.is_short(@roof_path_mm)
+
   @telescopes[telescope].mount.is_short(@roof_path_mm)
 }
 

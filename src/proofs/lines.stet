@@ -44,6 +44,7 @@ proof fn one_reply(line: [u8]) {
   require not line.starts_with("clear"),
     not line.starts_with("vouched"),
     not line.starts_with("tick"),
+    not line.starts_with("park"),
     not line.starts_with("reopened")
   claim is_reply(line)
 }
