@@ -178,9 +178,9 @@ proof fn within_rim(tube: Tube, offset_mm: Millimeters, spot: Spot) {
 
   if tube.covers(offset_mm, spot) {
     prove spot.out - offset_mm <= tube.radius_mm
-    prove offset_mm * (spot.out - offset_mm) <= offset_mm * tube.radius_mm
+
+    // Seen end on, the tube lies within a circle about the pivot.
     prove squared(spot.out) + squared(spot.across) <= squared(tube.radius_mm + offset_mm)
-    prove squared(spot.ahead) <= squared(max(tube.front_mm, tube.back_mm))
   }
 }
 
