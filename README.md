@@ -33,6 +33,19 @@ Each telescope in the ranch file needs a token. Make them random, as above, sinc
 | `tube_offset_mm` | Equatorial only: from the pivot to the tube's center line. It's 0 on a fork. |
 | `counterweight` | Equatorial only: a cylinder from the pivot around the shaft and weights. Both sizes are 0 on a fork. |
 
+### Short telescopes
+
+A telescope is short if `pivot_mm` plus its reach, unrounded, is more than 1 mm below `roof_path_mm`. The latitude plays no part. Its reach is the distance from its pivot to its farthest part, which is the larger of these:
+
+- The tube's is √(L² + W²). L is the larger of `front_mm` and `back_mm`. W is `radius_mm`, plus `tube_offset_mm` on an equatorial mount.
+- A counterweight's is √(`length_mm`² + `radius_mm`²).
+
+For example, an altaz tube with front 400, back 100 and radius 300 has a reach of 500. Under a path at 1700, it's short with its pivot at 1198, but not at 1199.
+
+A short telescope's controller is never sent `park` and never owes a reply, so it's never `unconfirmed`. It gets every other line, and if it sends `parked` anyway, that's answered as usual.
+
+**Its controller still has to stay connected and publish.** While it's `disconnected`, `stale` or `unheard`, it keeps back `clear` and `vouched` as any telescope does, and brings `blocked` once its `park_seconds` are up. One position that's up to date and dated after the request ends that. If it's offline, [secure its pier](#securing-a-pier).
+
 ## The protocol
 
 Each message is a line of words, and a client's may have up to 256 bytes. A client first sends `telescope TOKEN` or `operator TOKEN`, and gets `welcome NAME` or `welcome operator`. Then every client gets these, starting with `hold`, `closing` or `reopened` to say how things stand:
@@ -60,7 +73,7 @@ At each tick, it reads its mount and sends one of these, which get no reply:
 - At the pole, send the hour angle that the mount's axis is at, since it decides how high the tube sits. With the counterweights straight down, that's 6 with `east`, or -6 with `west`.
 - SIDE is `east` or `west`: the side of the pier that the tube would be on if it were turned back to hour angle 0, without a flip. With the counterweights down, a tube that looks west is `east`.
 
-If the telescope may be in the way at any time during a closing, its controller gets `park ID DEADLINE`, where the deadline is a tick. It parks, publishes its position and sends `parked ID`. The answer is `accepted ID`, or `refused ID REASON` with `not-current`, `stale` or `in-path`. After a refusal it has to send `parked` again. If the telescope later rises, goes stale or disconnects, it gets another `park`.
+If a telescope that isn't [short](#short-telescopes) may be in the way at any time during a closing, its controller gets `park ID DEADLINE`, where the deadline is a tick. It parks, publishes its position and sends `parked ID`. The answer is `accepted ID`, or `refused ID REASON` with `not-current`, `stale` or `in-path`. After a refusal it has to send `parked` again. If the telescope later rises, goes stale or disconnects, it gets another `park`.
 
 ### An operator
 
@@ -115,7 +128,7 @@ A refusal changes nothing, and gives the first of these reasons that applies. A 
 
 **After a refusal or a restart, check the pier again. Don't just send a newer tick,** since the tube may have moved.
 
-A pier stays secured through the hold, closings and reopenings, even if the operator disconnects. Only `release`, a restart or its controller's sign-in ends that. After a sign-in it's an ordinary telescope with no position, which owes a reply during a closing, and it isn't secured again when it disconnects.
+A pier stays secured through the hold, closings and reopenings, even if the operator disconnects. Only `release`, a restart or its controller's sign-in ends that. After a sign-in it's an ordinary telescope with no position, which owes a reply during a closing unless it's short, and it isn't secured again when it disconnects.
 
 Every operator gets `secured NAME …`, the whole list, whenever it changes, and on signing in unless it's empty. When it becomes empty, the line is just `secured`. It comes after any `accepted`, news of the roof and verdict, and before the tick. Controllers aren't told.
 
@@ -129,11 +142,17 @@ Of the rules in src/broker.stet, for any order of events:
 - The verdict is `vouched` exactly when a closing is under way, at least one pier is secured, and every other telescope meets those conditions. It lists all the secured piers and no others, in the ranch file's order.
 - `secure` is accepted exactly when the pier exists, its controller isn't connected, and the tick has begun, is in this run, and is later than the pier's last disconnection and release. Otherwise it changes nothing, and gets the first reason that applies. Nothing else secures a pier.
 - A pier stays secured until it's released or its controller signs in, and no longer.
-- A telescope that's disconnected, stale or in the path at any point in a closing owes a reply, and its controller is due a deadline. No other telescope does. Only its own reply, or the end of the closing, settles that.
+- A telescope that's disconnected, stale or in the path at any point in a closing owes a reply, and its controller is due a deadline, unless it's short. No other telescope does. Only its own reply, or the end of the closing, settles that.
+- A short telescope never owes a reply, is never asked to park, and is never `unconfirmed`.
 - A position is taken exactly when it comes from the telescope's current connection, is for its kind of mount, and is dated neither in the future, nor before the sign-in or another position. One that's dated too early leaves its telescope with no position.
 - A reply is accepted exactly when it names the current closing, and comes from the telescope's current connection while it's known to be low enough. Any other changes nothing.
 - A run begins with a hold, which has no verdict. Only a `close`, or a `reopen` with its id, ends it, and it never comes back. No id is used twice in one run.
 - Once any obstruction is past its deadline, the verdict is `blocked`, with all the obstructing telescopes and no others, each with a reason that's true of it. A secured pier isn't one of them. There's no `blocked` before that, unless it withdraws an all clear or `vouched`, which it does at once. A closing's deadlines never move.
+
+Of the ranch file's dimensions:
+
+- A telescope is short exactly when the rule under [Short telescopes](#short-telescopes) says so.
+- A short telescope's pivot is below the path, and every point of its tube and counterweights, in whole millimeters, is nearer to the pivot than the path is.
 
 Of what clients send:
 
@@ -148,12 +167,14 @@ Of what clients are sent:
 - A controller is sent `hold`, `closing` or `reopened` before its first tick. On any connection, a line that begins with `reopened` has the id of a closing or hold that the rules say was reopened.
 - A controller is sent `closing ID` before any tick that it's sent during that closing. So a position that's dated after the request shows that the warning was heard, if its tick came from that connection.
 - Each time that a controller's connection looks at the rules and finds that it owes a reply, it's sent `park` for that closing, unless it has been since its last `accepted`.
+- On any connection, `park` is only sent when the rules last gave a deadline to the telescope that it signed in as. So a short telescope is never sent one.
 
 These stop at the bytes that are handed to the network library, which is trusted, as are the libraries that check tokens and read numbers. They don't rule out a panic, and say nothing about how long anything takes.
 
 ### Only tested
 
 - How high a mount reaches, against a model that turns it in three dimensions. The proofs take that height as given.
+- That this height is never in the path for a short telescope, so that it's never `in-path`.
 - Keeping time: that the rules are brought up to the present before a client is answered, even if the clock's task is late or the date changes.
 - That each connection is woken to look when something changes, and that a lost or silent one is noticed.
 - Reading a sign-in or an operator's line, acting on `close`, `reopen`, `secure`, `release` and `parked`, and the rest of what's written, such as the `secured` line, the names and reasons in `vouched` and other lists, and that `hold` is sent just once, with its id.
@@ -161,7 +182,7 @@ These stop at the bytes that are handed to the network library, which is trusted
 - That a reply, a position or a `secure` from before a restart doesn't count, which relies on ids and ticks starting at random 52-bit numbers. Two runs of a year each share a tick about once in 70 million times.
 - That no token is logged, or given away by a refusal.
 
-Most of these tests run the whole broker on a simulated network. src/night.tests plays generated nights, and checks what every client believes after each event. src/talk.tests holds the broker up at the worst moments. src/restart.tests restarts it, src/secure.tests secures its piers, and src/access.tests starts it with generated tokens. test/run.stet takes 1000 controllers through the hold and a closing on real sockets, secures 1000 piers, and checks that the fullest ranch that the broker accepts has room for everyone.
+Most of these tests run the whole broker on a simulated network. src/night.tests plays generated nights, and checks what every client believes after each event. src/talk.tests holds the broker up at the worst moments. src/restart.tests restarts it, src/secure.tests secures its piers, src/short.tests closes over short telescopes, and src/access.tests starts it with generated tokens. test/run.stet takes 1000 controllers through the hold and a closing on real sockets, secures 1000 piers, closes over 1000 short telescopes, and checks that the fullest ranch that the broker accepts has room for everyone.
 
 No test reaches `bye try-later`.
 
