@@ -69,7 +69,7 @@ At each tick, it reads its mount and sends one of these, which get no reply:
 
 - TICK is the last tick that it had received when it read the mount. A position's age counts from that tick, so one that was held up on the way isn't taken for new.
 - Send positions in order, and read the mount afresh after signing in. One that's dated before an earlier one, or before the sign-in, leaves the telescope `stale` until the next.
-- The hour angle is in **hours**, from -12 to 12 and positive to the west. The other angles are in degrees.
+- The hour angle is in **hours**, from -12 to 12 and positive to the west. The other angles are in degrees: the altitude and the declination from -90 to 90, and the azimuth from 0 to 360. A number outside its range gets `bye bad-line`.
 - At the pole, send the hour angle that the mount's axis is at, since it decides how high the tube sits. With the counterweights straight down, that's 6 with `east`, or -6 with `west`.
 - SIDE is `east` or `west`: the side of the pier that the tube would be on if it were turned back to hour angle 0, without a flip. With the counterweights down, a tube that looks west is `east`.
 
@@ -136,16 +136,18 @@ Every operator gets `secured NAME …`, the whole list, whenever it changes, and
 
 ### Proved
 
-Of the rules in src/broker.stet, for any order of events:
+"The rules" are the code in src/broker.stet, which keeps track of each telescope and decides the verdict. The proofs cover the rules, and what each connection tells them and passes on from them. Three things that the proofs rest on are **only tested**: working out how high a tube reaches, keeping time, and storing every change in the one record that all connections share.
 
-- The verdict is the all clear exactly when a closing is under way and every telescope is connected, has an up-to-date position that's dated after the request and is below the path, and owes no reply. So there's no all clear while any pier is secured.
-- The verdict is `vouched` exactly when a closing is under way, at least one pier is secured, and every other telescope meets those conditions. It lists all the secured piers and no others, in the ranch file's order.
+Of the rules, for any order of events:
+
+- The verdict is `clear` exactly when a closing is under way and every telescope is ready. A telescope is ready if it's connected, owes no `parked`, and has a position that's up to date, dated after the request and below the path. So there's no `clear` while any pier is secured.
+- The verdict is `vouched` exactly when a closing is under way, at least one pier is secured, and every other telescope is ready. It lists all the secured piers and no others, in the ranch file's order.
 - `secure` is accepted exactly when the pier exists, its controller isn't connected, and the tick has begun, is in this run, and is later than the pier's last disconnection and release. Otherwise it changes nothing, and gets the first reason that applies. Nothing else secures a pier.
 - A pier stays secured until it's released or its controller signs in, and no longer.
-- A telescope that's disconnected, stale or in the path at any point in a closing owes a reply, and its controller is due a deadline, unless it's short. No other telescope does. Only its own reply, or the end of the closing, settles that.
-- A short telescope never owes a reply, is never asked to park, and is never `unconfirmed`.
-- A position is taken exactly when it comes from the telescope's current connection, is for its kind of mount, and is dated neither in the future, nor before the sign-in or another position. One that's dated too early leaves its telescope with no position.
-- A reply is accepted exactly when it names the current closing, and comes from the telescope's current connection while it's known to be low enough. Any other changes nothing.
+- A telescope owes a `parked` if it's disconnected, stale or in the path at any point in a closing, unless it's short. No other telescope does. Only its own accepted `parked`, or the end of the closing, settles that.
+- A short telescope never owes a `parked`, is never asked to park, and is never `unconfirmed`.
+- A position is taken exactly when it comes from the telescope's current connection, is for its kind of mount, and is dated neither in the future, nor before the sign-in or an earlier position. One that's dated too early leaves its telescope with no position. That the rules never forget a good position or a live connection is only tested.
+- `parked` is accepted exactly when it names the current closing and comes from the telescope's current connection, while its position is up to date and below the path. Any other changes nothing.
 - A run begins with a hold, which has no verdict. Only a `close`, or a `reopen` with its id, ends it, and it never comes back. No id is used twice in one run.
 - Once any obstruction is past its deadline, the verdict is `blocked`, with all the obstructing telescopes and no others, each with a reason that's true of it. A secured pier isn't one of them. There's no `blocked` before that, unless it withdraws an all clear or `vouched`, which it does at once. A closing's deadlines never move.
 
@@ -156,18 +158,21 @@ Of the ranch file's dimensions:
 
 Of what clients send:
 
-- Signing in takes a token that the library finds valid in that role's list. A controller only speaks for its token's telescope, and only an operator starts or ends a closing, or ends the hold. Nothing is reopened except by an operator's line that says `reopen` with that id. The rules are only asked to secure or release a pier by an operator's line that says so, with that name and tick.
-- A controller's line is understood exactly when it has one of the forms above, with its numbers in range. A position or a reply reaches the rules with the tick, angles, side or id that the line gave, and no position that's read is skipped.
+- Signing in takes a token from that role's list, and a controller only speaks for its token's telescope. That the two lists are the ones in TELESCOPE_TOKENS and OPERATOR_TOKENS is only tested.
+- Only an operator starts a closing. Nothing is reopened, secured or released unless an operator's line asked for just that, with the same id, name or tick.
+- A controller's line is understood exactly when it has one of the forms above, with its numbers in range. The proof takes those ranges from the code, and the tests only try some of their limits.
+- A position or a `parked` reaches the rules just as the line gave it, and no position that's read is skipped.
 - When a controller's connection is ended by a `bye` or by a failed read or write, the rules are told that it has gone.
 
 Of what clients are sent:
 
-- On any connection, a line that begins with `clear` is the all clear that the rules last gave it, with that closing's id. A line that begins with `vouched` is only sent when that's the verdict that they last gave it, and goes on with that closing's id. An operator's earlier output is flushed before either verdict is read, and its connection isn't used again until the verdict is sent.
-- Each time that an operator's connection looks at the rules, a verdict that has changed is sent and flushed, ahead of the tick. So is the `reopened` or the new `closing` that ends one.
-- A controller is sent `hold`, `closing` or `reopened` before its first tick. On any connection, a line that begins with `reopened` has the id of a closing or hold that the rules say was reopened.
-- A controller is sent `closing ID` before any tick that it's sent during that closing. So a position that's dated after the request shows that the warning was heard, if its tick came from that connection.
-- Each time that a controller's connection looks at the rules and finds that it owes a reply, it's sent `park` for that closing, unless it has been since its last `accepted`.
-- On any connection, `park` is only sent when the rules last gave a deadline to the telescope that it signed in as. So a short telescope is never sent one.
+- Nobody is sent `clear` or `vouched` unless the rules have just given that verdict, for that closing. Neither waits in the broker behind earlier lines: those are written out first, and the verdict is worked out afterward.
+- Whenever an operator's connection checks for news, it sends any new verdict before the next tick. The same goes for a `reopened` or a new `closing` that ends a verdict.
+- Nobody is sent `reopened` unless the rules say that the closing or hold with that id was reopened.
+- A controller is sent `hold`, `closing` or `reopened` before its first tick.
+- A controller is sent `closing ID` before any tick of that closing. So a position that's dated after the request shows that the warning arrived, as long as the controller got its tick from that connection.
+- Whenever a controller's connection checks for news and finds that it owes a `parked`, it's sent `park`, unless it has already been asked since its last `accepted`.
+- Nobody is sent `park` unless their own telescope owes a `parked`. So a short telescope is never sent one.
 
 These stop at the bytes that are handed to the network library, which is trusted, as are the libraries that check tokens and read numbers. They don't rule out a panic, and say nothing about how long anything takes.
 
@@ -176,8 +181,8 @@ These stop at the bytes that are handed to the network library, which is trusted
 - How high a mount reaches, against a model that turns it in three dimensions. The proofs take that height as given.
 - That this height is never in the path for a short telescope, so that it's never `in-path`.
 - Keeping time: that the rules are brought up to the present before a client is answered, even if the clock's task is late or the date changes.
-- That each connection is woken to look when something changes, and that a lost or silent one is noticed.
-- Reading a sign-in or an operator's line, acting on `close`, `reopen`, `secure`, `release` and `parked`, and the rest of what's written, such as the `secured` line, the names and reasons in `vouched` and other lists, and that `hold` is sent just once, with its id.
+- That each connection checks for news as soon as something changes, and that a lost or silent one is noticed.
+- Reading the ranch file, a sign-in or an operator's line, acting on `close`, `reopen`, `secure`, `release` and `parked`, and the rest of what's written, such as the deadline in `park`, the `secured` line, the names and reasons in `vouched` and other lists, and that `hold` is sent just once, with its id.
 - That a stalled client holds up nobody else, and that a replaced connection soon gives up its place.
 - That a reply, a position or a `secure` from before a restart doesn't count, which relies on ids and ticks starting at random 52-bit numbers. Two runs of a year each share a tick about once in 70 million times.
 - That no token is logged, or given away by a refusal.
