@@ -42,3 +42,32 @@ I made these slips in a scratch copy, one at a time, and all 129 claims were sti
 | `close` forgets a telescope's position. | Yes |
 | The telescopes' tokens are used as the operators' list. | Yes |
 | An azimuth over 180 is refused. | **No.** All 101 tests pass. I didn't run test/run.stet on it, but that sends none over 180. |
+
+## 2027-01-07, of 2ba2b33
+
+**No bug found.** The code is the same as in the review above, so I looked where that one didn't.
+
+### What I tried
+All of it was against the built broker, on real sockets.
+
+- 40 random nights, with 112,000 events in all, against a separate model of README.md and NOTES.md. They mixed sign-ins, seven ways to drop out, old positions, replies, closings, securing and a short telescope, with deadlines of 1 to 4 seconds. Apart from ticks, I compared every line that each client got, in order. All agreed.
+- 1000 telescopes whose positions last just 2 seconds, through 12 closings in 12 minutes. No all clear was withdrawn, no tick was skipped, and memory stayed at 17 MB.
+- That ranch with a client that floods it with positions, `parked`, `status` or `close`, with up to 50 controllers that fight over one token, and with 20,000 wrong tokens. A raised tube was still reported within 3 ms, and nobody else went stale.
+- Five signals after `clear`, a shutdown with half-sent lines and one with 1000 controllers, a second broker on the same port, IPv6, a ranch file that's broken and then removed while in use, a full log pipe, and memory limits from 16 to 64 MB.
+- Clients that hang up or half-close right after a command, a line that's sent a byte at a time with a tab and CRLF, a tube that rises and parks in one write, and 2,001 altaz poses with azimuths up to 360.
+
+I couldn't try clients at public addresses, which the listener limits differently, or a machine that's suspended.
+
+### For the owner to decide
+I saw each of these. None is counted as a bug. The ranch is ranch.example.json unless it says otherwise.
+
+1. **A `close` or a `release` can be lost if its operator hangs up without reading.** A rain sensor's script might run `printf 'operator TOKEN\nclose\n' > /dev/tcp/HOST/PORT` in bash. That exited with 0, but started no closing in 100 tries, and nothing was logged.
+   - With `release bob` in place of `close`, bob stayed secured in all 10 tries, and the next closing gave `vouched C bob`.
+   - An operator that had signed in, sent `status`, `status` and `close` in one write, and hung up, lost the `close` in 93 of 100 tries.
+   - A lone `close` always counted if the client had first waited for `welcome`, or closed only its sending side.
+
+   These clients never read an answer, and nothing promises that an unanswered command counts. But NOTES.md's "A closing carries on if its operator disconnects" could lead someone to write such a script. Should these commands count, or should README.md say to wait for `closing` or `accepted`?
+2. **A broker that was held up can give `clear` before it has read the line that spoils it.** During a closing, bob is ready, and ann is low but owes a reply. Pause the broker with SIGSTOP. Bob sends `equatorial -3 0 east` and then `equatorial -3 0 west`, which is in the path. 100 ms later, ann sends `parked C`. When the broker resumes, the operator gets `clear C` and then `blocked C bob:in-path`, though the two were never ready at the same time. The same happens if bob sends four low positions and disconnects. The `blocked` followed within a millisecond, I never saw it without the pause, and a slow network could do the same. An operator's program that stops reading at `clear`, as demo.sh does, would miss it.
+3. **A controller that talks but never publishes can't be secured.** Bob sent only `parked 1`, once a second. After 70 seconds he was still `stale`, and `secure` got `refused bob connected`. That follows the rules, but no command drops a controller, so there's no `clear` or `vouched` until it's mended or cut off.
+4. **Too little memory is reported as too few files.** With 1000 telescopes and `STET_MEMORY=32M`, the broker exits with 2 and says "only 819 of 1001 clients can connect, so raise `ulimit -Hn`", though that's already 20,000. With 40 MB it starts and completes a closing.
+5. **Heights are rounded up to a millimeter, which neither README.md nor NOTES.md says.** Ann at altitude 48.6 reaches 1699.3 mm, and is `in-path` under a path at 1700. That errs on the safe side, and was the only difference in the 2,001 poses.
