@@ -2,49 +2,13 @@
 // ranch that it allows, the longest names and the fewest open files that it will start with.
 // Secures every pier of that ranch in a second run, and closes over as many short telescopes in a
 // third. Then checks that the largest ranch that it starts with under a lower limit fits exactly.
-import exec
-import io
 import net
 import settings
-import streams
+import ./harness { Client, Setup, start_broker, stop_broker, with_broker }
 
 data Layout { telescopes: Size, operators: Size, max_files: Int, roof_path_mm: Int = 1700 }
 
 const telescope_count = 1000
-
-unique type Client { socket: net.Conn, lines: streams.LineReader }
-
-fn Client.new(port: net.Port, sign_in: Str) -> Client {
-  client = Client {
-    socket: net.connect("127.0.0.1", port),
-    lines: streams.LineReader.new_fail_fast(64 << 10),
-  }
-
-  client.send(sign_in)
-  client
-}
-
-fn Client.send(self, line: Str) { @socket.add("{line}\n".bytes) }
-
-// Skips to the next line that begins with `prefix`, and returns the rest of it.
-fn Client.wait_for(edit self, prefix: Str) -> Text {
-  while @socket.next_line(edit @lines) {
-    line = @lines.line().utf8_lossy()
-    if line.strip_prefix(prefix) is some(rest) { return rest }
-    if line.starts_with("clear ") { panic("an all clear came while waiting for {prefix}") }
-  }
-
-  panic("the connection closed before {prefix}")
-}
-
-// Panics unless this is the next line, apart from ticks.
-fn Client.expect_line(edit self, expected: Str) {
-  var line = @wait_for("")
-  while line.starts_with("tick ") { line = @wait_for("") }
-  if line != expected {
-    panic("got {line.first_bytes(80)}, and not {expected.first_bytes(80)}")
-  }
-}
 
 fn name(index: Int) -> Text { "pier-{index.zero_pad(27)}" }
 
@@ -52,14 +16,19 @@ fn token(index: Int) -> Text { "token-{index.zero_pad(26)}" }
 
 fn operator_token(index: Int) -> Text { "operator-{index.zero_pad(23)}" }
 
-fn save_ranch(count: Size, roof_path_mm: Int) {
+fn Layout.setup(self) -> Setup {
   mount = `{"type":"altaz","pivot_mm":1000,"tube":{"front_mm":800,"back_mm":400,"radius_mm":150}}`
-  telescopes = List.filled_by(count, i => {
+  telescopes = List.filled_by(@telescopes, i => {
     "\{\"name\":\"{name(i)}\",\"park_seconds\":600,\"mount\":{mount}}"
   })
 
-  roof = "\"latitude\":31.5,\"roof_path_mm\":{roof_path_mm},\"max_position_age_seconds\":60"
-  io.save("ranch.json", "\{{roof},\"telescopes\":[{telescopes.join(",")}]}")
+  roof = "\"latitude\":31.5,\"roof_path_mm\":{@roof_path_mm},\"max_position_age_seconds\":60"
+  Setup {
+    ranch: "\{{roof},\"telescopes\":[{telescopes.join(",")}]}",
+    telescope_tokens: List.filled_by(@telescopes, i => "{name(i)}:{token(i)}").join(","),
+    operator_tokens: List.filled_by(@operators, i => "desk-{i}:{operator_token(i)}").join(","),
+    max_files: @max_files,
+  }
 }
 
 fn close_roof(port: net.Port) {
@@ -145,39 +114,13 @@ fn close_over_short_telescopes(port: net.Port) {
   for edit controller in controllers { controller.expect_line("reopened {id}") }
 }
 
-// Returns none if the broker refuses to start with this limit on open files. Its soft limit is the
-// usual 1024 at most, which it has to raise for itself.
-fn start_broker(port: net.Port, layout: Layout) -> exec.Child? {
-  Layout { telescopes, operators, max_files, roof_path_mm } = layout
-  save_ranch(telescopes, roof_path_mm)
-  program = Env.get("PROGRAM") else panic("PROGRAM isn't set")
-  tokens = List.filled_by(telescopes, i => "{name(i)}:{token(i)}").join(",")
-  desks = List.filled_by(operators, i => "desk-{i}:{operator_token(i)}").join(",")
-  command = exec.any_program(program, ["--listen", "127.0.0.1:{port}", "--ranch", "ranch.json"])
-  start = exec.Start {
-    output: :pipe,
-    error: :inherit,
-    limits: [exec.ResourceLimit { resource: :files, soft: min(max_files, 1024), hard: max_files }],
-    settings: [exec.any_env("TELESCOPE_TOKENS", tokens), exec.any_env("OPERATOR_TOKENS", desks)],
-  }
-
-  :started(server) = exec.start(command, start) else panic("the broker couldn't be run")
-  if Exec.stream(server, :output)?.next() is not none { return server }
-  if Exec.wait(server) is not :exited(2) { panic("the broker didn't refuse cleanly") }
-  none
-}
-
-fn stop_broker(take server: exec.Child) {
-  if exec.stop(server, :term, 10s) is not :exited(0) { panic("the broker didn't stop cleanly") }
-}
-
 // Finds the layout that's nearest to being refused, between a number that the broker refuses and
 // one that it starts with.
 fn tightest(port: net.Port, refused: Int, accepted: Int, layout: fn(Int) -> Layout) -> Layout {
   var bad = refused, good = accepted
   while (good - bad).abs() > 1 {
     middle = (bad + good) / 2
-    if start_broker(port, layout(middle)) is some(server) {
+    if start_broker(port, layout(middle).setup()) is some(server) {
       stop_broker(server)
       good = middle
     } else {
@@ -206,12 +149,6 @@ fn fill_exactly(port: net.Port, layout: Layout) {
   }
 }
 
-fn with_broker<E>(port: net.Port, layout: Layout, play: fn() fails E) {
-  server = start_broker(port, layout) else panic("the broker didn't start")
-  play()
-  stop_broker(server)
-}
-
 fn main() {
   port = settings.port("PORT") else panic("PORT isn't set")
 
@@ -219,10 +156,10 @@ fn main() {
     Layout { telescopes: telescope_count, operators: 1, max_files }
   })
 
-  with_broker(port, largest, () => close_roof(port))
-  with_broker(port, largest, () => secure_every_pier(port))
+  with_broker(port, largest.setup(), () => close_roof(port))
+  with_broker(port, largest.setup(), () => secure_every_pier(port))
   high_roof = Layout { ..largest, roof_path_mm: 1815 }
-  with_broker(port, high_roof, () => close_over_short_telescopes(port))
+  with_broker(port, high_roof.setup(), () => close_over_short_telescopes(port))
 
   // Room grows by several places at a time as the limit on files rises, which can hide a miscount.
   // So here it's the ranch that grows, by one telescope at a time.
@@ -231,6 +168,6 @@ fn main() {
       Layout { telescopes, operators, max_files: 1024 }
     })
 
-    with_broker(port, fullest, () => fill_exactly(port, fullest))
+    with_broker(port, fullest.setup(), () => fill_exactly(port, fullest))
   }
 }
