@@ -18,6 +18,7 @@
 12. I never get `clear` while any pier is secured.
 13. My short telescope is never asked to park, and nobody waits for its `parked`.
 14. A telescope that can reach the roof's path in some pose never counts as short.
+15. My `close` or `release` that has reached the broker is never lost just because I hung up.
 
 ## Other rules
 - A disconnected controller blocks the all clear until it comes back. An operator may secure its pier, which allows `vouched` instead.
@@ -38,6 +39,7 @@
 - Of two positions with the same tick, the one that was sent last counts.
 - A line that's malformed or out of range ends the connection, so a garbled position leaves its telescope disconnected.
 - A controller that's silent for 60 seconds is dropped. An operator may stay silent.
+- An operator's lines wait while the network has no room for their answers. If it hangs up, they count. If it reads nothing for 60 seconds, the broker ends the connection, and they don't.
 - A closing carries on if its operator disconnects.
 - A client that reads slowly first gets what the network has held for it. If that filled up, it misses the ticks, verdicts and `secured` lists in between, and is then told how things stand.
 - The hold doesn't come back when the closing that replaced it is called off. That `reopen` frees the tubes, as any other does.

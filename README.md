@@ -85,6 +85,8 @@ If a telescope that isn't [short](#short-telescopes) may be in the way at any ti
 | `secure NAME TICK` | `accepted NAME`, or `refused NAME REASON`. See [Securing a pier](#securing-a-pier). |
 | `release NAME` | `accepted NAME`, or `refused NAME unknown`. It withdraws a `secure`. |
 
+Each whole line that reaches the broker counts, once and in order, even if the operator has hung up. So a script can send its sign-in and `close` in one write, and leave. An unfinished line doesn't count, and nothing does once the broker has ended the connection, as it does at a bad line. **The network can still lose a line, so only the answer shows that it counted.**
+
 Every run begins with a hold, which lasts until an operator sends `reopen` with its id, or `close`. It isn't a closing: there's no `park` and no verdict, `status` answers as it does between closings, and `parked` gets `not-current`. `close` replaces it with an ordinary closing, with a new id and full deadlines.
 
 | Verdict | When it's given |

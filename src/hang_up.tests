@@ -1,6 +1,9 @@
 // Plays generated scripts, which send an operator's lines and hang up without reading the answers.
 import server/scenarios { close, main_host, wait, write_bytes }
-import ./clients { current_tick, expect_hold, sign_in_operator, with_server }
+import ./clients {
+  current_tick, expect_hold, ranch_file, sign_in_operator, telescope_tokens, with_program,
+}
+import ./linux_net
 
 with scenarios
 
@@ -21,6 +24,7 @@ data Script {
   id: Int,
   secured: Set<Pier> = Set(),
   released: Set<Pier> = Set(),
+  has_verdict: Bool = false,
   has_ended: Bool = false,
 }
 
@@ -51,16 +55,31 @@ fn Script.add(edit self, step: Step) {
     }
     :bogus | :long_line => @has_ended = true
   }
+
+  @has_verdict = @roof == "closing" and (@has_verdict or @secured.size == Pier.all.size)
 }
 
 // What the next operator to sign in should be told.
 fn Script.greeting(self) -> Text {
   names = Pier.all.filter(pier => @secured.has(pier)).map(pier => " {pier.name}").join("")
-  "welcome operator\n{@roof} {@id}\n{if names == "" { "" } else { "secured{names}\n" }}"
+  others = Pier.all.filter(pier => not @secured.has(pier)).map(pier => " {pier.name}:disconnected")
+  var text = "welcome operator\n{@roof} {@id}\n"
+  if @has_verdict and others.is_empty() {
+    text.add("vouched {@id}{names}\n")
+  } else if @has_verdict {
+    text.add("blocked {@id}{others.join("")}\n")
+  }
+
+  if names != "" { text.add("secured{names}\n") }
+  text
+}
+
+fn with_broker(scenario: fn()) {
+  with_program(linux_net.main_as_on_linux, ranch_file, telescope_tokens, true, scenario)
 }
 
 fn play_script(waits_for_welcome: Bool, is_broker_late: Bool, steps: [Step]) {
-  with_server(() => {
+  with_broker(() => {
     id = expect_hold("operator", sign_in_operator()).to_int() else panic("an id is a number")
     var script = Script { tick: current_tick(), id }
     if waits_for_welcome {
@@ -92,4 +111,18 @@ test "each whole line counts once and in order, up to a bad one, though its oper
 test "a line counts though it's behind more answers than the network holds" {
   steps: List<Step> = [:secure(:bob), :status(1000), :status(1000), :release(:bob), :close]
   play_script(each(true, false), each(true, false), steps)
+}
+
+test "a script's `release` withdraws the `vouched` that its earlier lines brought" {
+  play_script(false, true, [:secure(:ann), :secure(:bob), :close, :release(:bob)])
+}
+
+test "nothing counts once the broker has given up on an operator that doesn't read" {
+  with_broker(() => {
+    _ = sign_in_operator("stalled")
+    _ = write_bytes("stalled", "status\n".repeat(2000) + "close\n", 0s)
+    wait(2m)
+    close("stalled")
+    _ = expect_hold("operator", sign_in_operator())
+  })
 }

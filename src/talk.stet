@@ -8,6 +8,7 @@ import server/listener { Connection }
 import ./access { Access }
 import ./broker { Broker, ControllerView, Fault, OperatorView }
 import ./hub { Link }
+import ./operator_net { OperatorNet }
 import ./protocol { max_line_size }
 import ./ranch { Ranch }
 
@@ -61,7 +62,7 @@ fn serve(edit connection: Connection, ranch: Ranch, access: Access) -> Literal {
         protocol.fault_word(fault)
       }
     }
-    :operator => serve_operator(edit connection, ranch)
+    :operator => with Net = OperatorNet {} { serve_operator(edit connection, ranch) }
   }
 }
 

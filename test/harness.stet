@@ -27,6 +27,8 @@ pub fn Client.new(port: net.Port, sign_in: Str) -> Client {
 
 pub fn Client.send(self, line: Str) { @socket.add("{line}\n".bytes) }
 
+pub fn Client.hang_up(self) { Net.close(@socket) }
+
 // Skips to the next line that begins with `prefix`, and returns the rest of it.
 pub fn Client.wait_for(edit self, prefix: Str) -> Text {
   while @socket.next_line(edit @lines) {

@@ -1,9 +1,11 @@
 // Takes the built broker through its hold and a whole closing on real sockets, with the largest
 // ranch that it allows, the longest names and the fewest open files that it will start with.
 // Secures every pier of that ranch in a second run, and closes over as many short telescopes in a
-// third. Then checks that the largest ranch that it starts with under a lower limit fits exactly.
+// third. In a fourth, the operator hangs up on its answers. Then checks that the largest ranch that
+// it starts with under a lower limit fits exactly.
 import net
 import settings
+import tasks
 import ./harness { Client, Setup, start_broker, stop_broker, with_broker }
 
 data Layout { telescopes: Size, operators: Size, max_files: Int, roof_path_mm: Int = 1700 }
@@ -114,6 +116,18 @@ fn close_over_short_telescopes(port: net.Port) {
   for edit controller in controllers { controller.expect_line("reopened {id}") }
 }
 
+// The answers come to 92 MB, so the broker is waiting to write when the script hangs up, and has
+// yet to read the `close`.
+fn close_behind_unread_answers(port: net.Port) {
+  var script = Client(port, "operator {operator_token(0)}\n{"status\n".repeat(2000)}close")
+  _ = script.wait_for("status ")
+  _ = tasks.sleep(500ms)
+  script.hang_up()
+
+  var watcher = Client(port, "operator {operator_token(0)}")
+  _ = tasks.limit_waits(30s, () => watcher.wait_for("closing "))
+}
+
 // Finds the layout that's nearest to being refused, between a number that the broker refuses and
 // one that it starts with.
 fn tightest(port: net.Port, refused: Int, accepted: Int, layout: fn(Int) -> Layout) -> Layout {
@@ -160,6 +174,7 @@ fn main() {
   with_broker(port, largest.setup(), () => secure_every_pier(port))
   high_roof = Layout { ..largest, roof_path_mm: 1815 }
   with_broker(port, high_roof.setup(), () => close_over_short_telescopes(port))
+  with_broker(port, largest.setup(), () => close_behind_unread_answers(port))
 
   // Room grows by several places at a time as the limit on files rises, which can hide a miscount.
   // So here it's the ranch that grows, by one telescope at a time.
