@@ -13,6 +13,30 @@ pub data Setup {
   max_files: Int = 256,  // That makes 160 places.
 }
 
+// A ranch of like telescopes, with the longest names.
+pub data Layout { telescopes: Size, operators: Size, max_files: Int, roof_path_mm: Int = 1700 }
+
+pub fn name(index: Int) -> Text { "pier-{index.zero_pad(27)}" }
+
+pub fn token(index: Int) -> Text { "token-{index.zero_pad(26)}" }
+
+pub fn operator_token(index: Int) -> Text { "operator-{index.zero_pad(23)}" }
+
+pub fn Layout.setup(self) -> Setup {
+  mount = `{"type":"altaz","pivot_mm":1000,"tube":{"front_mm":800,"back_mm":400,"radius_mm":150}}`
+  telescopes = List.filled_by(@telescopes, i => {
+    "\{\"name\":\"{name(i)}\",\"park_seconds\":600,\"mount\":{mount}}"
+  })
+
+  roof = "\"latitude\":31.5,\"roof_path_mm\":{@roof_path_mm},\"max_position_age_seconds\":60"
+  Setup {
+    ranch: "\{{roof},\"telescopes\":[{telescopes.join(",")}]}",
+    telescope_tokens: List.filled_by(@telescopes, i => "{name(i)}:{token(i)}").join(","),
+    operator_tokens: List.filled_by(@operators, i => "desk-{i}:{operator_token(i)}").join(","),
+    max_files: @max_files,
+  }
+}
+
 pub unique type Client { socket: net.Conn, lines: streams.LineReader }
 
 pub fn Client.new(port: net.Port, sign_in: Str) -> Client {
@@ -49,16 +73,13 @@ pub fn Client.expect_line(edit self, expected: Str) {
   }
 }
 
-// Returns none if the broker refuses to start. Its soft limit on open files is the usual 1024 at
-// most, which it has to raise for itself.
-pub fn start_broker(port: net.Port, setup: Setup) -> exec.Child? {
+// The soft limit on open files is the usual 1024 at most, which the broker has to raise for itself.
+fn prepare(port: net.Port, setup: Setup) -> (exec.Command, exec.Start) {
   io.save("ranch.json", setup.ranch)
   program = Env.get("PROGRAM") else panic("PROGRAM isn't set")
   command = exec.any_program(program, ["--listen", "127.0.0.1:{port}", "--ranch", "ranch.json"])
   files = setup.max_files
   start = exec.Start {
-    output: :pipe,
-    error: :inherit,
     limits: [exec.ResourceLimit { resource: :files, soft: min(files, 1024), hard: files }],
     settings: [
       exec.any_env("TELESCOPE_TOKENS", setup.telescope_tokens),
@@ -66,7 +87,27 @@ pub fn start_broker(port: net.Port, setup: Setup) -> exec.Child? {
     ],
   }
 
-  :started(server) = exec.start(command, start) else panic("the broker couldn't be run")
+  (command, start)
+}
+
+// Panics unless the broker exits with 2 before it listens, and its error has all of these.
+pub fn expect_no_start(port: net.Port, setup: Setup, phrases: [Str]) {
+  (command, start) = prepare(port, setup)
+  run = exec.run(command, start, timeout: 10s)
+  if run.status is not :exited(2) or not run.unchecked_output.is_empty() {
+    panic("the broker started")
+  }
+
+  for phrase in phrases {
+    if not run.error.contains(phrase) { panic("no {phrase} in {run.error.utf8_lossy()}") }
+  }
+}
+
+// Returns none if the broker refuses to start.
+pub fn start_broker(port: net.Port, setup: Setup) -> exec.Child? {
+  (command, start) = prepare(port, setup)
+  :started(server) = exec.start(command, exec.Start { ..start, output: :pipe, error: :inherit })
+    else panic("the broker couldn't be run")
   if Exec.stream(server, :output)?.next() is not none { return server }
   if Exec.wait(server) is not :exited(2) { panic("the broker didn't refuse cleanly") }
   none

@@ -6,32 +6,11 @@
 import net
 import settings
 import tasks
-import ./harness { Client, Setup, start_broker, stop_broker, with_broker }
-
-data Layout { telescopes: Size, operators: Size, max_files: Int, roof_path_mm: Int = 1700 }
+import ./harness {
+  Client, Layout, name, operator_token, start_broker, stop_broker, token, with_broker,
+}
 
 const telescope_count = 1000
-
-fn name(index: Int) -> Text { "pier-{index.zero_pad(27)}" }
-
-fn token(index: Int) -> Text { "token-{index.zero_pad(26)}" }
-
-fn operator_token(index: Int) -> Text { "operator-{index.zero_pad(23)}" }
-
-fn Layout.setup(self) -> Setup {
-  mount = `{"type":"altaz","pivot_mm":1000,"tube":{"front_mm":800,"back_mm":400,"radius_mm":150}}`
-  telescopes = List.filled_by(@telescopes, i => {
-    "\{\"name\":\"{name(i)}\",\"park_seconds\":600,\"mount\":{mount}}"
-  })
-
-  roof = "\"latitude\":31.5,\"roof_path_mm\":{@roof_path_mm},\"max_position_age_seconds\":60"
-  Setup {
-    ranch: "\{{roof},\"telescopes\":[{telescopes.join(",")}]}",
-    telescope_tokens: List.filled_by(@telescopes, i => "{name(i)}:{token(i)}").join(","),
-    operator_tokens: List.filled_by(@operators, i => "desk-{i}:{operator_token(i)}").join(","),
-    max_files: @max_files,
-  }
-}
 
 fn close_roof(port: net.Port) {
   var operator = Client(port, "operator {operator_token(0)}"), controllers = List<Client>()
