@@ -123,7 +123,9 @@ spec fn operator_has_just_said(command: protocol.OperatorCommand) -> Bool {
 
 // The exit code is 2 for a bad option, ranch file or token list, or too little room for the
 // clients. It's 1 for any other failure.
-fn main() {
+fn main() { run(talk.options) }
+
+pub fn run(options: listener.Options) {
   Options { listen: address, ranch: file } = cli.read<Options>("roof-broker")
   ranch = settings.json_file<Ranch>(file.path())
   if ranch.repeated_name() is some(name) {
@@ -133,7 +135,7 @@ fn main() {
   access = access.from_env(ranch)
 
   // A controller that can't connect would block every closing.
-  room = talk.options.effective_max_connections()
+  room = options.effective_max_connections()
   needed = access.client_count()
   if room < needed {
     fail config.exit_error(2, "only {room} of {needed} clients can connect, so raise `ulimit -Hn`")
@@ -143,7 +145,7 @@ fn main() {
     has_listened = listener.serve(
       address.host,
       address.port,
-      talk.options,
+      options,
       port => Console.line("listening on {address.line_with_port(port)}"),
       connection => talk.handle_connection(edit connection, ranch, access),
       talk.send_goodbye,
