@@ -2,6 +2,7 @@
 
 ## Open questions
 - **Should a short telescope keep back `clear` and `vouched` while it's `disconnected`, `stale` or `unheard`?** It still does. The ticket on short telescopes wants the verdict "without waiting for it", but it doesn't name SPEC.md's rules on old positions and disconnected controllers (2 and 3 below), or the warning in rule 5, so those stand. Only the wait for its `parked` is gone. One position that's up to date and dated after the request ends the rest, and an offline pier can be secured. To ignore a short telescope altogether, those three rules would each need an exception.
+- **Should rule 16 also hold for clients that share a public address?** It doesn't. Once three quarters of the places are taken, the listener gives `bye full` to a public address (or IPv6 /48) that holds half of them. It decides that before a client signs in, and the ticket leaves such clients as they were. Private addresses have no such limit. `behind_proxy: true` in src/talk.stet would lift it, but one stranger on the Internet could then take every place.
 
 ## Rules that must always hold
 1. I never get the all clear while a telescope is in the roof's path.
@@ -19,6 +20,7 @@
 13. My short telescope is never asked to park, and nobody waits for its `parked`.
 14. A telescope that can reach the roof's path in some pose never counts as short.
 15. My `close` or `release` that has reached the broker is never lost just because I hung up.
+16. Clients that stay signed in never keep my controller or another operator from signing in.
 
 ## Other rules
 - A disconnected controller blocks the all clear until it comes back. An operator may secure its pier, which allows `vouched` instead.
@@ -34,6 +36,7 @@
 - A deadline is the telescope's `park_seconds` after the first tick that follows the request. A telescope that gets in the way later has the same deadline, even if that has passed.
 - A late `parked` still counts, and can turn `blocked` into `clear` or `vouched`.
 - A controller's new connection replaces its old one, and starts with no position.
+- An operator's connection that's replaced first finishes the lines that the broker had already taken in, or all of them if the operator has hung up. It's cut off sooner if there's no room for an answer.
 - A connection that's ending is reset without its `bye` if it has stopped reading and there's no room to write one.
 - A position from an earlier run gets `bye future-tick` if its tick is ahead of this run's, and otherwise leaves the telescope `stale`.
 - Of two positions with the same tick, the one that was sent last counts.
@@ -44,4 +47,4 @@
 - A client that reads slowly first gets what the network has held for it. If that filled up, it misses the ticks, verdicts and `secured` lists in between, and is then told how things stand.
 - The hold doesn't come back when the closing that replaced it is called off. That `reopen` frees the tubes, as any other does.
 - The error for a bad token gives its variable and its place in the list, and neither the token nor its name.
-- The broker exits with 2 if the ranch file is invalid, if it and TELESCOPE_TOKENS name different telescopes, if a telescope shares a token with an operator, or if it hasn't room for a connection from each telescope and each operator.
+- The broker exits with 2 if the ranch file is invalid, if it and TELESCOPE_TOKENS name different telescopes, or if a telescope shares a token with an operator.

@@ -7,9 +7,9 @@ import server/config
 import ./protocol { SignIn }
 import ./ranch { Ranch }
 
-pub type Access { telescopes: config.Tokens, operators: config.Tokens }
+pub type Access { telescopes: config.Tokens, operators: config.Tokens, operator_names: List<Text> }
 
-pub type Role = controller(telescope: Size) | operator
+pub type Role = controller(telescope: Size) | operator(index: Size)
 pub type Denial = bad_token | try_later
 
 // Wrong guesses aren't slowed on a private network, so a token has to be too long to guess.
@@ -37,7 +37,7 @@ pub fn from_env(ranch: Ranch) -> Access {
     fail config.exit_error(2, "a telescope and an operator have the same token")
   }
 
-  Access { telescopes, operators }
+  Access { telescopes, operator_names: operators.names(), operators }
 }
 
 fn read_tokens(variable: Literal) -> config.Tokens {
@@ -69,8 +69,8 @@ fn is_good(token: Str) -> Bool {
   min_token_size <= token.size <= max_token_size and not token.bytes.any(byte => byte.is_space())
 }
 
-// The number of telescopes and operators that may sign in.
-pub fn Access.client_count(self) -> Int { @telescopes.names().size + @operators.names().size }
+// Tokens that have the same name belong to one operator.
+pub fn Access.operator_count(self) -> Size { @operator_names.size }
 
 pub fn Access.role(self, ranch: Ranch, socket: net.Conn, sign_in: SignIn) -> Role {
   // A role takes a valid token from its own list, and a telescope's token only speaks for it.
@@ -79,7 +79,7 @@ pub fn Access.role(self, ranch: Ranch, socket: net.Conn, sign_in: SignIn) -> Rol
       :controller(telescope) => sign_in == :telescope(token)
         and identical(tokens, @telescopes)
         and ranch.telescopes[telescope].name == name
-      :operator => sign_in == :operator(token) and identical(tokens, @operators)
+      :operator(_) => sign_in == :operator(token) and identical(tokens, @operators)
     }
   }
 
@@ -89,8 +89,8 @@ pub fn Access.role(self, ranch: Ranch, socket: net.Conn, sign_in: SignIn) -> Rol
       :controller(ranch.find(name) else panic("from_env checked that each token has a telescope"))
     }
     :operator(token) => {
-      _ = owner(socket, token, @operators)
-      :operator
+      name = owner(socket, token, @operators)
+      :operator(@operator_names.find(name) else panic("each token's name is listed"))
     }
   }
 }

@@ -75,7 +75,7 @@ fn Script.greeting(self) -> Text {
 }
 
 fn with_broker(scenario: fn()) {
-  with_program(linux_net.main_as_on_linux, ranch_file, telescope_tokens, true, scenario)
+  with_program(() => linux_net.run_broker(), ranch_file, telescope_tokens, true, scenario)
 }
 
 fn play_script(waits_for_welcome: Bool, is_broker_late: Bool, steps: [Step]) {

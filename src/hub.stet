@@ -1,20 +1,27 @@
-// Shares one Broker among the connections, keeps its time, and wakes them when it changes.
+// Shares one Broker and the places among the connections, keeps the time, and wakes the connections
+// when anything changes.
 import shared_state { SharedState, Tx }
 import tasks
 import ./broker { Answer, Broker, Refusal, Session, Tick }
 import ./mount { Pose }
+import ./places { Place, Places }
 import ./ranch { Ranch }
 
 pub shared port Hub = SharedState<State>
-pub type State { broker: Broker, started: MonotonicTime, first_tick: Tick }
+pub type State { broker: Broker, places: Frozen<Places>, started: MonotonicTime, first_tick: Tick }
 
 pub const controller_news = tasks.Notify.new()
 pub const operator_news = tasks.Notify.new()
 
-pub fn new(take ranch: Ranch) -> SharedState<State> {
+pub fn new(take ranch: Ranch, take places: Places) -> SharedState<State> {
   first_tick = random_start()
   broker = Broker(ranch, first_id: random_start(), first_tick)
-  shared_state.new(State { broker, started: Clock.monotonic(), first_tick })
+  shared_state.new(State {
+    broker,
+    places: Frozen.of(places),
+    started: Clock.monotonic(),
+    first_tick,
+  })
 }
 
 // Ids and ticks count up from random numbers, so that a reply or a position from before a restart
@@ -98,6 +105,26 @@ pub fn Link.confirm(self, id: Int) -> Answer {
 // Waits until another connection has replaced this one, or this task is canceled.
 pub fn Link.wait_until_replaced(self) {
   _ = controller_news.wait_until(test: () => not peek(broker => broker.is_current(@session)))
+}
+
+// However an operator's connection ends, this is dropped and its place is free again.
+pub unique type Admission { pub readonly place: Place } cleanup give_up(place)
+
+pub fn admit(operator: Size) -> Admission {
+  place = shared_state.change(Hub, (state, tx) => {
+    tx.wake_all(operator_news)  // A connection that this one replaces has to end.
+    state.places.edit_value(places => places.admit(operator))
+  })
+
+  Admission { place }
+}
+
+fn give_up(place: Place) {
+  shared_state.change(Hub, (state, _) => state.places.edit_value(places => places.give_up(place)))
+}
+
+pub fn is_replaced(place: Place) -> Bool {
+  shared_state.read(Hub, state => not state.places.holds(place))
 }
 
 pub fn close() {

@@ -1,7 +1,9 @@
 // A scene's network discards a connection's unread input when it's reset, but Linux keeps it. This
 // one keeps it too, by setting it aside before each write.
 import net
+import server/listener
 import ./main
+import ./talk
 
 type Inputs { kept: Map<net.ConnId, List<u8>> = Map() }
 
@@ -73,6 +75,10 @@ LinuxNet is Net {
   }
 }
 
-pub fn main_as_on_linux() -> u8 {
-  with Arrived = Inputs {}, Net = LinuxNet {} { main.main() }
+pub fn run_broker(max_connections: Int? = none) -> u8 {
+  with Arrived = Inputs {}, Net = LinuxNet {} {
+    main.run(listener.Options { ..talk.options, max_connections }) catch _ { return 2 }
+  }
+
+  0
 }

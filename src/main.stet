@@ -12,6 +12,7 @@ import server/listener
 import ./access { Access }
 import ./broker { Broker, Phase }
 import ./hub { Hub }
+import ./places
 import ./protocol
 import ./ranch { Name, Ranch }
 import ./talk
@@ -108,7 +109,7 @@ spec fn is_signed_in_as(telescope: Int) -> Bool {
   last Access.role(_, _, _, _) returned :controller(own) and own == telescope
 }
 
-spec fn is_operator() -> Bool { last Access.role(_, _, _, _) returned :operator }
+spec fn is_operator() -> Bool { last Access.role(_, _, _, _) returned :operator(_) }
 
 spec fn has_just_said(command: protocol.ControllerCommand) -> Bool {
   last listener.Connection.read_line_or(_, _, _, _) returned some(line)
@@ -136,12 +137,12 @@ pub fn run(options: listener.Options) {
 
   // A controller that can't connect would block every closing.
   room = options.effective_max_connections()
-  needed = access.client_count()
-  if room < needed {
+  shares = places.share_out(room, ranch.telescopes.size, access.operator_count()) else {
+    needed = places.needed(ranch.telescopes.size, access.operator_count())
     fail config.exit_error(2, "only {room} of {needed} clients can connect, so raise `ulimit -Hn`")
   }
 
-  with Hub = hub.new(ranch) {
+  with Hub = hub.new(ranch, shares) {
     has_listened = listener.serve(
       address.host,
       address.port,

@@ -1,10 +1,11 @@
 // Clients sign in and hang up in a generated order, at a broker with few places to spare.
 import tasks
-import server/listener
-import server/scenarios { close }
-import ./clients { ranch_file, receive, send, telescope_tokens, with_program }
-import ./main
-import ./talk
+import server/scenarios { close, main_host, start, wait, write_bytes }
+import ./clients {
+  current_tick, expect_goodbye, expect_hold, ranch_file, receive, request_closing, send, sign_in,
+  sign_in_operator, telescope_tokens, with_program,
+}
+import ./linux_net
 
 with scenarios
 
@@ -24,21 +25,15 @@ type Nth = Int where 0 <= it <= 3
 type Event = sign_in(Holder, Times) | hang_up(Holder, Nth)
 type Events = List<Event> where it.size <= 12
 
+const operator_tokens =
+  "desk:desk-token-0123456789,rain:rain-token-0123456789,desk:spare-token-0123456789"
+
 fn with_places(left_over: LeftOver, scenario: fn()) {
-  options = listener.Options { ..talk.options, max_connections: Holder.all.size + 4 + left_over }
-  with_program(
-    () => {
-      main.run(options) catch _ { return 2 }
-      0
-    },
-    ranch_file,
-    telescope_tokens,
-    false,
-    () => {
-      scenarios.start(["OPERATOR_TOKENS=desk:desk-token-0123456789,rain:rain-token-0123456789"])
-      scenario()
-    },
-  )
+  total = Holder.all.size + 4 + left_over
+  with_program(() => linux_net.run_broker(total), ranch_file, telescope_tokens, false, () => {
+    start(["OPERATOR_TOKENS={operator_tokens}"])
+    scenario()
+  })
 }
 
 data Client { holder: Holder, connection: Text }
@@ -85,5 +80,73 @@ test "everyone can always sign in, and only ever replaces their own oldest conne
     var crowd = Crowd { left_over }
     for event in events { crowd.play(event) }
     for holder in Holder.all { crowd.play(:sign_in(holder, 1)) }
+  })
+}
+
+test "two tokens with one name share that operator's place" {
+  with_places(0, () => {
+    _ = sign_in_operator()
+    _ = expect_hold("operator", send("spare", "operator spare-token-0123456789\n"))
+    expect_goodbye("desk", "", "replaced")
+  })
+}
+
+test "of two operators that sign in at once, just one gets the last place that's left over" {
+  with_places(1, () => {
+    operators = [Holder.desk, Holder.rain]
+    for operator in operators { _ = send(operator.name, operator.sign_in_line()) }
+    greetings = simulate(only: [], () => {
+      tasks.map(operators, operator => send("new {operator.name}", operator.sign_in_line()))
+    })
+
+    for greeting in greetings { _ = expect_hold("operator", greeting) }
+    expect receive("desk") + receive("rain") == "bye replaced\n"
+  })
+}
+
+test "replacing an operator's connection changes nothing, and nor does what it sends afterward" {
+  with_places(0, () => {
+    tick = current_tick()
+    _ = sign_in_operator()
+    id = request_closing()
+    _ = send("desk", "secure ann {tick}\nsecure bob {tick}\n")
+    expect sign_in_operator("new")
+      == "welcome operator\nclosing {id}\nvouched {id} ann bob\nsecured ann bob\n"
+    expect_goodbye("desk", "release bob\nreopen {id}\n", "replaced")
+    close("desk")
+    expect receive("new") == ""
+  })
+}
+
+test "an operator that keeps stalling and reconnecting can't lock a controller out" {
+  with_places(0, () => {
+    stalled = List.filled_by(12, i => "stalled {i}")
+    for connection in stalled {
+      _ = expect_hold("operator", sign_in_operator(connection))
+      _ = write_bytes(connection, "status\n".repeat(2000) + "close\n", 0s)
+      wait(100ms)
+    }
+
+    // The broker ended them all before it came to their `close`.
+    _ = sign_in_operator()
+    for connection in stalled { close(connection) }
+    _ = expect_hold("ann", sign_in("ann"))
+  })
+}
+
+test "a script's lines all count, though the next script replaces it at once" {
+  requests = "status\n".repeat(each(0, 2, 2000))
+  with_places(0, () => {
+    tick = current_tick()
+    _ = send("rain", "{Holder.rain.sign_in_line()}secure ann {tick}\nsecure bob {tick}\n")
+
+    main_host().pause(50ms)
+    for line in ["release ann", "release bob", "close"] {
+      _ = write_bytes("script", "{Holder.desk.sign_in_line()}{requests}{line}\n", 0s)
+      close("script")
+    }
+
+    expect receive("rain").contains("closing ")
+    expect send("rain", "status\n") == "status ann:disconnected bob:disconnected\n"
   })
 }

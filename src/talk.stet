@@ -9,6 +9,7 @@ import ./access { Access }
 import ./broker { Broker, ControllerView, Fault, OperatorView }
 import ./hub { Link }
 import ./operator_net { OperatorNet }
+import ./places { Place }
 import ./protocol { max_line_size }
 import ./ranch { Ranch }
 
@@ -62,7 +63,12 @@ fn serve(edit connection: Connection, ranch: Ranch, access: Access) -> Literal {
         protocol.fault_word(fault)
       }
     }
-    :operator => with Net = OperatorNet {} { serve_operator(edit connection, ranch) }
+    :operator(operator) => {
+      admission = hub.admit(operator)
+      with Net = OperatorNet { place: admission.place } {
+        serve_operator(edit connection, ranch, admission.place)
+      }
+    }
   }
 }
 
@@ -153,7 +159,7 @@ spec fn was_sent_park(id: Int) -> Bool {
   }
 }
 
-fn serve_operator(edit connection: Connection, ranch: Ranch) -> Literal {
+fn serve_operator(edit connection: Connection, ranch: Ranch, place: Place) -> Literal {
   // Leave to move the roof is sent as soon as it's read, with no earlier output left to hold it up.
   claim before Connection.send(_, bytes) {
     (protocol.lines_with("clear", bytes) == [] and protocol.lines_with("vouched", bytes) == [])
@@ -186,11 +192,15 @@ fn serve_operator(edit connection: Connection, ranch: Ranch) -> Literal {
     shown = view
     has_asked = false
 
+    is_replaced = hub.is_replaced(place)
+    if is_replaced and not has_lines_to_finish(connection) { return "replaced" }
+
     connection.mark_idle()
     line = connection.read_line_or(
       max_line_size,
       hub.operator_news,
-      () => hub.peek(broker => broker.operator_view() != view),
+      () => hub.peek(broker => broker.operator_view() != view)
+        or hub.is_replaced(place) != is_replaced,
     ) else continue
 
     match protocol.parse_operator_command(line) else return "bad-line" {
@@ -208,6 +218,16 @@ fn serve_operator(edit connection: Connection, ranch: Ranch) -> Literal {
         connection.send(protocol.pier_answer_line(name, hub.secure(name, tick)))
       :release(name) => connection.send(protocol.pier_answer_line(name, hub.release(name)))
     }
+  }
+}
+
+// One script can replace another just after that one has signed in. So a replaced connection still
+// obeys the lines that it has taken in, and all the rest if no more can follow them.
+fn has_lines_to_finish(connection: Connection) -> Bool {
+  connection.buffered().has('\n') or match Net.peek(connection.socket) {
+    :quiet => false
+    :broken => true
+    :has_input => tasks.limit_waits(1ms, () => Net.wait_for_close(connection.socket)) is :closed
   }
 }
 

@@ -70,11 +70,13 @@ fn with_everyone_on(program: concurrent fn() -> u8, scenario: fn()) {
   })
 }
 
-// The broker with no `keep_time`, as if that task were as late as it could be.
+// The broker with no `keep_time`, as if that task were as late as it could be. It also starts
+// with fewer places than main would, so that a test can see whether a single one is given up.
 fn untimed_broker(max_connections: Int? = none) -> u8 {
   ranch = settings.json_file<Ranch>("ranch.json") catch _ { return 2 }
   access = access.from_env(ranch) catch _ { return 2 }
-  with Hub = hub.new(ranch) {
+  shares = places.share_out(options.effective_max_connections(), 2, 1) else return 2
+  with Hub = hub.new(ranch, shares) {
     _ = listener.serve(
       "127.0.0.1",
       8090,

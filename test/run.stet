@@ -124,7 +124,7 @@ fn tightest(port: net.Port, refused: Int, accepted: Int, layout: fn(Int) -> Layo
   layout(good)
 }
 
-// Everyone can be signed in at once, and there's no place left for the telescope that was refused.
+// Everyone can be signed in at once, and no place is left over for the telescope that was refused.
 fn fill_exactly(port: net.Port, layout: Layout) {
   sign_ins = List.filled_by(layout.telescopes, i => "telescope {token(i)}")
     + List.filled_by(layout.operators, i => "operator {operator_token(i)}")
@@ -136,7 +136,9 @@ fn fill_exactly(port: net.Port, layout: Layout) {
   }
 
   var extra = Client(port, "operator {operator_token(0)}")
-  if extra.wait_for("") != "bye full" { panic("the broker refused a ranch that it had room for") }
+  extra.expect_line("welcome operator")
+  var replaced = replace(edit clients[layout.telescopes], extra)
+  _ = tasks.limit_waits(10s, () => replaced.wait_for("bye replaced"))
   for edit client in clients {
     for _ in 0..2 { _ = client.wait_for("tick ") }
   }
