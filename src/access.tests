@@ -34,6 +34,16 @@ test "the broker doesn't start with a token that could be guessed or can't sign 
   expect_no_start(holder, "{holder.others},{holder.name}:{token}", ["4821", "zzzz", "0123456789"])
 }
 
+test "the broker doesn't start with no operator" {
+  with_machine(ranch_file, telescope_tokens, false, () => {
+    since = checkpoint()
+    start([`OPERATOR_TOKENS={}`])
+    expect since.exit_codes() == [2]
+    expect since.places_reached("OPERATOR_TOKENS needs at least one operator") == [:log]
+    expect since.places_reached("listening on") == []
+  })
+}
+
 test "the shortest and the longest tokens sign in" {
   holder = each(Holder.all)
   token = "z".repeat(each(16, 246))

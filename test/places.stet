@@ -78,4 +78,5 @@ fn main() {
   })
 
   expect_no_start(port, ranch_of(156), ["160", "161"])
+  expect_no_start(port, Setup { operator_tokens: `{}` }, ["OPERATOR_TOKENS"])
 }
