@@ -44,6 +44,10 @@ test "the broker doesn't start with no operator" {
   })
 }
 
+test "the broker doesn't start if nobody could sign in to a role, however the list is written" {
+  expect_no_start(each(Holder.all), each("", " ", ",", `{}`, " \{\n} ", "[]", "null"), [])
+}
+
 test "the shortest and the longest tokens sign in" {
   holder = each(Holder.all)
   token = "z".repeat(each(16, 246))
