@@ -13,7 +13,7 @@ The demo plays two controllers and the operator through one closing. To run the 
     export OPERATOR_TOKENS=desk:$(openssl rand -hex 16)
     tmp/main --listen 127.0.0.1:7624 --ranch ranch.example.json
 
-Each telescope in the ranch file needs a token. Make them random, as above, since guesses aren't slowed on a private network. The broker exits with 2 unless every token in both lists has from 16 to 246 bytes and no space. Connections aren't encrypted, so use the ranch's own network or a VPN. Nothing is saved, and the ranch file is only read at startup. For 1000 telescopes, allow 2048 open files (`ulimit -Hn`).
+Each telescope in the ranch file needs a token, and there has to be at least one operator. Make the tokens random, as above, since guesses aren't slowed on a private network. The broker exits with 2 unless every token in both lists has from 16 to 246 bytes and no space. Connections aren't encrypted, so use the ranch's own network or a VPN. Nothing is saved, and the ranch file is only read at startup. For 1000 telescopes, allow 2048 open files (`ulimit -Hn`).
 
 ### Places
 

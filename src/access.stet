@@ -37,7 +37,13 @@ pub fn from_env(ranch: Ranch) -> Access {
     fail config.exit_error(2, "a telescope and an operator have the same token")
   }
 
-  Access { telescopes, operator_names: operators.names(), operators }
+  // Nobody else can end the hold or ask to close.
+  operator_names = operators.names()
+  if operator_names.is_empty() {
+    fail config.exit_error(2, "OPERATOR_TOKENS needs at least one operator")
+  }
+
+  Access { telescopes, operators, operator_names }
 }
 
 fn read_tokens(variable: Literal) -> config.Tokens {
