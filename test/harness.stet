@@ -11,6 +11,7 @@ pub data Setup {
   telescope_tokens: Text = "ann:ann-token-0123456789,bob:bob-token-0123456789",
   operator_tokens: Text = "desk:desk-token-0123456789",
   max_files: Int = 256,  // That makes 160 places.
+  memory: Text = "1G",
 }
 
 // A ranch of like telescopes, with the longest names.
@@ -84,6 +85,7 @@ fn prepare(port: net.Port, setup: Setup) -> (exec.Command, exec.Start) {
     settings: [
       exec.any_env("TELESCOPE_TOKENS", setup.telescope_tokens),
       exec.any_env("OPERATOR_TOKENS", setup.operator_tokens),
+      exec.any_env("STET_MEMORY", setup.memory),
     ],
   }
 

@@ -79,4 +79,7 @@ fn main() {
 
   expect_no_start(port, ranch_of(156), ["160", "161"])
   expect_no_start(port, Setup { operator_tokens: `{}` }, ["OPERATOR_TOKENS"])
+
+  largest = Setup { ..ranch_of(1000), max_files: 2048 }
+  expect_no_start(port, Setup { ..largest, memory: "32M" }, ["1005", "`ulimit -Hn`", "memory"])
 }
