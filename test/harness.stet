@@ -11,7 +11,7 @@ pub data Setup {
   telescope_tokens: Text = "ann:ann-token-0123456789,bob:bob-token-0123456789",
   operator_tokens: Text = "desk:desk-token-0123456789",
   max_files: Int = 256,  // That makes 160 places.
-  memory: Text = "1G",
+  memory: Text = "64M",  // README.md says that this is enough for the largest ranch.
 }
 
 // A ranch of like telescopes, with the longest names.

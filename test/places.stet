@@ -66,6 +66,17 @@ fn ranch_of(telescopes: Size) -> Setup {
   Layout { telescopes, operators: 1, max_files: 256 }.setup()
 }
 
+// Whichever limit is too low, the error has the places that there are and the 1005 that are needed.
+fn name_both_limits(port: net.Port) {
+  shortages = [(2048, "32M", 819), (256, "64M", 160), (256, "32M", 160)]
+  for (max_files, memory, places) in shortages {
+    setup = Setup { ..ranch_of(1000), max_files, memory }
+    expect_no_start(port, setup, [" {places} ", " 1005", "`ulimit -Hn`", "memory"])
+  }
+
+  with_broker(port, Setup { ..ranch_of(1000), max_files: 2048, memory: "64M" }, () => {})
+}
+
 fn main() {
   port = settings.port("PORT") else panic("PORT isn't set")
   two_operators = Setup { operator_tokens: "desk:desk-token-0123456789,rain:rain-token-0123456789" }
@@ -79,7 +90,5 @@ fn main() {
 
   expect_no_start(port, ranch_of(156), ["160", "161"])
   expect_no_start(port, Setup { operator_tokens: `{}` }, ["OPERATOR_TOKENS"])
-
-  largest = Setup { ..ranch_of(1000), max_files: 2048 }
-  expect_no_start(port, Setup { ..largest, memory: "32M" }, ["1005", "`ulimit -Hn`", "memory"])
+  name_both_limits(port)
 }
