@@ -13,11 +13,11 @@ The demo plays two controllers and the operator through one closing. To run the 
     export OPERATOR_TOKENS=desk:$(openssl rand -hex 16)
     tmp/main --listen 127.0.0.1:7624 --ranch ranch.example.json
 
-Each telescope in the ranch file needs a token, and there has to be at least one operator. Make the tokens random, as above, since guesses aren't slowed on a private network. The broker exits with 2 unless every token in both lists has from 16 to 246 bytes and no space. Connections aren't encrypted, so use the ranch's own network or a VPN. Nothing is saved, and the ranch file is only read at startup. For 1000 telescopes, allow 2048 open files (`ulimit -Hn`).
+Each telescope in the ranch file needs a token, and there has to be at least one operator. Make the tokens random, as above, since guesses aren't slowed on a private network. The broker exits with 2 unless every token in both lists has from 16 to 246 bytes and no space. Connections aren't encrypted, so use the ranch's own network or a VPN. Nothing is saved, and the ranch file is only read at startup.
 
 ### Places
 
-Each connection takes a place, and the limits on open files and memory decide how many there are. The broker keeps one for each telescope, one for each name in OPERATOR_TOKENS, and four spare for clients that are signing in. With fewer than that, it exits with 2.
+Each connection takes a place, and the limits on open files and memory decide how many there are. The broker keeps one for each telescope, one for each name in OPERATOR_TOKENS, and four spare for clients that are signing in. With fewer than that, it exits with 2. For 1000 telescopes, allow 2048 open files (`ulimit -Hn`) and 64 MB of memory (as in `STET_MEMORY=64M`).
 
 An operator may have several connections, but those beyond its first come out of the places that are left over, which all operators share. If none is free, its new connection replaces its own oldest, which gets `bye replaced`. That changes no closing, hold or secured pier.
 

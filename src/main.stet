@@ -139,7 +139,10 @@ pub fn run(options: listener.Options) {
   room = options.effective_max_connections()
   shares = places.share_out(room, ranch.telescopes.size, access.operator_count()) else {
     needed = places.needed(ranch.telescopes.size, access.operator_count())
-    fail config.exit_error(2, "only {room} of {needed} clients can connect, so raise `ulimit -Hn`")
+    fail config.exit_error(
+      2,
+      "the broker has {room} places and needs {needed}, so raise `ulimit -Hn` or its memory limit",
+    )
   }
 
   with Hub = hub.new(ranch, shares) {
