@@ -84,6 +84,36 @@ test "an equatorial tube's side and hour angle decide whether it's in the path" 
   })
 }
 
+test "a position is taken at each end of each angle's range" {
+  (name, pose, status) = each(
+    ("ann", "altaz 5 0", "status bob:stale\n"),
+    ("ann", "altaz 5 270", "status bob:stale\n"),
+    ("ann", "altaz 5 360", "status bob:stale\n"),
+    ("ann", "altaz -90 0", "status bob:stale\n"),
+    ("ann", "altaz 90 0", "status ann:in-path bob:stale\n"),
+    ("bob", "equatorial 12 90 east", "status ann:stale\n"),
+    ("bob", "equatorial -12 -90 west", "status ann:stale\n"),
+  )
+  with_everyone(() => {
+    expect publish(name, pose) == ""
+    expect send("desk", "status\n") == status
+  })
+}
+
+test "a position is refused just past each end of each angle's range" {
+  (name, pose) = each(
+    ("ann", "altaz 5 -0.1"),
+    ("ann", "altaz 5 360.1"),
+    ("ann", "altaz 90.1 0"),
+    ("ann", "altaz -90.1 0"),
+    ("bob", "equatorial 12.1 0 east"),
+    ("bob", "equatorial -12.1 0 east"),
+    ("bob", "equatorial 0 90.1 east"),
+    ("bob", "equatorial 0 -90.1 east"),
+  )
+  with_everyone(() => expect_goodbye(name, "position {current_tick()} {pose}\n", "bad-line"))
+}
+
 test "a position goes out of date, and one that arrives late already is" {
   with_everyone(() => {
     position = "position {current_tick()} {ann_down}\n"
@@ -472,9 +502,15 @@ test "the broker doesn't start with a time or a latitude that's out of range" {
     ("park_seconds", "20", "0"),
     ("park_seconds", "20", "3601"),
     ("latitude", "31.5", "90.5"),
+    ("latitude", "31.5", "-90.5"),
   )
   ranch = ranch_file.replace("{field}\": {usual}", "{field}\": {wrong}")
   expect_no_start(ranch, telescope_tokens, field)
+}
+
+test "the broker starts at either pole" {
+  ranch = ranch_file.replace("31.5", each("90", "-90"))
+  with_machine(ranch, telescope_tokens, true, () => { _ = expect_hold("ann", sign_in("ann")) })
 }
 
 test "a second broker on the same port exits with 1" {
