@@ -21,6 +21,7 @@
 14. A telescope that can reach the roof's path in some pose never counts as short.
 15. My `close` or `release` that has reached the broker is never lost just because I hung up.
 16. Clients that stay signed in never keep my controller or another operator from signing in.
+17. A position is never refused for an angle that's within README.md's ranges.
 
 ## Other rules
 - A disconnected controller blocks the all clear until it comes back. An operator may secure its pier, which allows `vouched` instead.

@@ -170,7 +170,7 @@ Of what clients send:
 
 - Signing in takes a token from that role's list, and a controller only speaks for its token's telescope. That the two lists are the ones in TELESCOPE_TOKENS and OPERATOR_TOKENS is only tested.
 - Only an operator starts a closing. Nothing is reopened, secured or released unless an operator's line asked for just that, with the same id, name or tick.
-- A controller's line is understood exactly when it has one of the forms above, with its numbers in range. The proof takes those ranges from the code, and the tests only try some of their limits.
+- A controller's line is understood exactly when it has one of the forms above, with each angle in the range that's given there.
 - A position or a `parked` reaches the rules just as the line gave it, and no position that's read is skipped.
 - When a controller's connection is ended by a `bye` or by a failed read or write, the rules are told that it has gone.
 

@@ -32,6 +32,18 @@ pub fn parse_controller_command(line: [u8]) -> ControllerCommand? {
     (result == command) == (line.utf8() is some(text) and spells(text.words().list(), command))
   }
 
+  // A position is refused for its angles just when one is outside README.md's ranges. Those are
+  // written out, so that a change to the types can't change this too.
+  claim if line.utf8() is some(text) {
+    match text.words().list() {
+      ["position", tick, "altaz", altitude, azimuth] => (result is not none)
+        == (is_tick(tick) and is_within(altitude, -90.0, 90.0) and is_within(azimuth, 0.0, 360.0))
+      ["position", tick, "equatorial", hours, declination, "east" | "west"] => (result is not none)
+        == (is_tick(tick) and is_within(hours, -12.0, 12.0) and is_within(declination, -90.0, 90.0))
+      else => true
+    }
+  }
+
   words = (try line.utf8()).words().list()
   match words {
     ["position", tick, ..] =>
@@ -59,6 +71,12 @@ spec fn spells(words: [Str], command: ControllerCommand) -> Bool {
       and words[5] == if side is :east { "east" } else { "west" }
     :parked(id) => words.size == 2 and words[0] == "parked" and words[1].parse_digits(10) == id
   }
+}
+
+spec fn is_tick(word: Str) -> Bool { word.parse_digits(10) is not none }
+
+spec fn is_within(word: Str, low: F64, high: F64) -> Bool {
+  word.to_float() is some(angle) and low <= angle <= high
 }
 
 fn parse_pose(words: [Str]) -> Pose? {
