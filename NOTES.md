@@ -1,7 +1,6 @@
 # Notes
 
 ## Open questions
-- **Should a short telescope keep back `clear` and `vouched` while it's `disconnected`, `stale` or `unheard`?** It still does. The ticket on short telescopes wants the verdict "without waiting for it", but it doesn't name SPEC.md's rules on old positions and disconnected controllers (2 and 3 below), or the warning in rule 5, so those stand. Only the wait for its `parked` is gone. One position that's up to date and dated after the request ends the rest, and an offline pier can be secured. To ignore a short telescope altogether, those three rules would each need an exception.
 - **Should rule 16 also hold for clients that share a public address?** It doesn't. Once three quarters of the places are taken, the listener gives `bye full` to a public address (or IPv6 /48) that holds half of them. It decides that before a client signs in, and the ticket leaves such clients as they were. Private addresses have no such limit. `behind_proxy: true` in src/talk.stet would lift it, but one stranger on the Internet could then take every place.
 
 ## Rules that must always hold

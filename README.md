@@ -17,7 +17,7 @@ Each telescope in the ranch file needs a token, and there has to be at least one
 
 ### Places
 
-Each connection takes a place, and the limits on open files and memory decide how many there are. The broker keeps one for each telescope, one for each name in OPERATOR_TOKENS, and four spare for clients that are signing in. With fewer than that, it exits with 2. For 1000 telescopes, allow 2048 open files (`ulimit -Hn`) and 64 MB of memory (as in `STET_MEMORY=64M`).
+Each connection takes a place, and the limits on open files and memory decide how many there are. The broker keeps one for each telescope, one for each name in OPERATOR_TOKENS, and four spare for clients that are signing in. With fewer than that, it exits with 2. For 1000 telescopes, allow 2048 open files (`ulimit -Hn`) and 64 MB of memory (as in `STET_MEMORY=64M`). More files make more places, so allow more memory with them: on such a ranch, each of an operator's connections can use 100 KB.
 
 An operator may have several connections, but those beyond its first come out of the places that are left over, which all operators share. If none is free, its new connection replaces its own oldest, which gets `bye replaced`. That changes no closing, hold or secured pier.
 
@@ -166,6 +166,13 @@ Of the ranch file's dimensions:
 - A telescope is short exactly when the rule under [Short telescopes](#short-telescopes) says so.
 - A short telescope's pivot is below the path, and every point of its tube and counterweights, in whole millimeters, is nearer to the pivot than the path is.
 
+Of the count of places, in src/places.stet:
+
+- However the operators come and go, it leaves a place for each telescope, one for each operator that has none, and four spare. A total is refused exactly when it's too small for that.
+- An operator's new connection always gets a place. It takes one from another connection exactly when none is free, and then from its own oldest.
+
+That this count matches the connections that are open is only tested.
+
 Of what clients send:
 
 - Signing in takes a token from that role's list, and a controller only speaks for its token's telescope. That the two lists are the ones in TELESCOPE_TOKENS and OPERATOR_TOKENS is only tested.
@@ -184,7 +191,7 @@ Of what clients are sent:
 - Whenever a controller's connection checks for news and finds that it owes a `parked`, it's sent `park`, unless it has already been asked since its last `accepted`.
 - Nobody is sent `park` unless their own telescope owes a `parked`. So a short telescope is never sent one.
 
-These stop at the bytes that are handed to the network library, which is trusted, as are the libraries that check tokens and read numbers. They don't rule out a panic, and say nothing about how long anything takes.
+These stop at the bytes that are handed to the network library, which is trusted, as are the libraries that check tokens and read numbers. An operator's bytes then pass through src/operator_net.stet, which is only tested. They don't rule out a panic, and say nothing about how long anything takes.
 
 ### Only tested
 
@@ -193,17 +200,18 @@ These stop at the bytes that are handed to the network library, which is trusted
 - Keeping time: that the rules are brought up to the present before a client is answered, even if the clock's task is late or the date changes.
 - That each connection checks for news as soon as something changes, and that a lost or silent one is noticed.
 - Reading the ranch file, a sign-in or an operator's line, acting on `close`, `reopen`, `secure`, `release` and `parked`, and the rest of what's written, such as the deadline in `park`, the `secured` line, the names and reasons in `vouched` and other lists, and that `hold` is sent just once, with its id.
+- That an operator's lines count once and in order though it hangs up. That relies on the system keeping the input of a connection that has been reset, as Linux does.
 - That a stalled client holds up nobody else, and that a replaced connection soon gives up its place.
 - That a reply, a position or a `secure` from before a restart doesn't count, which relies on ids and ticks starting at random 52-bit numbers. Two runs of a year each share a tick about once in 70 million times.
 - That no token is logged, or given away by a refusal.
 
-Most of these tests run the whole broker on a simulated network. src/night.tests plays generated nights, and checks what every client believes after each event. src/talk.tests holds the broker up at the worst moments. src/restart.tests restarts it, src/secure.tests secures its piers, src/short.tests closes over short telescopes, and src/access.tests starts it with generated tokens. test/run.stet takes 1000 controllers through the hold and a closing on real sockets, secures 1000 piers, closes over 1000 short telescopes, and checks that the fullest ranch that the broker accepts has room for everyone.
+Most of these tests run the whole broker on a simulated network. src/night.tests plays generated nights, and checks what every client believes after each event. src/talk.tests holds the broker up at the worst moments. src/restart.tests restarts it, src/secure.tests secures its piers, src/short.tests closes over short telescopes, src/access.tests starts it with generated tokens, src/hang_up.tests plays generated scripts that hang up, and src/places.tests crowds it with generated sign-ins. test/run.stet takes 1000 controllers through the hold and a closing on real sockets, secures 1000 piers, closes over 1000 short telescopes, and checks that the fullest ranch that the broker accepts has room for everyone. test/hang_up.stet and test/places.stet try scripts, crowds and the limits on files and memory on real sockets too.
 
-No test reaches `bye try-later`.
+No test reaches `bye try-later`, or has a client at a public address.
 
 ### Checked as it runs
 
-- At startup, the ranch file's names and ranges, each token's size and that it has no space, that the tokens match the telescopes, and that there's room for every client. The proofs rely on those names and ranges.
+- At startup, the ranch file's names and ranges, each token's size and that it has no space, that the tokens match the telescopes, that there's an operator, and that there are enough places. The proofs rely on those names and ranges.
 - That a height is a finite number, and that no sum overflows. Anything else would be a bug, and would panic. A panic ends its connection, or ends the broker if it's in the clock's task.
 
 The broker has to trust the ranch file's dimensions, what each controller says about its own telescope, what an operator says about a pier, and the tick that each had seen. An all clear or a `vouched` can still grow old on the network, which is why the operator has to keep reading.
