@@ -13,7 +13,7 @@ The demo plays two controllers and the operator through one closing. To run the 
     export OPERATOR_TOKENS=desk:$(openssl rand -hex 16)
     tmp/main --listen 127.0.0.1:7624 --ranch ranch.example.json
 
-Each telescope in the ranch file needs a token, and there has to be at least one operator. Make the tokens random, as above, since guesses aren't slowed on a private network. The broker exits with 2 unless every token in both lists has from 16 to 246 bytes and no space. Connections aren't encrypted, so use the ranch's own network or a VPN. Nothing is saved, and the ranch file is only read at startup.
+Each telescope in the ranch file needs a token, and there has to be at least one operator. Make the tokens random, as above, since guesses aren't slowed on a private network. The broker exits with 2 unless every token in both lists has from 16 to 246 bytes and no space. Connections aren't encrypted, so use the ranch's own network or a VPN. The ranch file is only read at startup. Nothing is saved, so after a restart the operator has to ask for a closing again.
 
 ### Places
 
@@ -30,7 +30,7 @@ A crowd of clients that haven't signed in can still bring `bye full`. So can man
 | Field | Meaning |
 |-|-|
 | `latitude` | In degrees, negative in the south. |
-| `roof_path_mm` | The height of the roof's lowest moving part, less your safety margin. Whatever reaches it is in the path. |
+| `roof_path_mm` | The height of the roof's lowest moving part, less your safety margin. Whatever reaches it, anywhere on the floor, is in the path. For a sloping roof, give its lowest point. |
 | `max_position_age_seconds` | How long a position lasts, from 2 to 60. |
 | `telescopes` | From 1 to 1000, each with a `name`, `park_seconds` and `mount`. |
 | `name` | Up to 32 lower-case letters, digits and hyphens. |
@@ -56,7 +56,7 @@ A short telescope's controller is never sent `park` and never owes a reply, so i
 
 ## The protocol
 
-Each message is a line of words, and a client's may have up to 256 bytes. A client first sends `telescope TOKEN` or `operator TOKEN`, and gets `welcome NAME` or `welcome operator`. Then every client gets these, starting with `hold`, `closing` or `reopened` to say how things stand:
+Each message is a line of words, and a client's may have up to 256 bytes. A line that's malformed or out of range gets `bye bad-line`, which ends the connection. A client first sends `telescope TOKEN` or `operator TOKEN`, and gets `welcome NAME` or `welcome operator`. Then every client gets these, starting with `hold`, `closing` or `reopened` to say how things stand:
 
 | Line | Meaning |
 |-|-|
@@ -75,7 +75,7 @@ At each tick, it reads its mount and sends one of these, which get no reply:
     position TICK altaz ALTITUDE AZIMUTH
     position TICK equatorial HOUR_ANGLE DECLINATION SIDE
 
-- TICK is the last tick that it had received when it read the mount. A position's age counts from that tick, so one that was held up on the way isn't taken for new.
+- TICK is the last tick that it had received when it read the mount. A position's age counts from that tick, so one that was held up on the way isn't taken for new. A controller that loses its power or its cable counts as parked until its position runs out.
 - Send positions in order, and read the mount afresh after signing in. One that's dated before an earlier one, or before the sign-in, leaves the telescope `stale` until the next.
 - The hour angle is in **hours**, from -12 to 12 and positive to the west. The other angles are in degrees: the altitude and the declination from -90 to 90, and the azimuth from 0 to 360. A number outside its range gets `bye bad-line`.
 - At the pole, send the hour angle that the mount's axis is at, since it decides how high the tube sits. With the counterweights straight down, that's 6 with `east`, or -6 with `west`.
@@ -93,7 +93,7 @@ If a telescope that isn't [short](#short-telescopes) may be in the way at any ti
 | `secure NAME TICK` | `accepted NAME`, or `refused NAME REASON`. See [Securing a pier](#securing-a-pier). |
 | `release NAME` | `accepted NAME`, or `refused NAME unknown`. It withdraws a `secure`. |
 
-Each whole line that reaches the broker counts, once and in order, even if the operator has hung up. So a script can send its sign-in and `close` in one write, and leave. An unfinished line doesn't count, and nothing does once the broker has ended the connection, as it does at a bad line. **The network can still lose a line, so only the answer shows that it counted.**
+Each whole line that reaches the broker counts, once and in order, even if the operator has hung up. So a script can send its sign-in and `close` in one write, and leave, and the closing carries on. An unfinished line doesn't count, and nothing does once the broker has ended the connection, as it does at a bad line. **The network can still lose a line, so only the answer shows that it counted.**
 
 Every run begins with a hold, which lasts until an operator sends `reopen` with its id, or `close`. It isn't a closing: there's no `park` and no verdict, `status` answers as it does between closings, and `parked` gets `not-current`. `close` replaces it with an ordinary closing, with a new id and full deadlines.
 
