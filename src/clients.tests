@@ -118,8 +118,8 @@ pub fn with_all_clear(scenario: fn(Str)) {
   })
 }
 
-pub fn expect_goodbye(connection: Str, text: Str, reason: Str) {
-  reply = write_bytes(connection, text, 100ms)
+pub fn expect_goodbye(connection: Str, bytes: [u8], reason: Str) {
+  reply = write_bytes(connection, bytes, 100ms)
   expect without_ticks(reply.bytes().utf8_lossy()) == "bye {reason}\n"
   expect reply.is_closed()
 }

@@ -1,7 +1,7 @@
 // These tests run the real main on a simulated network and clock.
 import tasks
 import server/scenarios {
-  checkpoint, close, kill, move_clock, run_command, send_sigterm, start, wait,
+  checkpoint, close, kill, move_clock, run_command, send_sigterm, start, wait, write_bytes,
 }
 import ./clients {
   ann_down, ann_up, bob_down, bob_up, current_tick, exchange, expect_goodbye, expect_hold,
@@ -62,6 +62,17 @@ test "each mount's dimensions decide whether it's in the path" {
     expect send("desk", "status\n") == "status\n"
     expect publish("bob", bob_up) == ""
     expect send("desk", "status\n") == "status bob:in-path\n"
+  })
+}
+
+test "a height is rounded up to a millimeter" {
+  with_server(() => {
+    _ = sign_in_operator()
+    _ = sign_in("ann")
+    expect publish("ann", "altaz 48.6 0") == ""  // 1699.3 mm
+    expect send("desk", "status\n") == "status ann:in-path bob:disconnected\n"
+    expect publish("ann", "altaz 48.5 0") == ""  // 1698.6 mm
+    expect send("desk", "status\n") == "status bob:disconnected\n"
   })
 }
 
@@ -185,6 +196,30 @@ test "a position that can't be trusted disconnects its controller" {
     expect_goodbye("ann", "{line}\n", reason)
     expect send("desk", "status\n") == "status ann:disconnected bob:stale\n"
   })
+}
+
+test "a line may come in pieces, with any spacing, up to 256 bytes" {
+  with_server(() => {
+    _ = sign_in_operator()
+    _ = sign_in("ann")
+    t = current_tick()
+    for byte in " position\t{t}  altaz 5 5\r\n".bytes {
+      _ = write_bytes("ann", [byte], 0s)
+      wait(1ms)
+    }
+
+    expect send("desk", "status\n") == "status bob:disconnected\n"
+    expect send("ann", "position {t} altaz 75 5".pad_end(256) + "\n") == ""
+    expect send("desk", "status\n") == "status ann:in-path bob:disconnected\n"
+    expect_goodbye("ann", "position {t} altaz 5 5".pad_end(257) + "\n", "bad-line")
+    expect send("desk", "status\n") == "status ann:disconnected bob:disconnected\n"
+  })
+}
+
+test "a line that's empty or isn't text ends the connection" {
+  name = each("ann", "desk")
+  line: List<u8> = each(['\n'], [0xFF, '\n'])
+  with_everyone(() => expect_goodbye(name, line, "bad-line"))
 }
 
 test "a silent controller is dropped after a minute, and a silent operator isn't" {
@@ -437,6 +472,17 @@ test "a token only signs in as what it was given for" {
     expect_goodbye("bob", "status\n", "bad-line")
     _ = sign_in_operator()
     expect_goodbye("desk", "position 0 {ann_down}\n", "bad-line")
+  })
+}
+
+test "a telescope that's named `operator` is still only a telescope" {
+  tokens = telescope_tokens.replace("ann", "operator")
+  with_machine(ranch_file.replace("ann", "operator"), tokens, true, () => {
+    _ = sign_in_operator()
+    _ = expect_hold("operator", sign_in("operator"))
+    expect send("desk", "status\n") == "status operator:stale bob:disconnected\n"
+    expect_goodbye("operator", "close\n", "bad-line")
+    expect send("desk", "status\n") == "status operator:disconnected bob:disconnected\n"
   })
 }
 

@@ -73,6 +73,21 @@ test "a controller can't secure a pier" {
   })
 }
 
+test "a controller that talks but never publishes stays connected, so its pier can't be secured" {
+  with_server(() => {
+    t = current_tick()
+    _ = sign_in_operator()
+    _ = sign_in("bob")
+    for tick in t + 1..=t + 70 {
+      expect wait_for_tick("bob", tick) == ""
+      expect send("bob", "parked 0\n") == "refused 0 not-current\n"
+    }
+
+    expect send("desk", "status\n") == "status ann:disconnected bob:stale\n"
+    expect send("desk", "secure bob {t + 70}\n") == "refused bob connected\n"
+  })
+}
+
 test "a release or a brief sign-in spoils a check that's under way, of that pier alone" {
   is_release = each(true, false)
   with_server(() => {

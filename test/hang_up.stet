@@ -34,6 +34,16 @@ fn close_by_script(port: net.Port) {
   })
 }
 
+fn answer_a_script_that_has_finished_sending(port: net.Port) {
+  var watcher = Client(port, desk)
+  hold = watcher.wait_for("hold ")
+  var script = Client(port, "{desk}\nstatus\nclose")
+  heard = script.finish().join("\n")
+  id = watcher.wait_for("closing ")
+  status = "status ann:disconnected bob:disconnected"
+  if heard != "welcome operator\nhold {hold}\n{status}\nclosing {id}" { panic("got {heard}") }
+}
+
 fn release_by_script(port: net.Port) {
   var watcher = Client(port, desk), controller = Client(port, ann)
   controller.send("position {controller.wait_for("tick ")} altaz 5 5")
@@ -76,6 +86,7 @@ fn main() {
   // The ticks would otherwise keep a client waiting forever for a line that was lost.
   tasks.limit_waits(50s, () => {
     with_broker(port, Setup {}, () => close_by_script(port))
+    with_broker(port, Setup {}, () => answer_a_script_that_has_finished_sending(port))
     with_broker(port, Setup {}, () => release_by_script(port))
     with_broker(port, Setup {}, () => stop_at_bad_lines(port))
   })

@@ -54,6 +54,14 @@ pub fn Client.send(self, line: Str) { @socket.add("{line}\n".bytes) }
 
 pub fn Client.hang_up(self) { Net.close(@socket) }
 
+// Closes only the sending side, and returns the lines that are left to read, apart from ticks.
+pub fn Client.finish(edit self) -> List<Text> {
+  Net.shutdown(@socket)
+  var rest = List<Text>()
+  while @socket.next_line(edit @lines) { rest.push(@lines.line().utf8_lossy()) }
+  rest.filter(line => not line.starts_with("tick "))
+}
+
 // Skips to the next line that begins with `prefix`, and returns the rest of it.
 pub fn Client.wait_for(edit self, prefix: Str) -> Text {
   while @socket.next_line(edit @lines) {
