@@ -11,6 +11,7 @@ import server/config
 import server/listener
 import ./access { Access }
 import ./broker { Broker, Phase }
+import ./ending
 import ./hub { Hub }
 import ./places
 import ./protocol
@@ -71,7 +72,7 @@ claim never uses Net.write except [
   listener.Connection.flush,
   listener.Connection.read_line,
   listener.Connection.read_line_or,
-  talk.send_goodbye,
+  ending.on_end,
 ]
 
 // The broker is only given a position or a reply that's what the connection's last line says, and
@@ -152,7 +153,7 @@ pub fn run(options: listener.Options) {
       options,
       port => Console.line("listening on {address.line_with_port(port)}"),
       connection => talk.handle_connection(edit connection, ranch, access),
-      talk.send_goodbye,
+      ending.on_end,
       background: hub.keep_time,
     )
     if not has_listened { tasks.quit(1) }

@@ -2,7 +2,7 @@
 part proofs/lines
 
 import ./broker {
-  Answer, ControllerView, Fault, Obstruction, OperatorView, Phase, Reason, Refusal, Tick, Verdict,
+  Answer, ControllerView, Obstruction, OperatorView, Phase, Reason, Refusal, Tick, Verdict,
 }
 import ./mount { Azimuth, Elevation, HourAngle, PierSide, Pose }
 import ./ranch { Name, Ranch }
@@ -18,6 +18,19 @@ pub type OperatorCommand =
   | reopen(id: Int)
   | secure(name: Name, tick: Tick)
   | release(name: Name)
+
+// Why the broker is ending a connection, and the word for that in its `bye`.
+pub table Goodbye | word: Literal {
+  bad_line        | "bad-line"
+  bad_token       | "bad-token"
+  try_later       | "try-later"
+  future_tick     | "future-tick"
+  wrong_mount     | "wrong-mount"
+  replaced        | "replaced"
+  idle            | "idle"
+  full            | "full"
+  shutdown        | "shutdown"
+}
 
 pub fn parse_sign_in(line: [u8]) -> SignIn? {
   match (try line.utf8()).words().list() {
@@ -293,11 +306,10 @@ pub fn welcome_line(name: Name) -> Text {
   "welcome {name}\n"
 }
 
-pub fn goodbye_line(reason: Literal) -> Text {
-  proved require not reason.bytes.has('\n')
+pub fn goodbye_line(reason: Goodbye) -> Text {
   claim is_reply(result) by { one_reply(result) }
 
-  "bye {reason}\n"
+  "bye {reason.word}\n"
 }
 
 pub fn answer_line(id: Int, answer: Answer) -> Text {
@@ -352,10 +364,4 @@ table refusal_word(refusal: Refusal) -> Str {
   :future_tick => "future-tick"
   :connected   => "connected"
   :stale       => "stale"
-}
-
-pub table fault_word(fault: Fault) -> Literal {
-  :replaced    => "replaced"
-  :future_tick => "future-tick"
-  :wrong_mount => "wrong-mount"
 }

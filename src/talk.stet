@@ -2,15 +2,15 @@
 //
 // Nothing is queued for a client. Its task compares the broker with what it last showed, and sends
 // the difference. So a slow client holds up nobody, and skips what's no longer true.
-import net
 import tasks
 import server/listener { Connection }
 import ./access { Access }
 import ./broker { Broker, ControllerView, Fault, OperatorView }
+import ./ending
 import ./hub { Link }
 import ./operator_net { OperatorNet }
 import ./places { Place }
-import ./protocol { max_line_size }
+import ./protocol { Goodbye, max_line_size }
 import ./ranch { Ranch }
 
 pub const options: listener.Options = listener.Options {
@@ -19,10 +19,6 @@ pub const options: listener.Options = listener.Options {
   limits: tasks.Limits { cpu: :per_slice(10s), memory: 4 << 20 },
 }
 
-// How long a connection that's ending may wait to write. It only waits if its client has stopped
-// reading, and until it ends it holds a place that someone else may need.
-const parting_time = 200ms
-
 pub fn handle_connection(edit connection: Connection, ranch: Ranch, access: Access) {
   // A controller is disconnected when its connection ends, and before its goodbye, which can wait.
   claim after hub.connect(_) returned link { Broker.disconnect(_, link.session) called }
@@ -30,22 +26,17 @@ pub fn handle_connection(edit connection: Connection, ranch: Ranch, access: Acce
     after hub.connect(_) returned _ { Broker.disconnect called }
   }
 
-  reason = serve(edit connection, ranch, access)
-  tasks.limit_waits(parting_time, () => {
-    connection.send(protocol.goodbye_line(reason))
-    connection.flush()
-  })
+  serve(edit connection, ranch, access) catch Goodbye(reason) {
+    ending.say_goodbye(edit connection, reason)
+  }
 }
 
-// Returns the reason to give the client for closing its connection.
-fn serve(edit connection: Connection, ranch: Ranch, access: Access) -> Literal {
+// This only ends by failing, with a Goodbye or with one of the listener's own reasons.
+fn serve(edit connection: Connection, ranch: Ranch, access: Access) {
   connection.mark_idle()
-  sign_in = protocol.parse_sign_in(connection.read_line(max_line_size)) else return "bad-line"
+  sign_in = protocol.parse_sign_in(connection.read_line(max_line_size)) else fail Goodbye.bad_line
   role = access.role(ranch, connection.socket, sign_in) catch denial {
-    return match denial {
-      :bad_token => "bad-token"
-      :try_later => "try-later"
-    }
+    fail ending.for_denial(denial)
   }
 
   match role {
@@ -57,10 +48,10 @@ fn serve(edit connection: Connection, ranch: Ranch, access: Access) -> Literal {
         () => serve_controller(edit connection, ranch, link),
         () => {
           link.wait_until_replaced()
-          _ = tasks.sleep(parting_time)
+          _ = tasks.sleep(ending.parting_time)
         },
       ) catch Fault(fault) {
-        protocol.fault_word(fault)
+        fail ending.for_fault(fault)
       }
     }
     :operator(operator) => {
@@ -72,7 +63,7 @@ fn serve(edit connection: Connection, ranch: Ranch, access: Access) -> Literal {
   }
 }
 
-fn serve_controller(edit connection: Connection, ranch: Ranch, link: Link) -> Literal {
+fn serve_controller(edit connection: Connection, ranch: Ranch, link: Link) {
   // Each tick is the broker's, and during a closing it follows the warning. So a position that's
   // dated after the request shows that the warning was heard.
   claim before Connection.send(_, bytes) {
@@ -114,7 +105,7 @@ fn serve_controller(edit connection: Connection, ranch: Ranch, link: Link) -> Li
       was_warned(closing.id) and if known.park_by is not none { is_asked(closing.id) }
     }
 
-    view = hub.read_now(broker => broker.controller_view(link.session)) else fail Fault.replaced
+    view = hub.read_now(broker => broker.controller_view(link.session)) else fail Goodbye.replaced
     connection.send(protocol.controller_news(shown, view))
     connection.flush()  // If it were held back, it could delay the end past `parting_time`.
     shown = view
@@ -126,7 +117,7 @@ fn serve_controller(edit connection: Connection, ranch: Ranch, link: Link) -> Li
       () => hub.peek(broker => broker.controller_view(link.session) != view),
     ) else continue
 
-    match protocol.parse_controller_command(line) else return "bad-line" {
+    match protocol.parse_controller_command(line) else fail Goodbye.bad_line {
       :position(tick, pose) => link.publish(tick, pose)
       :parked(id) => {
         answer = link.confirm(id)
@@ -159,7 +150,7 @@ spec fn was_sent_park(id: Int) -> Bool {
   }
 }
 
-fn serve_operator(edit connection: Connection, ranch: Ranch, place: Place) -> Literal {
+fn serve_operator(edit connection: Connection, ranch: Ranch, place: Place) {
   // Leave to move the roof is sent as soon as it's read, with no earlier output left to hold it up.
   claim before Connection.send(_, bytes) {
     (protocol.lines_with("clear", bytes) == [] and protocol.lines_with("vouched", bytes) == [])
@@ -193,7 +184,7 @@ fn serve_operator(edit connection: Connection, ranch: Ranch, place: Place) -> Li
     has_asked = false
 
     is_replaced = hub.is_replaced(place)
-    if is_replaced and not has_lines_to_finish(connection) { return "replaced" }
+    if is_replaced and not has_lines_to_finish(connection) { fail Goodbye.replaced }
 
     connection.mark_idle()
     line = connection.read_line_or(
@@ -203,7 +194,7 @@ fn serve_operator(edit connection: Connection, ranch: Ranch, place: Place) -> Li
         or hub.is_replaced(place) != is_replaced,
     ) else continue
 
-    match protocol.parse_operator_command(line) else return "bad-line" {
+    match protocol.parse_operator_command(line) else fail Goodbye.bad_line {
       :status => {
         connection.send(protocol.status_line(ranch, hub.read_now(broker => broker.obstructions())))
       }
@@ -247,19 +238,3 @@ spec fn is_view_fresh() -> Bool {
 }
 
 spec fn has_read_now() -> Bool { hub.read_now<OperatorView> returned _ }
-
-// The listener calls this whenever a connection ends, unless handle_connection returned normally.
-pub fn send_goodbye(socket: net.Conn, reason: listener.EndReason) {
-  claim before Net.write(_, bytes) { protocol.is_reply(bytes) }
-  claim never uses Net.write except [Net.write]
-
-  word: Literal = match reason {
-    :full => "full"
-    :draining => "shutdown"
-    :idle => "idle"
-    :too_long => "bad-line"
-    :stopped(_) | :closed | :aborted => return
-  }
-
-  _ = Net.write(socket, protocol.goodbye_line(word))
-}

@@ -1,4 +1,5 @@
 // These tests hold the broker up at the worst moments, which a scene doesn't do by itself.
+import net
 import settings
 import server/scenarios { close, wait, write_bytes }
 import ./access
@@ -83,7 +84,7 @@ fn untimed_broker(max_connections: Int? = none) -> u8 {
       listener.Options { ..options, max_connections },
       _ => {},
       connection => handle_connection(edit connection, ranch, access),
-      send_goodbye,
+      ending.on_end,
     )
   }
 
