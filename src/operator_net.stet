@@ -1,11 +1,12 @@
-// The network as an operator's connection uses it.
+// The network as an operator's connection uses it. Its writes differ in two ways:
 //
-// A listener's Connection refuses to read once a write has failed, which would lose the lines of an
-// operator that has hung up. So what's written to one is just dropped, and its connection ends when
-// there's nothing left to read.
+// - What's written to an operator that has hung up is just dropped, and its connection ends when
+//   there's nothing left to read. A listener's Connection refuses to read once a write has failed,
+//   which would lose that operator's lines.
+// - A write that has to wait for room gives up once the connection has been replaced, so that an
+//   operator that has stopped reading can't keep its place.
 import net
-import tasks
-import ./hub
+import ./ending
 import ./places { Place }
 
 pub data OperatorNet { place: Place }
@@ -39,14 +40,17 @@ pub OperatorNet is Net {
   fn write(self, c: net.Conn, bytes: [u8]) -> Net.write {
     count = write_now(c, bytes)
     if count == bytes.size { return :sent }
-    outcome = @until_replaced(() => Net.write(c, bytes[count..]))
+    outcome = ending.write_until_operator_is_replaced(@place, () => Net.write(c, bytes[count..]))
     if outcome is :closed { :sent } else { outcome }
   }
 
   fn write_counted(self, c: net.Conn, bytes: [u8], idle: Duration) -> Net.write_counted {
     count = write_now(c, bytes)
     if count == bytes.size { return :sent(count) }
-    match @until_replaced(() => Net.write_counted(c, bytes[count..], idle)) {
+    match ending.write_until_operator_is_replaced(
+      @place,
+      () => Net.write_counted(c, bytes[count..], idle),
+    ) {
       :sent(more) => :sent(count + more)
       :closed(_) => :sent(bytes.size)
       outcome => outcome
@@ -59,13 +63,6 @@ fn write_now(c: net.Conn, bytes: [u8]) -> Int {
   match Net.write_some(c, bytes) {
     :sent(count) => count
     :closed => bytes.size
-    :secured => 0
+    :secured => 0  // This is Net's word for a connection with TLS, where only `write` works.
   }
-}
-
-// A connection that's stuck in a write can't see for itself that it has been replaced.
-fn OperatorNet.until_replaced<R: Owned>(self, write: fn() -> R) -> R {
-  tasks.cancel_when(write, () => {
-    _ = hub.operator_news.wait_until(test: () => hub.is_replaced(@place))
-  })
 }

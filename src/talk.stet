@@ -1,10 +1,11 @@
 // Handles one connection: it signs the client in, and then serves a controller or an operator.
+// src/ending.stet has how it ends.
 //
 // Nothing is queued for a client. Its task compares the broker with what it last showed, and sends
 // the difference. So a slow client holds up nobody, and skips what's no longer true.
 import tasks
 import server/listener { Connection }
-import ./access { Access }
+import ./access { Access, Role }
 import ./broker { Broker, ControllerView, Fault, OperatorView }
 import ./ending
 import ./hub { Link }
@@ -33,26 +34,14 @@ pub fn handle_connection(edit connection: Connection, ranch: Ranch, access: Acce
 
 // This only ends by failing, with a Goodbye or with one of the listener's own reasons.
 fn serve(edit connection: Connection, ranch: Ranch, access: Access) {
-  connection.mark_idle()
-  sign_in = protocol.parse_sign_in(connection.read_line(max_line_size)) else fail Goodbye.bad_line
-  role = access.role(ranch, connection.socket, sign_in) catch denial {
-    fail ending.for_denial(denial)
-  }
-
-  match role {
+  match check_sign_in(edit connection, ranch, access) {
     :controller(telescope) => {
       link = hub.connect(telescope)
-
-      // A connection that's stuck in a write can't see for itself that it has been replaced.
-      tasks.cancel_when(
-        () => serve_controller(edit connection, ranch, link),
-        () => {
-          link.wait_until_replaced()
-          _ = tasks.sleep(ending.parting_time)
-        },
-      ) catch Fault(fault) {
-        fail ending.for_fault(fault)
-      }
+      ending.until_controller_is_replaced(link, () => {
+        serve_controller(edit connection, ranch, link) catch Fault(fault) {
+          fail ending.for_fault(fault)
+        }
+      })
     }
     :operator(operator) => {
       admission = hub.admit(operator)
@@ -61,6 +50,12 @@ fn serve(edit connection: Connection, ranch: Ranch, access: Access) {
       }
     }
   }
+}
+
+fn check_sign_in(edit connection: Connection, ranch: Ranch, access: Access) -> Role {
+  connection.mark_idle()
+  sign_in = protocol.parse_sign_in(connection.read_line(max_line_size)) else fail Goodbye.bad_line
+  access.role(ranch, connection.socket, sign_in) catch denial { fail ending.for_denial(denial) }
 }
 
 fn serve_controller(edit connection: Connection, ranch: Ranch, link: Link) {
@@ -183,15 +178,10 @@ fn serve_operator(edit connection: Connection, ranch: Ranch, place: Place) {
     shown = view
     has_asked = false
 
-    is_replaced = hub.is_replaced(place)
-    if is_replaced and not has_lines_to_finish(connection) { fail Goodbye.replaced }
-
-    connection.mark_idle()
-    line = connection.read_line_or(
-      max_line_size,
-      hub.operator_news,
-      () => hub.peek(broker => broker.operator_view() != view)
-        or hub.is_replaced(place) != is_replaced,
+    line = ending.read_until_operator_is_replaced(
+      edit connection,
+      place,
+      has_news: () => hub.peek(broker => broker.operator_view() != view),
     ) else continue
 
     match protocol.parse_operator_command(line) else fail Goodbye.bad_line {
@@ -209,16 +199,6 @@ fn serve_operator(edit connection: Connection, ranch: Ranch, place: Place) {
         connection.send(protocol.pier_answer_line(name, hub.secure(name, tick)))
       :release(name) => connection.send(protocol.pier_answer_line(name, hub.release(name)))
     }
-  }
-}
-
-// One script can replace another just after that one has signed in. So a replaced connection still
-// obeys the lines that it has taken in, and all the rest if no more can follow them.
-fn has_lines_to_finish(connection: Connection) -> Bool {
-  connection.buffered().has('\n') or match Net.peek(connection.socket) {
-    :quiet => false
-    :broken => true
-    :has_input => tasks.limit_waits(1ms, () => Net.wait_for_close(connection.socket)) is :closed
   }
 }
 
