@@ -1,14 +1,23 @@
 // These tests start the real main with different lists of tokens.
 import json
 import server/scenarios { checkpoint, start }
-import ./clients { expect_hold, ranch_file, send, telescope_tokens, with_machine }
+import ./clients { Holder, expect_hold, ranch_file, send, telescope_tokens, token_of, with_machine }
 
 with scenarios
 
-// The list's first tokens are good, so that the one under test isn't the only one.
-table Holder | variable: Str      | role: Str   | welcome: Str | others: Str {
-  ann        | "TELESCOPE_TOKENS" | "telescope" | "ann"        | "bob:bob-token-0123456789"
-  desk       | "OPERATOR_TOKENS"  | "operator"  | "operator"   | "relief:relief-token-0123456789"
+// A good entry for someone else in the holder's list, so that the token under test isn't alone.
+fn other_entry(holder: Holder) -> (Text, Text) {
+  other = Holder.all.first_where(each => each != holder and each.role == holder.role)
+    else panic("each role has two holders")
+  (other.name, token_of(other.name))
+}
+
+fn as_pairs(entries: [(Text, Text)]) -> Text {
+  entries.map(((name, secret)) => "{name}:{secret}").join(",")
+}
+
+fn list_with(holder: Holder, name: Str, secret: Str) -> Text {
+  as_pairs([other_entry(holder), (name, secret)])
 }
 
 fn expect_no_start(holder: Holder, list: Str, secrets: [Str]) {
@@ -31,7 +40,7 @@ fn expect_sign_in(holder: Holder, list: Str, token: Str) {
 test "the broker doesn't start with a token that could be guessed or can't sign in" {
   holder = each(Holder.all)
   token = each("4821", "z".repeat(15), "z".repeat(247), "zzzzzzzzzzz zzzzzzzzzz")
-  expect_no_start(holder, "{holder.others},{holder.name}:{token}", ["4821", "zzzz", "0123456789"])
+  expect_no_start(holder, list_with(holder, holder.name, token), ["4821", "zzzz", "0123456789"])
 }
 
 test "the broker doesn't start with no operator" {
@@ -51,7 +60,7 @@ test "the broker doesn't start if nobody could sign in to a role, however the li
 test "the shortest and the longest tokens sign in" {
   holder = each(Holder.all)
   token = "z".repeat(each(16, 246))
-  expect_sign_in(holder, "{holder.others},{holder.name}:{token}", token)
+  expect_sign_in(holder, list_with(holder, holder.name, token), token)
 }
 
 type Form = pairs | object
@@ -74,17 +83,12 @@ table Oddity | text: Str | is_space: Bool | needs_object: Bool {
 // The holder has a good token too, which mustn't excuse a bad one.
 fn expect_rule(holder: Holder, form: Form, slot: Slot, before: Size, oddity: Oddity, after: Size) {
   token = "z".repeat(before) + oddity.text + "z".repeat(after)
-  (other, other_token) = holder.others.cut(':')
-  var entries: List<(Text, Text)> = [
-    (other, other_token else panic("it's a pair")),
-    (holder.name, "spare-token-0123456789"),
-  ]
-
+  var entries: List<(Text, Text)> = [other_entry(holder), (holder.name, token_of("spare"))]
   entries.insert(slot, (holder.name, token))
   list = if form is :object or oddity.needs_object {
     " " + json.pretty(json.encode(Map.of(entries, ((name, secret)) => (secret, name))))
   } else {
-    entries.map(((name, secret)) => "{name}:{secret}").join(",")
+    as_pairs(entries)
   }
 
   if 16 <= token.size <= 246 and not oddity.is_space {
@@ -114,5 +118,5 @@ test "a token's size is counted in bytes, however its list is written" {
 test "a list whose names and tokens were swapped isn't shown" {
   holder = each(Holder.all)
   secrets = ["zzzz", "0123456789"]
-  expect_no_start(holder, "{holder.others},{"z".repeat(32)}:{holder.name}", secrets)
+  expect_no_start(holder, list_with(holder, "z".repeat(32), holder.name), secrets)
 }

@@ -11,8 +11,24 @@ pub const ann_down = "altaz 5 180"
 pub const bob_up = "equatorial 0.5 30 east"
 pub const bob_down = "equatorial 0 -58.5 east"
 
-pub const telescope_tokens = "ann:ann-token-0123456789,bob:bob-token-0123456789"
-const operator_tokens = "desk:desk-token-0123456789"
+// Those who may have a token. Rain only has one in the tests that need a second operator.
+pub table Holder | role: Str   | welcome: Str | variable: Str {
+  ann            | "telescope" | "ann"        | "TELESCOPE_TOKENS"
+  bob            | "telescope" | "bob"        | "TELESCOPE_TOKENS"
+  desk           | "operator"  | "operator"   | "OPERATOR_TOKENS"
+  rain           | "operator"  | "operator"   | "OPERATOR_TOKENS"
+}
+
+pub fn token_of(name: Str) -> Text { "{name}-token-0123456789" }
+
+pub fn token_list(names: [Str]) -> Text { names.map(name => "{name}:{token_of(name)}").join(",") }
+
+pub const telescope_tokens: Text = token_list(["ann", "bob"])
+
+// A name that isn't a Holder's is a telescope that the test has added.
+pub fn sign_in_line(name: Str) -> Text {
+  "{Holder.from_name(name)?.role else "telescope"} {token_of(name)}\n"
+}
 
 pub fn with_machine(ranch: Str, tokens: Str, autostart: Bool, scenario: fn()) {
   with_program(main.main, ranch, tokens, autostart, scenario)
@@ -25,7 +41,7 @@ pub fn with_program(
   autostart: Bool,
   scenario: fn(),
 ) {
-  variables = ["TELESCOPE_TOKENS={tokens}", "OPERATOR_TOKENS={operator_tokens}"]
+  variables = ["TELESCOPE_TOKENS={tokens}", "OPERATOR_TOKENS={token_list(["desk"])}"]
   scenarios.run(
     program,
     autostart,
@@ -35,7 +51,11 @@ pub fn with_program(
   )
 }
 
-pub fn with_server(scenario: fn()) { with_machine(ranch_file, telescope_tokens, true, scenario) }
+pub fn with_server(scenario: fn()) { with_server_on(main.main, scenario) }
+
+pub fn with_server_on(program: concurrent fn() -> u8, scenario: fn()) {
+  with_program(program, ranch_file, telescope_tokens, true, scenario)
+}
 
 // Sends text on the named connection, which stays open, and returns what has arrived 100 ms later.
 pub fn exchange(connection: Str, text: Str) -> Text {
@@ -50,7 +70,7 @@ pub fn send(connection: Str, text: Str) -> Text { without_ticks(exchange(connect
 
 // A new connection is told the current tick at once.
 pub fn current_tick() -> Int {
-  greeting = exchange("clock", "operator desk-token-0123456789\n")
+  greeting = exchange("clock", sign_in_line("desk"))
   close("clock")
   greeting.lines().last()?.strip_prefix("tick ")?.to_int() else panic("no tick in {greeting}")
 }
@@ -59,11 +79,10 @@ pub fn publish(name: Str, pose: Str) -> Text { send(name, "position {current_tic
 
 pub fn receive(connection: Str) -> Text { send(connection, "") }
 
-pub fn sign_in(name: Str) -> Text { send(name, "telescope {name}-token-0123456789\n") }
+pub fn sign_in(name: Str) -> Text { send(name, sign_in_line(name)) }
 
-pub fn sign_in_operator(connection: Str = "desk") -> Text {
-  send(connection, "operator desk-token-0123456789\n")
-}
+// Signs in with desk's token, whatever the connection is called.
+pub fn sign_in_operator(connection: Str = "desk") -> Text { send(connection, sign_in_line("desk")) }
 
 // Expects a welcome and a hold, and nothing else. Returns the hold's id.
 pub fn expect_hold(name: Str, greeting: Str) -> Text {
@@ -72,10 +91,15 @@ pub fn expect_hold(name: Str, greeting: Str) -> Text {
   id
 }
 
-pub fn with_everyone(scenario: fn()) {
-  with_server(() => {
-    for name in ["ann", "bob"] { _ = sign_in(name) }
-    _ = sign_in_operator()
+pub fn sign_in_everyone() {
+  for name in ["ann", "bob", "desk"] { _ = sign_in(name) }
+}
+
+pub fn with_everyone(scenario: fn()) { with_everyone_on(main.main, scenario) }
+
+pub fn with_everyone_on(program: concurrent fn() -> u8, scenario: fn()) {
+  with_server_on(program, () => {
+    sign_in_everyone()
     scenario()
   })
 }

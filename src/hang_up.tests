@@ -1,8 +1,6 @@
 // Plays generated scripts, which send an operator's lines and hang up without reading the answers.
 import server/scenarios { close, main_host, wait, write_bytes }
-import ./clients {
-  current_tick, expect_hold, ranch_file, sign_in_operator, telescope_tokens, with_program,
-}
+import ./clients { current_tick, expect_hold, sign_in_line, sign_in_operator, with_server_on }
 import ./linux_net
 
 with scenarios
@@ -74,9 +72,7 @@ fn Script.greeting(self) -> Text {
   text
 }
 
-fn with_broker(scenario: fn()) {
-  with_program(() => linux_net.run_broker(), ranch_file, telescope_tokens, true, scenario)
-}
+fn with_broker(scenario: fn()) { with_server_on(() => linux_net.run_broker(), scenario) }
 
 fn play_script(waits_for_welcome: Bool, is_broker_late: Bool, steps: [Step]) {
   with_broker(() => {
@@ -85,7 +81,7 @@ fn play_script(waits_for_welcome: Bool, is_broker_late: Bool, steps: [Step]) {
     if waits_for_welcome {
       _ = sign_in_operator("script")
     } else {
-      script.text = "operator desk-token-0123456789\n"
+      script.text = sign_in_line("desk")
     }
 
     for step in steps { script.add(step) }

@@ -5,8 +5,9 @@ import server/scenarios {
 }
 import ./clients {
   ann_down, ann_up, bob_down, bob_up, current_tick, exchange, expect_goodbye, expect_hold,
-  hold_poses, publish, ranch_file, receive, request_closing, send, sign_in, sign_in_operator,
-  telescope_tokens, with_all_clear, with_everyone, with_machine, with_server,
+  hold_poses, publish, ranch_file, receive, request_closing, send, sign_in, sign_in_everyone,
+  sign_in_line, sign_in_operator, telescope_tokens, token_list, token_of, with_all_clear,
+  with_everyone, with_machine, with_server,
 }
 
 with scenarios
@@ -42,10 +43,8 @@ test "every client gets a tick each second" {
   with_server(() => {
     first = current_tick()
     hold = expect_hold("bob", sign_in("bob"))
-    expect exchange("ann", "telescope ann-token-0123456789\n")
-      == "welcome ann\nhold {hold}\ntick {first}\n"
-    expect exchange("desk", "operator desk-token-0123456789\n")
-      == "welcome operator\nhold {hold}\ntick {first}\n"
+    expect exchange("ann", sign_in_line("ann")) == "welcome ann\nhold {hold}\ntick {first}\n"
+    expect exchange("desk", sign_in_line("desk")) == "welcome operator\nhold {hold}\ntick {first}\n"
     wait(2s)
     for name in ["ann", "desk"] {
       expect exchange(name, "") == "tick {first + 1}\ntick {first + 2}\n"
@@ -87,8 +86,7 @@ test "an equatorial tube's side and hour angle decide whether it's in the path" 
     ("-31.5", "0 58.5 east", "status\n"),
   )
   with_machine(ranch_file.replace("31.5", latitude), telescope_tokens, true, () => {
-    for name in ["ann", "bob"] { _ = sign_in(name) }
-    _ = sign_in_operator()
+    sign_in_everyone()
     expect publish("ann", ann_down) == ""
     expect publish("bob", "equatorial {pose}") == ""
     expect send("desk", "status\n") == status
@@ -247,7 +245,7 @@ test "a controller that signs in during a closing is warned before its first tic
     _ = sign_in_operator()
     asked = current_tick()
     id = request_closing()
-    greeting = exchange("bob", "telescope bob-token-0123456789\n")
+    greeting = exchange("bob", sign_in_line("bob"))
     expect greeting == "welcome bob\nclosing {id}\npark {id} {asked + 46}\ntick {asked}\n"
   })
 }
@@ -461,8 +459,8 @@ test "the last reply can't give the all clear just as another tube rises" {
 
 test "a token only signs in as what it was given for" {
   with_server(() => {
-    expect_goodbye("a", "operator ann-token-0123456789\n", "bad-token")
-    expect_goodbye("b", "telescope desk-token-0123456789\n", "bad-token")
+    expect_goodbye("a", "operator {token_of("ann")}\n", "bad-token")
+    expect_goodbye("b", "telescope {token_of("desk")}\n", "bad-token")
     expect_goodbye("c", "telescope guess\n", "bad-token")
     expect_goodbye("d", "status\n", "bad-line")
     expect_goodbye("e", "x".repeat(300), "bad-line")
@@ -476,7 +474,7 @@ test "a token only signs in as what it was given for" {
 }
 
 test "a telescope that's named `operator` is still only a telescope" {
-  tokens = telescope_tokens.replace("ann", "operator")
+  tokens = token_list(["operator", "bob"])
   with_machine(ranch_file.replace("ann", "operator"), tokens, true, () => {
     _ = sign_in_operator()
     _ = expect_hold("operator", sign_in("operator"))
@@ -495,9 +493,9 @@ test "a refusal says nothing about the tokens, and no token is logged" {
     for tokens in [telescope_tokens, "ann:first-other-secret,bob:second-other-secret"] {
       start(["TELESCOPE_TOKENS={tokens}"])
       for guess in guesses { expect_refusal("telescope {guess}", "bad-token") }
-      expect_refusal("operator ann-token-0123456789", "bad-token")
-      expect_refusal("telescope desk-token-0123456789", "bad-token")
-      expect_refusal("telescope ann ann-token-0123456789", "bad-line")
+      expect_refusal("operator {token_of("ann")}", "bad-token")
+      expect_refusal("telescope {token_of("desk")}", "bad-token")
+      expect_refusal("telescope ann {token_of("ann")}", "bad-line")
     }
 
     _ = expect_hold("ann", send("ann", "telescope first-other-secret\n"))
@@ -510,7 +508,7 @@ test "a controller's new connection replaces its old one, and its position" {
   with_server(() => {
     _ = sign_in("ann")
     _ = publish("ann", ann_down)
-    _ = expect_hold("ann", send("ann again", "telescope ann-token-0123456789\n"))
+    _ = expect_hold("ann", send("ann again", sign_in_line("ann")))
     expect_goodbye("ann", "", "replaced")
     _ = sign_in_operator()
     expect send("desk", "status\n") == "status ann:stale bob:disconnected\n"
@@ -566,7 +564,7 @@ test "a second broker on the same port exits with 1" {
 test "the broker doesn't start unless the tokens match the telescopes" {
   (tokens, message) = each(
     (telescope_tokens.replace("bob:", "ann:"), "no token for"),
-    (telescope_tokens + ",cy:cy-token-0123456789", "isn't in the ranch file"),
+    (telescope_tokens + ",cy:{token_of("cy")}", "isn't in the ranch file"),
     (telescope_tokens.replace("bob-", "desk-"), "the same token"),
     (telescope_tokens.replace("bob-", "ann-"), "TELESCOPE_TOKENS"),
   )

@@ -2,7 +2,7 @@
 // from the lines that it has heard must be what README.md says that it should.
 import tasks
 import server/scenarios { close, kill, main_host, start, write_bytes_until }
-import ./clients { exchange, ranch_file, telescope_tokens, with_machine }
+import ./clients { exchange, ranch_file, sign_in_line, telescope_tokens, with_machine }
 
 with scenarios
 
@@ -104,8 +104,8 @@ data Night {
 
 fn Night.begin(edit self) {
   main_host().set_clock_speed(5)
-  @desk.hear(exchange("desk", "operator desk-token-0123456789\n"))
-  @watcher.hear(exchange("watcher", "operator desk-token-0123456789\n"))
+  @desk.hear(exchange("desk", sign_in_line("desk")))
+  @watcher.hear(exchange("watcher", sign_in_line("desk")))
   @first_tick = @desk.tick
   @now = @desk.tick
   id = @desk.roof.strip_prefix("hold ") else panic("the run didn't begin with a hold")
@@ -138,7 +138,7 @@ fn Night.play(edit self, event: Event) {
       if @controllers[Int(owner)].is_connected { @play(:hang_up(owner)) }
       @controllers[Int(owner)] = Controller { is_connected: true, dates: [@now] }
       @piers[Int(owner)].is_secured = false
-      _ = @say(owner, "telescope {owner.name}-token-0123456789")
+      _ = @say(owner, sign_in_line(owner.name).trim())
     }
     :hang_up(owner) => if @controllers[Int(owner)].is_connected {
       close(owner.name)

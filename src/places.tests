@@ -2,21 +2,12 @@
 import tasks
 import server/scenarios { close, main_host, start, wait, write_bytes }
 import ./clients {
-  current_tick, expect_goodbye, expect_hold, ranch_file, receive, request_closing, send, sign_in,
-  sign_in_operator, telescope_tokens, with_program,
+  Holder, current_tick, expect_goodbye, expect_hold, ranch_file, receive, request_closing, send,
+  sign_in, sign_in_line, sign_in_operator, telescope_tokens, token_list, token_of, with_program,
 }
 import ./linux_net
 
 with scenarios
-
-table Holder | role: Str   | welcome: Str {
-  ann        | "telescope" | "ann"
-  bob        | "telescope" | "bob"
-  desk       | "operator"  | "operator"
-  rain       | "operator"  | "operator"
-}
-
-fn Holder.sign_in_line(self) -> Text { "{@role} {@name}-token-0123456789\n" }
 
 type LeftOver = Int where 0 <= it <= 3
 type Times = Int where 1 <= it <= 8
@@ -25,8 +16,7 @@ type Nth = Int where 0 <= it <= 3
 type Event = sign_in(Holder, Times) | hang_up(Holder, Nth)
 type Events = List<Event> where it.size <= 12
 
-const operator_tokens =
-  "desk:desk-token-0123456789,rain:rain-token-0123456789,desk:spare-token-0123456789"
+const operator_tokens: Text = "{token_list(["desk", "rain"])},desk:{token_of("spare")}"
 
 fn with_places(left_over: LeftOver, scenario: fn()) {
   total = Holder.all.size + 4 + left_over
@@ -48,7 +38,7 @@ fn Crowd.connections_of(self, holder: Holder) -> List<Text> {
 fn Crowd.sign_in(edit self, holder: Holder) {
   @count += 1
   connection = "{holder.name} {@count}"
-  expect send(connection, holder.sign_in_line()).starts_with("welcome {holder.welcome}\nhold ")
+  expect send(connection, sign_in_line(holder.name)).starts_with("welcome {holder.welcome}\nhold ")
 
   extras = [Holder.desk, Holder.rain].sum(operator => max(@connections_of(operator).size - 1, 0))
   may_add = holder.role == "operator" and extras < @left_over
@@ -86,7 +76,7 @@ test "everyone can always sign in, and only ever replaces their own oldest conne
 test "two tokens with one name share that operator's place" {
   with_places(0, () => {
     _ = sign_in_operator()
-    _ = expect_hold("operator", send("spare", "operator spare-token-0123456789\n"))
+    _ = expect_hold("operator", send("spare", "operator {token_of("spare")}\n"))
     expect_goodbye("desk", "", "replaced")
   })
 }
@@ -94,9 +84,9 @@ test "two tokens with one name share that operator's place" {
 test "of two operators that sign in at once, just one gets the last place that's left over" {
   with_places(1, () => {
     operators = [Holder.desk, Holder.rain]
-    for operator in operators { _ = send(operator.name, operator.sign_in_line()) }
+    for operator in operators { _ = sign_in(operator.name) }
     greetings = simulate(only: [], () => {
-      tasks.map(operators, operator => send("new {operator.name}", operator.sign_in_line()))
+      tasks.map(operators, operator => send("new {operator.name}", sign_in_line(operator.name)))
     })
 
     for greeting in greetings { _ = expect_hold("operator", greeting) }
@@ -138,11 +128,11 @@ test "a script's lines all count, though the next script replaces it at once" {
   requests = "status\n".repeat(each(0, 2, 2000))
   with_places(0, () => {
     tick = current_tick()
-    _ = send("rain", "{Holder.rain.sign_in_line()}secure ann {tick}\nsecure bob {tick}\n")
+    _ = send("rain", "{sign_in_line("rain")}secure ann {tick}\nsecure bob {tick}\n")
 
     main_host().pause(50ms)
     for line in ["release ann", "release bob", "close"] {
-      _ = write_bytes("script", "{Holder.desk.sign_in_line()}{requests}{line}\n", 0s)
+      _ = write_bytes("script", "{sign_in_line("desk")}{requests}{line}\n", 0s)
       close("script")
     }
 

@@ -2,8 +2,8 @@
 import server/scenarios { checkpoint, close, kill, move_clock, send_sigterm, start, wait }
 import ./clients {
   current_tick, exchange, expect_hold, hold_poses, publish, ranch_file, receive, request_closing,
-  send, sign_in, sign_in_operator, telescope_tokens, wait_for_tick, with_everyone, with_machine,
-  with_server,
+  send, sign_in, sign_in_line, sign_in_operator, telescope_tokens, wait_for_tick, with_everyone,
+  with_machine, with_server,
 }
 
 with scenarios
@@ -93,19 +93,17 @@ test "after a restart everyone is told that the roof may be shut, until an opera
     start([])
 
     tick = "tick {current_tick()}\n"
-    greeting = exchange("ann", "telescope ann-token-0123456789\n")
+    greeting = exchange("ann", sign_in_line("ann"))
     hold = expect_hold("ann", greeting.trim_suffix(tick))
     expect greeting.ends_with(tick) and hold != earlier
-    expect exchange("desk", "operator desk-token-0123456789\n")
-      == "welcome operator\nhold {hold}\n{tick}"
+    expect exchange("desk", sign_in_line("desk")) == "welcome operator\nhold {hold}\n{tick}"
 
     expect send("desk", "reopen {earlier}\n") == "refused {earlier} not-current\n"
     expect receive("ann") == ""
     expect send("desk", "reopen {hold}\n") == "reopened {hold}\n"
     expect receive("ann") == "reopened {hold}\n"
     expect send("desk", "reopen {hold}\n") == "refused {hold} not-current\n"
-    expect exchange("bob", "telescope bob-token-0123456789\n")
-      .starts_with("welcome bob\nreopened {hold}\n{tick}")
+    expect exchange("bob", sign_in_line("bob")).starts_with("welcome bob\nreopened {hold}\n{tick}")
   })
 }
 
@@ -128,7 +126,7 @@ test "a hold asks nobody to park and has no verdict, and a closing replaces it" 
     expect id != hold
     expect receive("ann") == "closing {id}\npark {id} {asked + 21}\n"
     expect send("desk", "reopen {hold}\n") == "refused {hold} not-current\n"
-    expect exchange("bob", "telescope bob-token-0123456789\n")
+    expect exchange("bob", sign_in_line("bob"))
       == "welcome bob\nclosing {id}\npark {id} {asked + 46}\ntick {asked}\n"
   })
 }

@@ -3,7 +3,7 @@ import tasks
 import server/scenarios { close, kill, start, wait }
 import ./clients {
   current_tick, exchange, expect_goodbye, expect_hold, publish, receive, request_closing, send,
-  sign_in, sign_in_operator, wait_for_tick, with_server,
+  sign_in, sign_in_line, sign_in_operator, wait_for_tick, with_server,
 }
 
 with scenarios
@@ -139,7 +139,7 @@ test "every operator is told the secured piers, and no controller is" {
     expect send("desk", "secure bob {t}\n") == "accepted bob\nsecured bob\n"
     expect send("desk", "secure bob {t}\n") == "accepted bob\n"
     close("desk")
-    expect exchange("relief", "operator desk-token-0123456789\n")
+    expect exchange("relief", sign_in_line("desk"))
       == "welcome operator\nhold {hold}\nsecured bob\ntick {t}\n"
     expect receive("ann") == ""
 
@@ -163,10 +163,8 @@ test "an operator that only listens hears each change in another's burst of line
 }
 
 test "a pier ends up not secured if a release or a sign-in races the operator's word" {
-  (rival, rival_line, reason) = each(
-    ("relief", "release bob\n", "disconnected"),
-    ("bob", "telescope bob-token-0123456789\n", "stale"),
-  )
+  (rival, rival_line, reason) =
+    each(("relief", "release bob\n", "disconnected"), ("bob", sign_in_line("bob"), "stale"))
   with_server(() => {
     t = current_tick()
     for desk in ["desk", "relief", "watcher"] { _ = sign_in_operator(desk) }
@@ -187,7 +185,7 @@ test "a closing is vouched for at once if every pier is secured, and a hold neve
     expect send("desk", "secure bob {t}\n") == "accepted bob\nsecured bob\n"
     expect send("desk", "secure bob {t}\n") == "accepted bob\n"
     expect send("desk", "status\n") == "status ann:disconnected bob:secured\n"
-    expect exchange("relief", "operator desk-token-0123456789\n")
+    expect exchange("relief", sign_in_line("desk"))
       == "welcome operator\nhold {hold}\nsecured bob\ntick {t}\n"
     expect send("relief", "secure ann {t}\n") == "accepted ann\nsecured ann bob\n"
     expect receive("desk") == "secured ann bob\n"
@@ -196,7 +194,7 @@ test "a closing is vouched for at once if every pier is secured, and a hold neve
     id = news.cut('\n').0.trim_prefix("closing ")
     expect news == "closing {id}\nvouched {id} ann bob\n"
     expect receive("desk") == news
-    expect exchange("late", "operator desk-token-0123456789\n")
+    expect exchange("late", sign_in_line("desk"))
       .starts_with("welcome operator\n{news}secured ann bob\ntick ")
   })
 }
@@ -238,7 +236,7 @@ test "a secured pier's controller withdraws `vouched` by signing in, and is then
     publish_during(t + 2, t + 3, "ann", ann_low)
     expect receive("desk") == ""
 
-    expect exchange("bob", "telescope bob-token-0123456789\n")
+    expect exchange("bob", sign_in_line("bob"))
       == "welcome bob\nclosing {id}\npark {id} {t + 46}\ntick {t + 3}\n"
     expect receive("desk") == "blocked {id} bob:stale\nsecured\n"
     expect publish("bob", bob_low) == ""

@@ -2,7 +2,7 @@
 import server/scenarios { close }
 import ./clients {
   current_tick, exchange, publish, ranch_file, receive, request_closing, send, sign_in,
-  sign_in_operator, telescope_tokens, wait_for_tick, with_machine,
+  sign_in_line, sign_in_operator, telescope_tokens, token_of, wait_for_tick, with_machine,
 }
 
 with scenarios
@@ -28,7 +28,7 @@ fn with_more(mounts: [(Text, Text)], scenario: fn()) {
   var added = "", tokens: Text = telescope_tokens
   for (name, mount) in mounts {
     added.add(",\{\"name\":\"{name}\",\"park_seconds\":30,\"mount\":\{{mount}}}")
-    tokens.add(",{name}:{name}-token-0123456789")
+    tokens.add(",{name}:{token_of(name)}")
   }
 
   with_machine(ranch_file.replace("]", "{added}]"), tokens, true, () => {
@@ -67,7 +67,7 @@ fn begin_closing(poses: [(Str, Str)]) -> (Int, Text) {
 // Returns all that the new connection is told.
 fn reconnect(name: Str) -> Text {
   close(name)
-  exchange(name, "telescope {name}-token-0123456789\n")
+  exchange(name, sign_in_line(name))
 }
 
 // The operator has had no verdict until then. Returns what it's told next.
@@ -148,7 +148,7 @@ test "a telescope that comes within a millimeter of the path is asked to park" {
     publish_during(t + 1, t + 2, [ann_high, bob_low])
     for (name, _) in mounts {
       park = if name.ends_with("1199") { "park {id} {t + 31}\n" } else { "" }
-      expect exchange(name, "telescope {name}-token-0123456789\n")
+      expect exchange(name, sign_in_line(name))
         == "welcome {name}\nclosing {id}\n{park}tick {t + 2}\n"
     }
   })

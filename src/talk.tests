@@ -5,8 +5,8 @@ import server/scenarios { close, wait, write_bytes }
 import ./access
 import ./clients {
   ann_down, bob_down, bob_up, current_tick, exchange, expect_goodbye, expect_hold, hold_poses,
-  ranch_file, receive, request_closing, send, sign_in, sign_in_operator, telescope_tokens,
-  with_program,
+  receive, request_closing, send, sign_in, sign_in_line, sign_in_operator, with_everyone_on,
+  with_server_on,
 }
 import ./hub { Hub }
 import ./main
@@ -61,14 +61,6 @@ SlowLink is Net {
 
 fn slow_broker(word: Str, delay: Duration) -> u8 {
   with Net = SlowLink { word, delay } { main.main() }
-}
-
-fn with_everyone_on(program: concurrent fn() -> u8, scenario: fn()) {
-  with_program(program, ranch_file, telescope_tokens, true, () => {
-    for name in ["ann", "bob"] { _ = sign_in(name) }
-    _ = sign_in_operator()
-    scenario()
-  })
 }
 
 // The broker with no `keep_time`, as if that task were as late as it could be. It also starts
@@ -237,13 +229,13 @@ test "a stalled controller goes stale, and hears the warning before its next tic
 }
 
 fn with_room_for(connections: Int, scenario: fn()) {
-  with_program(() => untimed_broker(connections), ranch_file, telescope_tokens, true, scenario)
+  with_server_on(() => untimed_broker(connections), scenario)
 }
 
 // Signs in as ann, and asks for this many replies of 40 bytes without reading any. The broker's
 // writes wait once 64 KB is unread.
 fn stall(connection: Str, replies: Size, last_line: Str = "") {
-  _ = expect_hold("ann", send(connection, "telescope ann-token-0123456789\n"))
+  _ = expect_hold("ann", send(connection, sign_in_line("ann")))
   _ = write_bytes(connection, "parked 9000000000000000000\n".repeat(replies) + last_line, 0s)
   wait(100ms)
 }
