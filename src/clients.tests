@@ -5,11 +5,17 @@ import ./main
 // The roof's path starts at 1700 mm, and a position lasts for 5 seconds.
 pub const ranch_file: Str = embed "../ranch.example.json"
 
-// Poses for ann's alt-azimuth mount and bob's equatorial one.
-pub const ann_up = "altaz 75 180"
-pub const ann_down = "altaz 5 180"
-pub const bob_up = "equatorial 0.5 30 east"
-pub const bob_down = "equatorial 0 -58.5 east"
+// Where a telescope points, in the words of a `position` line.
+pub data Pose { owner: Text, angles: Text }
+
+pub const ann_up = Pose { owner: "ann", angles: "altaz 75 180" }
+pub const ann_down = Pose { owner: "ann", angles: "altaz 5 180" }
+
+// These reach 1783 mm and 1442 mm, and a wrong side or a wrong sign of the hour angle swaps them.
+pub const bob_up = Pose { owner: "bob", angles: "equatorial -3 0 west" }
+pub const bob_down = Pose { owner: "bob", angles: "equatorial -3 0 east" }
+
+pub fn Pose.line(self, tick: Int) -> Text { "position {tick} {@angles}\n" }
 
 // Those who may have a token. Rain only has one in the tests that need a second operator.
 pub table Holder | role: Str   | welcome: Str | variable: Str {
@@ -75,8 +81,6 @@ pub fn current_tick() -> Int {
   greeting.lines().last()?.strip_prefix("tick ")?.to_int() else panic("no tick in {greeting}")
 }
 
-pub fn publish(name: Str, pose: Str) -> Text { send(name, "position {current_tick()} {pose}\n") }
-
 pub fn receive(connection: Str) -> Text { send(connection, "") }
 
 pub fn sign_in(name: Str) -> Text { send(name, sign_in_line(name)) }
@@ -118,26 +122,46 @@ pub fn wait_for_tick(connection: Str, tick: Int) -> Text {
   without_ticks(heard.bytes().utf8_lossy())
 }
 
-// Both telescopes publish these poses in each of the next few ticks. Returns what the operator
-// heard.
-pub fn hold_poses(ticks: Int, ann: Str, bob: Str) -> Text {
-  for _ in 0..ticks {
-    tick = current_tick() + 1
-    _ = wait_for_tick("ann", tick)
-    _ = send("ann", "position {tick} {ann}\n")
-    _ = send("bob", "position {tick} {bob}\n")
+// These two return what the controller is told.
+pub fn publish_at(tick: Int, pose: Pose) -> Text { send(pose.owner, pose.line(tick)) }
+
+pub fn publish(pose: Pose) -> Text { publish_at(current_tick(), pose) }
+
+// Each controller publishes its pose in each of these ticks, and is told nothing but the tick.
+pub fn publish_during(first: Int, last: Int, poses: [Pose]) {
+  for tick in first..=last {
+    expect wait_for_tick(poses[0].owner, tick) == ""
+    for pose in poses { expect publish_at(tick, pose) == "" }
+  }
+}
+
+pub fn publish_in_next_tick(poses: [Pose]) {
+  tick = current_tick() + 1
+  publish_during(tick, tick, poses)
+}
+
+// The controllers publish, the operator asks to close, and each controller hears the warning.
+// Returns the request's tick and the closing's id.
+pub fn begin_closing(poses: [Pose]) -> (Int, Text) {
+  t = current_tick() + 1
+  publish_during(t, t, poses)
+  id = request_closing()
+  for pose in poses {
+    deadline = if pose == ann_up { some(t + 21) } else if pose == bob_up { t + 46 } else { none }
+    park = deadline.map(tick => "park {id} {tick}\n") else ""
+    expect receive(pose.owner) == "closing {id}\n{park}"
   }
 
-  receive("desk")
+  (t, id)
 }
 
 // Runs `scenario` with the id of a closing that has just been given the all clear.
 pub fn with_all_clear(scenario: fn(Str)) {
   with_everyone(() => {
-    _ = hold_poses(1, ann_down, bob_down)
-    id = request_closing()
+    (t, id) = begin_closing([ann_down, bob_down])
     expect receive("desk") == ""  // Nobody is in the way, but nobody is known to have been warned.
-    expect hold_poses(1, ann_down, bob_down) == "clear {id}\n"
+    publish_during(t + 1, t + 1, [ann_down, bob_down])
+    expect receive("desk") == "clear {id}\n"
     scenario(id)
   })
 }

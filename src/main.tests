@@ -4,10 +4,10 @@ import server/scenarios {
   checkpoint, close, kill, move_clock, run_command, send_sigterm, start, wait, write_bytes,
 }
 import ./clients {
-  ann_down, ann_up, bob_down, bob_up, current_tick, exchange, expect_goodbye, expect_hold,
-  hold_poses, publish, ranch_file, receive, request_closing, send, sign_in, sign_in_everyone,
-  sign_in_line, sign_in_operator, telescope_tokens, token_list, token_of, with_all_clear,
-  with_everyone, with_machine, with_server,
+  Pose, ann_down, ann_up, begin_closing, bob_down, bob_up, current_tick, exchange, expect_goodbye,
+  expect_hold, publish, publish_at, publish_during, publish_in_next_tick, ranch_file, receive,
+  request_closing, send, sign_in, sign_in_everyone, sign_in_line, sign_in_operator,
+  telescope_tokens, token_list, token_of, with_all_clear, with_everyone, with_machine, with_server,
 }
 
 with scenarios
@@ -54,12 +54,12 @@ test "every client gets a tick each second" {
 
 test "each mount's dimensions decide whether it's in the path" {
   with_everyone(() => {
-    expect publish("ann", ann_up) == ""
-    expect publish("bob", bob_down) == ""
+    expect publish(ann_up) == ""
+    expect publish(bob_down) == ""
     expect send("desk", "status\n") == "status ann:in-path\n"
-    expect publish("ann", ann_down) == ""
+    expect publish(ann_down) == ""
     expect send("desk", "status\n") == "status\n"
-    expect publish("bob", bob_up) == ""
+    expect publish(bob_up) == ""
     expect send("desk", "status\n") == "status bob:in-path\n"
   })
 }
@@ -68,33 +68,35 @@ test "a height is rounded up to a millimeter" {
   with_server(() => {
     _ = sign_in_operator()
     _ = sign_in("ann")
-    expect publish("ann", "altaz 48.6 0") == ""  // 1699.3 mm
+    expect publish(Pose { owner: "ann", angles: "altaz 48.6 0" }) == ""  // 1699.3 mm
     expect send("desk", "status\n") == "status ann:in-path bob:disconnected\n"
-    expect publish("ann", "altaz 48.5 0") == ""  // 1698.6 mm
+    expect publish(Pose { owner: "ann", angles: "altaz 48.5 0" }) == ""  // 1698.6 mm
     expect send("desk", "status\n") == "status bob:disconnected\n"
   })
 }
 
 // The first four reach 1783 mm or 1442 mm, so a wrong side or sign changes the answer.
 test "an equatorial tube's side and hour angle decide whether it's in the path" {
-  (latitude, pose, status) = each(
+  (latitude, angles, status) = each(
     ("31.5", "-3 0 west", "status bob:in-path\n"),
     ("31.5", "3 0 east", "status bob:in-path\n"),
     ("31.5", "-3 0 east", "status\n"),
     ("31.5", "3 0 west", "status\n"),
+    ("31.5", "0.5 30 east", "status bob:in-path\n"),
+    ("31.5", "0 -58.5 east", "status\n"),
     ("-31.5", "0 -58.5 east", "status bob:in-path\n"),  // It's level in the north.
     ("-31.5", "0 58.5 east", "status\n"),
   )
   with_machine(ranch_file.replace("31.5", latitude), telescope_tokens, true, () => {
     sign_in_everyone()
-    expect publish("ann", ann_down) == ""
-    expect publish("bob", "equatorial {pose}") == ""
+    expect publish(ann_down) == ""
+    expect publish(Pose { owner: "bob", angles: "equatorial {angles}" }) == ""
     expect send("desk", "status\n") == status
   })
 }
 
 test "a position is taken at each end of each angle's range" {
-  (name, pose, status) = each(
+  (owner, angles, status) = each(
     ("ann", "altaz 5 0", "status bob:stale\n"),
     ("ann", "altaz 5 270", "status bob:stale\n"),
     ("ann", "altaz 5 360", "status bob:stale\n"),
@@ -104,13 +106,13 @@ test "a position is taken at each end of each angle's range" {
     ("bob", "equatorial -12 -90 west", "status ann:stale\n"),
   )
   with_everyone(() => {
-    expect publish(name, pose) == ""
+    expect publish(Pose { owner, angles }) == ""
     expect send("desk", "status\n") == status
   })
 }
 
 test "a position is refused just past each end of each angle's range" {
-  (name, pose) = each(
+  (owner, angles) = each(
     ("ann", "altaz 5 -0.1"),
     ("ann", "altaz 5 360.1"),
     ("ann", "altaz 90.1 0"),
@@ -120,12 +122,14 @@ test "a position is refused just past each end of each angle's range" {
     ("bob", "equatorial 0 90.1 east"),
     ("bob", "equatorial 0 -90.1 east"),
   )
-  with_everyone(() => expect_goodbye(name, "position {current_tick()} {pose}\n", "bad-line"))
+  with_everyone(
+    () => expect_goodbye(owner, Pose { owner, angles }.line(current_tick()), "bad-line")
+  )
 }
 
 test "a position goes out of date, and one that arrives late already is" {
   with_everyone(() => {
-    position = "position {current_tick()} {ann_down}\n"
+    position = ann_down.line(current_tick())
     _ = send("ann", position)
     expect send("desk", "status\n") == "status bob:stale\n"
     wait(5s)
@@ -140,18 +144,20 @@ test "a position that was overtaken by a newer one can't clear a raised tube" {
   with_everyone(() => {
     first = current_tick()
     id = request_closing()
-    _ = hold_poses(2, ann_up, bob_down)
+    for name in ["ann", "bob"] { _ = receive(name) }
+    publish_during(first + 1, first + 2, [ann_up, bob_down])
+    expect receive("desk") == ""
     _ = send("bob", "parked {id}\n")
     if reconnects {
       close("ann")
       _ = sign_in("ann")
     }
 
-    answer = send("ann", "position {first + 1} {ann_down}\nparked {id}\n")
+    answer = send("ann", "{ann_down.line(first + 1)}parked {id}\n")
     expect receive("desk") == ""
     expect answer == "refused {id} stale\n"
 
-    _ = hold_poses(1, ann_down, bob_down)
+    publish_in_next_tick([ann_down, bob_down])
     expect send("ann", "parked {id}\n") == "accepted {id}\n"
     expect receive("desk") == "clear {id}\n"
   })
@@ -173,7 +179,7 @@ test "a position that was held over a restart isn't taken for a recent one" {
       ("", "stale")
     }
 
-    expect send("ann", "position {held} {ann_down}\n") == answer
+    expect publish_at(held, ann_down) == answer
     _ = sign_in_operator()
     expect send("desk", "status\n") == "status ann:{reason} bob:disconnected\n"
   })
@@ -190,7 +196,7 @@ test "a position that can't be trusted disconnects its controller" {
       ("position -1 altaz 5 180", "bad-line"),
       ("position {now}", "bad-line"),
     )
-    _ = publish("ann", ann_down)
+    _ = publish(ann_down)
     expect_goodbye("ann", "{line}\n", reason)
     expect send("desk", "status\n") == "status ann:disconnected bob:stale\n"
   })
@@ -230,13 +236,13 @@ test "a silent controller is dropped after a minute, and a silent operator isn't
 
 test "everyone is warned, and those in the way get their own deadlines" {
   with_everyone(() => {
-    _ = publish("ann", ann_up)
-    _ = publish("bob", bob_down)
+    _ = publish(ann_up)
+    _ = publish(bob_down)
     asked = current_tick()
     id = request_closing()
     expect receive("ann") == "closing {id}\npark {id} {asked + 21}\n"
     expect receive("bob") == "closing {id}\n"
-    expect publish("bob", bob_up) == "park {id} {asked + 46}\n"
+    expect publish(bob_up) == "park {id} {asked + 46}\n"
   })
 }
 
@@ -256,12 +262,12 @@ test "a reply is accepted only from a telescope that's out of the way, and lapse
     id = request_closing()
     _ = receive("ann")
     expect send("ann", "parked {id}\n") == "refused {id} stale\n"
-    _ = publish("ann", ann_up)
+    _ = publish(ann_up)
     expect send("ann", "parked {id}\n") == "refused {id} in-path\n"
-    _ = publish("ann", ann_down)
+    _ = publish(ann_down)
     expect send("desk", "status\n") == "status ann:unconfirmed bob:stale\n"
     expect send("ann", "parked {id}\n") == "accepted {id}\n"
-    expect publish("ann", ann_up) == "park {id} {asked + 21}\n"
+    expect publish(ann_up) == "park {id} {asked + 21}\n"
   })
 }
 
@@ -280,7 +286,7 @@ test "a reply to an earlier closing is refused, even after a restart" {
     }
 
     expect request_closing() != earlier
-    _ = publish("ann", ann_down)
+    _ = publish(ann_down)
     expect send("ann", "parked {earlier}\n") == "refused {earlier} not-current\n"
     expect send("desk", "reopen {earlier}\n") == "refused {earlier} not-current\n"
     expect send("desk", "status\n").starts_with("status ann:unconfirmed ")
@@ -358,10 +364,10 @@ test "operators that ask at once share one closing" {
 
 test "the all clear waits for the reply of a telescope that was in the way" {
   with_everyone(() => {
-    _ = hold_poses(1, ann_up, bob_down)
-    id = request_closing()
-    expect hold_poses(2, ann_up, bob_down) == ""
-    expect hold_poses(2, ann_down, bob_down) == ""
+    (t, id) = begin_closing([ann_up, bob_down])
+    publish_during(t + 1, t + 2, [ann_up, bob_down])
+    publish_during(t + 3, t + 4, [ann_down, bob_down])
+    expect receive("desk") == ""
     expect send("ann", "parked {id}\n") == "accepted {id}\n"
     expect receive("desk") == "clear {id}\n"
   })
@@ -369,17 +375,17 @@ test "the all clear waits for the reply of a telescope that was in the way" {
 
 test "a missed deadline brings the list of obstructions, which is kept up to date" {
   with_everyone(() => {
-    _ = hold_poses(1, ann_up, bob_up)
-    asked = current_tick()
-    id = request_closing()
-    expect receive("ann") == "closing {id}\npark {id} {asked + 21}\n"
-    expect hold_poses(20, ann_up, bob_up) == ""
+    (asked, id) = begin_closing([ann_up, bob_up])
+    publish_during(asked + 1, asked + 20, [ann_up, bob_up])
+    expect receive("desk") == ""
     expect current_tick() == asked + 20
-    expect hold_poses(1, ann_up, bob_up) == "blocked {id} ann:in-path bob:in-path\n"
-    expect hold_poses(1, ann_up, bob_down) == "blocked {id} ann:in-path bob:unconfirmed\n"
+    publish_during(asked + 21, asked + 21, [ann_up, bob_up])
+    expect receive("desk") == "blocked {id} ann:in-path bob:in-path\n"
+    publish_during(asked + 22, asked + 22, [ann_up, bob_down])
+    expect receive("desk") == "blocked {id} ann:in-path bob:unconfirmed\n"
     _ = send("bob", "parked {id}\n")
     expect receive("desk") == "blocked {id} ann:in-path\n"
-    _ = send("ann", "position {asked + 22} {ann_down}\nparked {id}\n")
+    _ = send("ann", "{ann_down.line(asked + 22)}parked {id}\n")
     expect receive("desk").ends_with("clear {id}\n")
   })
 }
@@ -397,7 +403,7 @@ test "the operator gets the list on time when no controller says anything" {
 
 test "the all clear is withdrawn when a tube rises" {
   with_all_clear(id => {
-    _ = publish("bob", bob_up)
+    _ = publish(bob_up)
     expect receive("desk") == "blocked {id} bob:in-path\n"
   })
 }
@@ -417,7 +423,8 @@ test "the all clear is withdrawn when a controller disconnects, until it's back 
     expect receive("desk") == "blocked {id} bob:disconnected\n"
     _ = sign_in("bob")
     expect receive("desk") == "blocked {id} bob:stale\n"
-    expect hold_poses(1, ann_down, bob_down) == "blocked {id} bob:unconfirmed\n"
+    publish_in_next_tick([ann_down, bob_down])
+    expect receive("desk") == "blocked {id} bob:unconfirmed\n"
     _ = send("bob", "parked {id}\n")
     expect receive("desk") == "clear {id}\n"
   })
@@ -436,17 +443,16 @@ test "an all clear ends without a list when another operator calls the closing o
   with_all_clear(id => {
     _ = sign_in_operator("relief")
     _ = send("relief", "reopen {id}\n")
-    expect publish("ann", ann_up) == "reopened {id}\n"
+    expect publish(ann_up) == "reopened {id}\n"
     expect exchange("desk", "") == "reopened {id}\n"
   })
 }
 
 test "the last reply can't give the all clear just as another tube rises" {
   with_everyone(() => {
-    _ = hold_poses(1, ann_up, bob_down)
-    id = request_closing()
-    _ = hold_poses(1, ann_down, bob_down)
-    lines = [("ann", "parked {id}\n"), ("bob", "position {current_tick()} {bob_up}\n")]
+    (t, id) = begin_closing([ann_up, bob_down])
+    publish_during(t + 1, t + 1, [ann_down, bob_down])
+    lines = [("ann", "parked {id}\n"), ("bob", bob_up.line(current_tick()))]
     _ = simulate(only: [], () => tasks.map(lines, ((name, line)) => send(name, line)))
 
     // If the reply came first, the all clear was true, and must have been withdrawn.
@@ -469,7 +475,7 @@ test "a token only signs in as what it was given for" {
     _ = sign_in("bob")
     expect_goodbye("bob", "status\n", "bad-line")
     _ = sign_in_operator()
-    expect_goodbye("desk", "position 0 {ann_down}\n", "bad-line")
+    expect_goodbye("desk", ann_down.line(0), "bad-line")
   })
 }
 
@@ -507,7 +513,7 @@ test "a refusal says nothing about the tokens, and no token is logged" {
 test "a controller's new connection replaces its old one, and its position" {
   with_server(() => {
     _ = sign_in("ann")
-    _ = publish("ann", ann_down)
+    _ = publish(ann_down)
     _ = expect_hold("ann", send("ann again", sign_in_line("ann")))
     expect_goodbye("ann", "", "replaced")
     _ = sign_in_operator()

@@ -2,13 +2,16 @@
 // from the lines that it has heard must be what README.md says that it should.
 import tasks
 import server/scenarios { close, kill, main_host, start, write_bytes_until }
-import ./clients { exchange, ranch_file, sign_in_line, telescope_tokens, with_machine }
+import ./clients {
+  ann_up, bob_down, bob_up, exchange, ranch_file, sign_in_line, telescope_tokens, with_machine,
+}
 
 with scenarios
 
-table Owner | park_seconds: Int | up: Str                | down: Str {
-  ann       | 2                 | "altaz 75 180"         | "altaz -5 180"
-  bob       | 4                 | "equatorial -3 0 west" | "equatorial -3 0 east"
+// Ann's `down` is below the horizon here, so that an altitude has a sign.
+table Owner | park_seconds: Int | up: Str       | down: Str {
+  ann       | 2                 | ann_up.angles | "altaz -5 180"
+  bob       | 4                 | bob_up.angles | bob_down.angles
 }
 
 const max_age = 3

@@ -1,15 +1,13 @@
 // These tests restart the whole broker, and check what one run makes of another's.
 import server/scenarios { checkpoint, close, kill, move_clock, send_sigterm, start, wait }
 import ./clients {
-  current_tick, exchange, expect_hold, hold_poses, publish, ranch_file, receive, request_closing,
-  send, sign_in, sign_in_line, sign_in_operator, telescope_tokens, wait_for_tick, with_everyone,
-  with_machine, with_server,
+  ann_down, ann_up, bob_down, current_tick, exchange, expect_hold, publish, publish_at,
+  publish_during, publish_in_next_tick, ranch_file, receive, request_closing, send, sign_in,
+  sign_in_line, sign_in_operator, telescope_tokens, wait_for_tick, with_everyone, with_machine,
+  with_server,
 }
 
 with scenarios
-
-const ann_low = "altaz 5 5"
-const bob_low = "equatorial -3 0 east"
 
 // Signs in afresh, and sends an old position and a reply, which mustn't be accepted.
 fn expect_resend_refused(position: Str, id: Str) {
@@ -28,7 +26,7 @@ test "a position from before a restart never gives the all clear" {
     _ = sign_in("ann")
     wait(5s)
     _ = wait_for_tick("ann", seventh)
-    position = "position {seventh} {ann_low}\n"
+    position = ann_down.line(seventh)
     expect send("ann", position) == ""
     kill()
     if is_same_date { move_clock(Duration.from_ms(began - checkpoint().at)) }
@@ -36,19 +34,19 @@ test "a position from before a restart never gives the all clear" {
 
     first = current_tick()
     _ = sign_in("bob")
-    _ = publish("bob", bob_low)
+    _ = publish(bob_down)
     _ = sign_in_operator()
     id = request_closing()
     for tick in first + 1..=first + 15 {
       _ = wait_for_tick("bob", tick)
-      _ = send("bob", "position {tick} {bob_low}\n")
+      _ = publish_at(tick, bob_down)
       expect_resend_refused(position, id)
     }
 
     expect receive("desk") == ""
     close("ann")
     _ = sign_in("ann")
-    expect send("ann", "position {first + 15} {ann_low}\nparked {id}\n") == "accepted {id}\n"
+    expect send("ann", "{ann_down.line(first + 15)}parked {id}\n") == "accepted {id}\n"
     expect receive("desk") == "clear {id}\n"
   })
 }
@@ -113,11 +111,7 @@ test "a hold asks nobody to park and has no verdict, and a closing replaces it" 
     hold = expect_hold("ann", sign_in("ann"))
     _ = sign_in_operator()
     asked = first + 50
-    for tick in first + 1..=asked {
-      expect wait_for_tick("ann", tick) == ""
-      expect send("ann", "position {tick} altaz 75 5\n") == ""
-    }
-
+    publish_during(first + 1, asked, [ann_up])
     expect receive("desk") == ""
     expect send("desk", "status\n") == "status ann:in-path bob:disconnected\n"
     expect send("ann", "parked {hold}\n") == "refused {hold} not-current\n"
@@ -135,7 +129,8 @@ test "a hold gives no all clear, even if every telescope is low and says that it
   with_server(() => {
     hold = expect_hold("operator", sign_in_operator())
     for name in ["ann", "bob"] { expect expect_hold(name, sign_in(name)) == hold }
-    expect hold_poses(2, ann_low, bob_low) == ""
+    for _ in 0..2 { publish_in_next_tick([ann_down, bob_down]) }
+    expect receive("desk") == ""
     for name in ["ann", "bob"] {
       expect send(name, "parked {hold}\n") == "refused {hold} not-current\n"
     }

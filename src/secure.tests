@@ -2,33 +2,21 @@
 import tasks
 import server/scenarios { close, kill, start, wait }
 import ./clients {
-  current_tick, exchange, expect_goodbye, expect_hold, publish, receive, request_closing, send,
-  sign_in, sign_in_line, sign_in_operator, wait_for_tick, with_server,
+  Pose, ann_down, ann_up, bob_down, bob_up, current_tick, exchange, expect_goodbye, expect_hold,
+  publish, publish_during, receive, request_closing, send, sign_in, sign_in_line, sign_in_operator,
+  wait_for_tick, with_server,
 }
 
 with scenarios
 
-const ann_low = "altaz 5 5"
-const ann_high = "altaz 75 5"
-const bob_low = "equatorial -3 0 east"
-const bob_high = "equatorial -3 0 west"
-
-// Waits for each of these ticks, and has the controller publish the pose in it.
-fn publish_during(first: Int, last: Int, name: Str, pose: Str) {
-  for tick in first..=last {
-    expect wait_for_tick(name, tick) == ""
-    expect send(name, "position {tick} {pose}\n") == ""
-  }
-}
-
 // Runs `scenario` with the current tick, once bob is secured and ann has published the pose in it.
-fn with_bob_secured(ann: Str, scenario: fn(Int)) {
+fn with_bob_secured(ann: Pose, scenario: fn(Int)) {
   with_server(() => {
     t = current_tick()
     _ = sign_in_operator()
     _ = sign_in("ann")
     expect send("desk", "secure bob {t}\n") == "accepted bob\nsecured bob\n"
-    publish_during(t + 1, t + 1, "ann", ann)
+    publish_during(t + 1, t + 1, [ann])
     scenario(t + 1)
   })
 }
@@ -38,7 +26,7 @@ test "a pier is only secured by a check that began after its controller had gone
     t = current_tick() + 3
     _ = sign_in_operator()
     _ = sign_in("bob")
-    publish_during(t - 2, t, "bob", bob_high)
+    publish_during(t - 2, t, [bob_up])
     expect send("desk", "secure bob {t}\n") == "refused bob connected\n"
     expect send("desk", "secure bob {t + 1}\n") == "refused bob future-tick\n"
     expect send("desk", "secure bob 0\n") == "refused bob connected\n"
@@ -200,46 +188,46 @@ test "a closing is vouched for at once if every pier is secured, and a hold neve
 }
 
 test "`vouched` waits for the other telescopes, is withdrawn, and comes again in the next closing" {
-  with_bob_secured(ann_high, t => {
+  with_bob_secured(ann_up, t => {
     id = request_closing()
     expect receive("ann") == "closing {id}\npark {id} {t + 21}\n"
-    publish_during(t + 1, t + 2, "ann", ann_high)
-    publish_during(t + 3, t + 3, "ann", ann_low)
+    publish_during(t + 1, t + 2, [ann_up])
+    publish_during(t + 3, t + 3, [ann_down])
     expect receive("desk") == ""
     expect send("ann", "parked {id}\n") == "accepted {id}\n"
     expect receive("desk") == "vouched {id} bob\n"
 
     // Bob's deadline passes.
-    publish_during(t + 4, t + 50, "ann", ann_low)
+    publish_during(t + 4, t + 50, [ann_down])
     expect receive("desk") == ""
-    expect publish("ann", ann_high) == "park {id} {t + 21}\n"
+    expect publish(ann_up) == "park {id} {t + 21}\n"
     expect receive("desk") == "blocked {id} ann:in-path\n"
 
-    publish_during(t + 51, t + 51, "ann", ann_low)
+    publish_during(t + 51, t + 51, [ann_down])
     expect receive("desk") == "blocked {id} ann:unconfirmed\n"
     expect send("desk", "reopen {id}\n") == "reopened {id}\n"
     next = request_closing()
-    expect publish("ann", ann_low) == "reopened {id}\nclosing {next}\n"
+    expect publish(ann_down) == "reopened {id}\nclosing {next}\n"
     expect receive("desk") == ""
-    publish_during(t + 52, t + 52, "ann", ann_low)
+    publish_during(t + 52, t + 52, [ann_down])
     expect receive("desk") == "vouched {next} bob\n"
   })
 }
 
 test "a secured pier's controller withdraws `vouched` by signing in, and is then like any other" {
-  with_bob_secured(ann_low, t => {
+  with_bob_secured(ann_down, t => {
     id = request_closing()
     expect receive("ann") == "closing {id}\n"
-    publish_during(t + 1, t + 1, "ann", ann_low)
+    publish_during(t + 1, t + 1, [ann_down])
     expect receive("desk") == "vouched {id} bob\n"
     expect_goodbye("stranger", "telescope bob-token-9876543210\n", "bad-token")
-    publish_during(t + 2, t + 3, "ann", ann_low)
+    publish_during(t + 2, t + 3, [ann_down])
     expect receive("desk") == ""
 
     expect exchange("bob", sign_in_line("bob"))
       == "welcome bob\nclosing {id}\npark {id} {t + 46}\ntick {t + 3}\n"
     expect receive("desk") == "blocked {id} bob:stale\nsecured\n"
-    expect publish("bob", bob_low) == ""
+    expect publish(bob_down) == ""
     expect receive("desk") == "blocked {id} bob:unconfirmed\n"
     expect send("bob", "parked {id}\n") == "accepted {id}\n"
     expect receive("desk") == "clear {id}\n"
@@ -253,20 +241,20 @@ test "securing an overdue pier turns `blocked` into `vouched`, and releasing it 
     t = current_tick()
     _ = sign_in_operator()
     _ = sign_in("ann")
-    _ = publish("ann", ann_low)
+    _ = publish(ann_down)
     id = request_closing()
     expect receive("ann") == "closing {id}\n"
-    publish_during(t + 1, t + 45, "ann", ann_low)
+    publish_during(t + 1, t + 45, [ann_down])
     expect receive("desk") == ""
-    publish_during(t + 46, t + 46, "ann", ann_low)
+    publish_during(t + 46, t + 46, [ann_down])
     expect receive("desk") == "blocked {id} bob:disconnected\n"
 
     accepted = "accepted bob\nvouched {id} bob\nsecured bob\n"
     expect send("desk", "secure bob {t}\n") == accepted
     expect send("desk", "close\n") == "closing {id}\nvouched {id} bob\n"
-    publish_during(t + 47, t + 48, "ann", ann_low)
+    publish_during(t + 47, t + 48, [ann_down])
     expect send("desk", "release bob\n") == "accepted bob\nblocked {id} bob:disconnected\nsecured\n"
-    publish_during(t + 49, t + 49, "ann", ann_low)
+    publish_during(t + 49, t + 49, [ann_down])
     expect send("desk", "secure bob {t}\n") == "refused bob stale\n"
     expect send("desk", "secure bob {t + 48}\n") == "refused bob stale\n"
     expect send("desk", "secure bob {t + 49}\n") == accepted

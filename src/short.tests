@@ -1,16 +1,14 @@
 // These tests close the roof over telescopes that can't reach it, through the whole broker.
 import server/scenarios { close }
 import ./clients {
-  current_tick, exchange, publish, ranch_file, receive, request_closing, send, sign_in,
-  sign_in_line, sign_in_operator, telescope_tokens, token_of, wait_for_tick, with_machine,
+  Pose, ann_down, ann_up, begin_closing, bob_down, current_tick, exchange, publish, publish_during,
+  ranch_file, receive, send, sign_in, sign_in_line, sign_in_operator, telescope_tokens, token_of,
+  with_machine,
 }
 
 with scenarios
 
-const ann_high = ("ann", "altaz 75 5")
-const ann_low = ("ann", "altaz 5 5")
-const bob_low = ("bob", "equatorial -3 0 east")
-const cat_raised = ("cat", "altaz 68 0")  // 1116 mm, which is as high as it goes
+const cat_up = Pose { owner: "cat", angles: "altaz 68 0" }  // 1116 mm, which is as high as it goes
 
 fn tube(front: Int, back: Int, radius: Int) -> Text {
   "\"tube\":\{\"front_mm\":{front},\"back_mm\":{back},\"radius_mm\":{radius}}"
@@ -41,27 +39,9 @@ fn with_cat(scenario: fn()) {
   with_more([("cat", altaz(900, tube(200, 100, 80)))], scenario)
 }
 
-// Each controller publishes its pose in each of these ticks, and is told nothing but the tick.
-fn publish_during(first: Int, last: Int, poses: [(Str, Str)]) {
-  for tick in first..=last {
-    expect wait_for_tick(poses[0].0, tick) == ""
-    for (name, pose) in poses { expect send(name, "position {tick} {pose}\n") == "" }
-  }
-}
-
-// Signs the controllers in, has them publish, and asks to close. Only ann may be in the path.
-// Returns the request's tick and the closing's id.
-fn begin_closing(poses: [(Str, Str)]) -> (Int, Text) {
-  for (name, _) in poses { _ = sign_in(name) }
-  t = current_tick() + 1
-  publish_during(t, t, poses)
-  id = request_closing()
-  for pose in poses {
-    park = if pose == ann_high { "park {id} {t + 21}\n" } else { "" }
-    expect receive(pose.0) == "closing {id}\n{park}"
-  }
-
-  (t, id)
+fn sign_in_and_close(poses: [Pose]) -> (Int, Text) {
+  for pose in poses { _ = sign_in(pose.owner) }
+  begin_closing(poses)
 }
 
 // Returns all that the new connection is told.
@@ -72,14 +52,14 @@ fn reconnect(name: Str) -> Text {
 
 // The operator has had no verdict until then. Returns what it's told next.
 fn park_ann(id: Str) -> Text {
-  expect publish("ann", ann_low.1) == "" and receive("desk") == ""
+  expect publish(ann_down) == "" and receive("desk") == ""
   expect send("ann", "parked {id}\n") == "accepted {id}\n"
   receive("desk")
 }
 
 // Cat reconnects two ticks into a closing, which is then played up to its fourth tick.
-fn close_as_cat_reconnects(poses: [(Str, Str)]) -> (Int, Text) {
-  (t, id) = begin_closing(poses)
+fn close_as_cat_reconnects(poses: [Pose]) -> (Int, Text) {
+  (t, id) = sign_in_and_close(poses)
   publish_during(t + 1, t + 2, poses)
   expect reconnect("cat") == "welcome cat\nclosing {id}\ntick {t + 2}\n"
   publish_during(t + 3, t + 4, poses)
@@ -88,7 +68,7 @@ fn close_as_cat_reconnects(poses: [(Str, Str)]) -> (Int, Text) {
 
 test "a short telescope that reconnects needn't park, and is answered if it says that it has" {
   with_cat(() => {
-    (_, id) = close_as_cat_reconnects([ann_high, bob_low, cat_raised])
+    (_, id) = close_as_cat_reconnects([ann_up, bob_down, cat_up])
     expect park_ann(id) == "clear {id}\n"
 
     next = (id.to_int() else panic("a bad id")) + 1
@@ -102,17 +82,17 @@ test "a short telescope that reconnects needn't park, and is answered if it says
 test "`vouched` doesn't wait for a short telescope's reply" {
   with_cat(() => {
     expect send("desk", "secure bob {current_tick()}\n") == "accepted bob\nsecured bob\n"
-    (_, id) = close_as_cat_reconnects([ann_high, cat_raised])
+    (_, id) = close_as_cat_reconnects([ann_up, cat_up])
     expect park_ann(id) == "vouched {id} bob\n"
   })
 }
 
 test "a short telescope that has been stale needn't park" {
   with_cat(() => {
-    everyone = [ann_high, bob_low, cat_raised]
-    (t, id) = begin_closing(everyone)
+    everyone = [ann_up, bob_down, cat_up]
+    (t, id) = sign_in_and_close(everyone)
     publish_during(t + 1, t + 1, everyone)
-    publish_during(t + 2, t + 7, [ann_high, bob_low])
+    publish_during(t + 2, t + 7, [ann_up, bob_down])
     publish_during(t + 8, t + 9, everyone)
     expect send("desk", "status\n") == "status ann:in-path\n"
     expect park_ann(id) == "clear {id}\n"
@@ -122,8 +102,8 @@ test "a short telescope that has been stale needn't park" {
 
 test "a low telescope that isn't short still owes a reply when it reconnects" {
   with_cat(() => {
-    everyone = [ann_high, bob_low, cat_raised]
-    (t, id) = begin_closing(everyone)
+    everyone = [ann_up, bob_down, cat_up]
+    (t, id) = sign_in_and_close(everyone)
     publish_during(t + 1, t + 2, everyone)
     expect reconnect("bob") == "welcome bob\nclosing {id}\npark {id} {t + 46}\ntick {t + 2}\n"
     expect reconnect("cat") == "welcome cat\nclosing {id}\ntick {t + 2}\n"
@@ -144,8 +124,8 @@ test "a telescope that comes within a millimeter of the path is asked to park" {
   ])
 
   with_more(mounts, () => {
-    (t, id) = begin_closing([ann_high, bob_low])
-    publish_during(t + 1, t + 2, [ann_high, bob_low])
+    (t, id) = sign_in_and_close([ann_up, bob_down])
+    publish_during(t + 1, t + 2, [ann_up, bob_down])
     for (name, _) in mounts {
       park = if name.ends_with("1199") { "park {id} {t + 31}\n" } else { "" }
       expect exchange(name, sign_in_line(name))
@@ -156,21 +136,21 @@ test "a telescope that comes within a millimeter of the path is asked to park" {
 
 test "a short telescope that's disconnected, stale or unheard still keeps back the all clear" {
   with_cat(() => {
-    (t, id) = begin_closing([ann_low, bob_low, cat_raised])
-    publish_during(t + 1, t + 1, [ann_low, bob_low])
+    (t, id) = sign_in_and_close([ann_down, bob_down, cat_up])
+    publish_during(t + 1, t + 1, [ann_down, bob_down])
     expect send("desk", "status\n") == "status cat:unheard\n"
-    publish_during(t + 2, t + 30, [ann_low, bob_low])
+    publish_during(t + 2, t + 30, [ann_down, bob_down])
     expect receive("desk") == ""
-    publish_during(t + 31, t + 31, [ann_low, bob_low])
+    publish_during(t + 31, t + 31, [ann_down, bob_down])
     expect receive("desk") == "blocked {id} cat:stale\n"
     expect send("cat", "parked {id}\n") == "refused {id} stale\n"
 
     // Each time, one position is enough.
-    expect publish("cat", cat_raised.1) == "" and receive("desk") == "clear {id}\n"
+    expect publish(cat_up) == "" and receive("desk") == "clear {id}\n"
     close("cat")
     expect receive("desk") == "blocked {id} cat:disconnected\n"
     expect sign_in("cat") == "welcome cat\nclosing {id}\n"
     expect receive("desk") == "blocked {id} cat:stale\n"
-    expect publish("cat", cat_raised.1) == "" and receive("desk") == "clear {id}\n"
+    expect publish(cat_up) == "" and receive("desk") == "clear {id}\n"
   })
 }

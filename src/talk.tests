@@ -4,9 +4,9 @@ import settings
 import server/scenarios { close, wait, write_bytes }
 import ./access
 import ./clients {
-  ann_down, bob_down, bob_up, current_tick, exchange, expect_goodbye, expect_hold, hold_poses,
-  receive, request_closing, send, sign_in, sign_in_line, sign_in_operator, with_everyone_on,
-  with_server_on,
+  ann_down, begin_closing, bob_down, bob_up, current_tick, exchange, expect_goodbye, expect_hold,
+  publish, publish_at, publish_during, receive, request_closing, send, sign_in, sign_in_line,
+  sign_in_operator, with_everyone_on, with_server_on,
 }
 import ./hub { Hub }
 import ./main
@@ -84,8 +84,7 @@ fn untimed_broker(max_connections: Int? = none) -> u8 {
 }
 
 fn publish_both_down(tick: Int) {
-  _ = send("ann", "position {tick} {ann_down}\n")
-  _ = send("bob", "position {tick} {bob_down}\n")
+  for pose in [ann_down, bob_down] { _ = publish_at(tick, pose) }
 }
 
 test "nobody is told an all clear that has run out, however late the clock's task is" {
@@ -138,11 +137,11 @@ test "`vouched` isn't sent if it ends while the operator's `accepted` is being w
     () => slow_broker("accepted", 1s),
     () => {
       close("bob")
-      _ = send("ann", "position {current_tick()} {ann_down}\n")
+      _ = publish(ann_down)
       id = request_closing()
       wait(1s)
       now = current_tick()
-      _ = send("ann", "position {now} {ann_down}\n")
+      _ = publish_at(now, ann_down)
       _ = sign_in_operator("watcher")
 
       expect send("desk", "secure bob {now}\n") == ""
@@ -159,19 +158,18 @@ test "an all clear doesn't grow old behind a slow reply" {
   with_everyone_on(
     () => slow_broker("status", 1s),
     () => {
-      _ = hold_poses(1, ann_down, bob_down)
-      id = request_closing()
+      (_, id) = begin_closing([ann_down, bob_down])
       wait(1s)
       now = current_tick()
-      _ = send("ann", "position {now} {ann_down}\n")
+      _ = publish_at(now, ann_down)
 
       // The all clear comes about while the first reply is being written, and ends during the
       // second.
       expect send("desk", "status\nstatus\nstatus\n") == ""
-      _ = send("bob", "position {now} {bob_down}\n")
+      _ = publish_at(now, bob_down)
       wait(1s)
       expect receive("desk") == "status bob:unheard\nclear {id}\n"
-      _ = send("bob", "position {now} {bob_up}\n")
+      _ = publish_at(now, bob_up)
       wait(2s)
       expect receive("desk") == "status\nblocked {id} bob:in-path\nstatus bob:in-path\n"
     },
@@ -185,7 +183,7 @@ test "a controller whose clearance lapses while it's being accepted is asked aga
       asked = current_tick()
       id = request_closing()
       park = "park {id} {asked + 21}\n"
-      expect send("ann", "position {asked} {ann_down}\n") == "closing {id}\n{park}"
+      expect publish_at(asked, ann_down) == "closing {id}\n{park}"
       expect send("ann", "parked {id}\n") == ""
       wait(6s)
       expect receive("ann") == "accepted {id}\n{park}"
@@ -199,10 +197,12 @@ test "a stalled operator holds up nobody, and skips an all clear that's no longe
     () => {
       _ = sign_in_operator("stalled")
       expect send("stalled", "status\n") == ""
-      _ = hold_poses(1, ann_down, bob_down)
-      id = request_closing()
-      expect hold_poses(1, ann_down, bob_down) == "clear {id}\n"
-      expect hold_poses(1, ann_down, bob_up) == "blocked {id} bob:in-path\n"
+      (t, id) = begin_closing([ann_down, bob_down])
+      publish_during(t + 1, t + 1, [ann_down, bob_down])
+      expect receive("desk") == "clear {id}\n"
+      publish_during(t + 2, t + 2, [ann_down])
+      _ = publish(bob_up)
+      expect receive("desk") == "blocked {id} bob:in-path\n"
       wait(2s)
       expect receive("stalled")
         == "status ann:stale bob:stale\nclosing {id}\nblocked {id} bob:in-path\n"
@@ -215,7 +215,7 @@ test "a stalled controller goes stale, and hears the warning before its next tic
     () => slow_broker("refused", 6s),
     () => {
       asked = current_tick()
-      _ = send("ann", "position {asked} {ann_down}\nparked 0\n")
+      _ = send("ann", "{ann_down.line(asked)}parked 0\n")
       id = request_closing()
       expect send("desk", "status\n") == "status ann:unheard bob:stale\n"
       wait(5s)
@@ -262,7 +262,7 @@ test "a telescope soon holds just one place, however its old connection was left
     :half_a_line => "parked"
     :bad_line => "hello\n"
     :long_line => "x".repeat(300)
-    :future_tick => "position 9000000000000000000 {ann_down}\n"
+    :future_tick => ann_down.line(9000000000000000000)
   }
 
   with_room_for(2, () => {
