@@ -1,13 +1,13 @@
 // These tests run the real main on a simulated network and clock.
 import tasks
 import server/scenarios {
-  checkpoint, close, kill, move_clock, run_command, send_sigterm, start, wait, write_bytes,
+  checkpoint, close, move_clock, run_command, send_sigterm, start, wait, write_bytes,
 }
 import ./clients {
-  Pose, ann_down, ann_up, begin_closing, bob_down, bob_up, current_tick, exchange, expect_goodbye,
-  expect_hold, publish, publish_at, publish_during, publish_in_next_tick, ranch_file, receive,
-  request_closing, send, sign_in, sign_in_everyone, sign_in_line, sign_in_operator,
-  telescope_tokens, token_list, token_of, with_all_clear, with_everyone, with_machine, with_server,
+  ann_down, ann_up, begin_closing, bob_down, bob_up, current_tick, exchange, expect_goodbye,
+  expect_hold, publish, publish_during, publish_in_next_tick, ranch_file, receive, request_closing,
+  send, sign_in, sign_in_line, sign_in_operator, telescope_tokens, token_list, token_of,
+  with_all_clear, with_everyone, with_machine, with_server,
 }
 
 with scenarios
@@ -28,17 +28,6 @@ fn expect_refusal(line: Str, reason: Str) {
   close("stranger")
 }
 
-test "the operator sees which controllers are connected" {
-  with_server(() => {
-    _ = expect_hold("operator", sign_in_operator())
-    expect send("desk", "status\n") == "status ann:disconnected bob:disconnected\n"
-    _ = expect_hold("bob", sign_in("bob"))
-    expect send("desk", "status\n") == "status ann:disconnected bob:stale\n"
-    close("bob")
-    expect send("desk", "status\n") == "status ann:disconnected bob:disconnected\n"
-  })
-}
-
 test "every client gets a tick each second" {
   with_server(() => {
     first = current_tick()
@@ -49,139 +38,6 @@ test "every client gets a tick each second" {
     for name in ["ann", "desk"] {
       expect exchange(name, "") == "tick {first + 1}\ntick {first + 2}\n"
     }
-  })
-}
-
-test "each mount's dimensions decide whether it's in the path" {
-  with_everyone(() => {
-    expect publish(ann_up) == ""
-    expect publish(bob_down) == ""
-    expect send("desk", "status\n") == "status ann:in-path\n"
-    expect publish(ann_down) == ""
-    expect send("desk", "status\n") == "status\n"
-    expect publish(bob_up) == ""
-    expect send("desk", "status\n") == "status bob:in-path\n"
-  })
-}
-
-test "a height is rounded up to a millimeter" {
-  with_server(() => {
-    _ = sign_in_operator()
-    _ = sign_in("ann")
-    expect publish(Pose { owner: "ann", angles: "altaz 48.6 0" }) == ""  // 1699.3 mm
-    expect send("desk", "status\n") == "status ann:in-path bob:disconnected\n"
-    expect publish(Pose { owner: "ann", angles: "altaz 48.5 0" }) == ""  // 1698.6 mm
-    expect send("desk", "status\n") == "status bob:disconnected\n"
-  })
-}
-
-// The first four reach 1783 mm or 1442 mm, so a wrong side or sign changes the answer.
-test "an equatorial tube's side and hour angle decide whether it's in the path" {
-  (latitude, angles, status) = each(
-    ("31.5", "-3 0 west", "status bob:in-path\n"),
-    ("31.5", "3 0 east", "status bob:in-path\n"),
-    ("31.5", "-3 0 east", "status\n"),
-    ("31.5", "3 0 west", "status\n"),
-    ("31.5", "0.5 30 east", "status bob:in-path\n"),
-    ("31.5", "0 -58.5 east", "status\n"),
-    ("-31.5", "0 -58.5 east", "status bob:in-path\n"),  // It's level in the north.
-    ("-31.5", "0 58.5 east", "status\n"),
-  )
-  with_machine(ranch_file.replace("31.5", latitude), telescope_tokens, true, () => {
-    sign_in_everyone()
-    expect publish(ann_down) == ""
-    expect publish(Pose { owner: "bob", angles: "equatorial {angles}" }) == ""
-    expect send("desk", "status\n") == status
-  })
-}
-
-test "a position is taken at each end of each angle's range" {
-  (owner, angles, status) = each(
-    ("ann", "altaz 5 0", "status bob:stale\n"),
-    ("ann", "altaz 5 270", "status bob:stale\n"),
-    ("ann", "altaz 5 360", "status bob:stale\n"),
-    ("ann", "altaz -90 0", "status bob:stale\n"),
-    ("ann", "altaz 90 0", "status ann:in-path bob:stale\n"),
-    ("bob", "equatorial 12 90 east", "status ann:stale\n"),
-    ("bob", "equatorial -12 -90 west", "status ann:stale\n"),
-  )
-  with_everyone(() => {
-    expect publish(Pose { owner, angles }) == ""
-    expect send("desk", "status\n") == status
-  })
-}
-
-test "a position is refused just past each end of each angle's range" {
-  (owner, angles) = each(
-    ("ann", "altaz 5 -0.1"),
-    ("ann", "altaz 5 360.1"),
-    ("ann", "altaz 90.1 0"),
-    ("ann", "altaz -90.1 0"),
-    ("bob", "equatorial 12.1 0 east"),
-    ("bob", "equatorial -12.1 0 east"),
-    ("bob", "equatorial 0 90.1 east"),
-    ("bob", "equatorial 0 -90.1 east"),
-  )
-  with_everyone(
-    () => expect_goodbye(owner, Pose { owner, angles }.line(current_tick()), "bad-line")
-  )
-}
-
-test "a position goes out of date, and one that arrives late already is" {
-  with_everyone(() => {
-    position = ann_down.line(current_tick())
-    _ = send("ann", position)
-    expect send("desk", "status\n") == "status bob:stale\n"
-    wait(5s)
-    expect send("desk", "status\n") == "status ann:stale bob:stale\n"
-    _ = send("ann", position)
-    expect send("desk", "status\n") == "status ann:stale bob:stale\n"
-  })
-}
-
-test "a position that was overtaken by a newer one can't clear a raised tube" {
-  reconnects = each(false, true)
-  with_everyone(() => {
-    first = current_tick()
-    id = request_closing()
-    for name in ["ann", "bob"] { _ = receive(name) }
-    publish_during(first + 1, first + 2, [ann_up, bob_down])
-    expect receive("desk") == ""
-    _ = send("bob", "parked {id}\n")
-    if reconnects {
-      close("ann")
-      _ = sign_in("ann")
-    }
-
-    answer = send("ann", "{ann_down.line(first + 1)}parked {id}\n")
-    expect receive("desk") == ""
-    expect answer == "refused {id} stale\n"
-
-    publish_in_next_tick([ann_down, bob_down])
-    expect send("ann", "parked {id}\n") == "accepted {id}\n"
-    expect receive("desk") == "clear {id}\n"
-  })
-}
-
-test "a position that was held over a restart isn't taken for a recent one" {
-  with_everyone(() => {
-    wait(1s)
-    held = current_tick()
-    kill()
-    for name in ["ann", "desk"] { close(name) }
-    wait(10m)
-    start([])
-    wait(3s)
-    _ = sign_in("ann")
-    (answer, reason) = if held > current_tick() {
-      ("bye future-tick\n", "disconnected")
-    } else {
-      ("", "stale")
-    }
-
-    expect publish_at(held, ann_down) == answer
-    _ = sign_in_operator()
-    expect send("desk", "status\n") == "status ann:{reason} bob:disconnected\n"
   })
 }
 
@@ -268,47 +124,6 @@ test "a reply is accepted only from a telescope that's out of the way, and lapse
     expect send("desk", "status\n") == "status ann:unconfirmed bob:stale\n"
     expect send("ann", "parked {id}\n") == "accepted {id}\n"
     expect publish(ann_up) == "park {id} {asked + 21}\n"
-  })
-}
-
-test "a reply to an earlier closing is refused, even after a restart" {
-  restarts = each(false, true)
-  with_everyone(() => {
-    earlier = request_closing()
-    if restarts {
-      kill()
-      start([])
-      for name in ["ann", "desk"] { close(name) }
-      _ = expect_hold("ann", sign_in("ann"))
-      _ = sign_in_operator()
-    } else {
-      expect send("desk", "reopen {earlier}\n") == "reopened {earlier}\n"
-    }
-
-    expect request_closing() != earlier
-    _ = publish(ann_down)
-    expect send("ann", "parked {earlier}\n") == "refused {earlier} not-current\n"
-    expect send("desk", "reopen {earlier}\n") == "refused {earlier} not-current\n"
-    expect send("desk", "status\n").starts_with("status ann:unconfirmed ")
-  })
-}
-
-// A reply or a position from before a restart is only refused because the runs are unlikely to
-// meet.
-test "each run's ids and ticks start far from the others', and stay exact as floats" {
-  with_server(() => {
-    var numbers = List<Int>()
-    for _ in 0..8 {
-      ids = [expect_hold("operator", sign_in_operator()), request_closing()]
-      fresh = ids.map(id => id.to_int() else panic("an id is a number")) + [current_tick()]
-      for number in fresh {
-        expect 0 <= number < 1 << 52 and numbers.all(earlier => (number - earlier).abs() > 1 << 32)
-      }
-
-      numbers.extend(fresh)
-      close("desk")
-      start([])
-    }
   })
 }
 

@@ -138,3 +138,66 @@ test "a hold gives no all clear, even if every telescope is low and says that it
     expect send("desk", "status\n") == "status\n"
   })
 }
+
+test "a position that was held over a restart isn't taken for a recent one" {
+  with_everyone(() => {
+    wait(1s)
+    held = current_tick()
+    kill()
+    for name in ["ann", "desk"] { close(name) }
+    wait(10m)
+    start([])
+    wait(3s)
+    _ = sign_in("ann")
+    (answer, reason) = if held > current_tick() {
+      ("bye future-tick\n", "disconnected")
+    } else {
+      ("", "stale")
+    }
+
+    expect publish_at(held, ann_down) == answer
+    _ = sign_in_operator()
+    expect send("desk", "status\n") == "status ann:{reason} bob:disconnected\n"
+  })
+}
+
+test "a reply to an earlier closing is refused, even after a restart" {
+  restarts = each(false, true)
+  with_everyone(() => {
+    earlier = request_closing()
+    if restarts {
+      kill()
+      start([])
+      for name in ["ann", "desk"] { close(name) }
+      _ = expect_hold("ann", sign_in("ann"))
+      _ = sign_in_operator()
+    } else {
+      expect send("desk", "reopen {earlier}\n") == "reopened {earlier}\n"
+    }
+
+    expect request_closing() != earlier
+    _ = publish(ann_down)
+    expect send("ann", "parked {earlier}\n") == "refused {earlier} not-current\n"
+    expect send("desk", "reopen {earlier}\n") == "refused {earlier} not-current\n"
+    expect send("desk", "status\n").starts_with("status ann:unconfirmed ")
+  })
+}
+
+// A reply or a position from before a restart is only refused because the runs are unlikely to
+// meet.
+test "each run's ids and ticks start far from the others', and stay exact as floats" {
+  with_server(() => {
+    var numbers = List<Int>()
+    for _ in 0..8 {
+      ids = [expect_hold("operator", sign_in_operator()), request_closing()]
+      fresh = ids.map(id => id.to_int() else panic("an id is a number")) + [current_tick()]
+      for number in fresh {
+        expect 0 <= number < 1 << 52 and numbers.all(earlier => (number - earlier).abs() > 1 << 32)
+      }
+
+      numbers.extend(fresh)
+      close("desk")
+      start([])
+    }
+  })
+}
