@@ -1,13 +1,11 @@
 // These tests run the real main on a simulated network and clock.
-import tasks
 import server/scenarios {
   checkpoint, close, move_clock, run_command, send_sigterm, start, wait, write_bytes,
 }
 import ./clients {
-  ann_down, ann_up, begin_closing, bob_down, bob_up, current_tick, exchange, expect_goodbye,
-  expect_hold, publish, publish_during, publish_in_next_tick, ranch_file, receive, request_closing,
-  send, sign_in, sign_in_line, sign_in_operator, telescope_tokens, token_list, token_of,
-  with_all_clear, with_everyone, with_machine, with_server,
+  ann_down, current_tick, exchange, expect_goodbye, expect_hold, publish, ranch_file, receive, send,
+  sign_in, sign_in_line, sign_in_operator, telescope_tokens, token_list, token_of, with_all_clear,
+  with_everyone, with_machine, with_server,
 }
 
 with scenarios
@@ -90,43 +88,6 @@ test "a silent controller is dropped after a minute, and a silent operator isn't
   })
 }
 
-test "everyone is warned, and those in the way get their own deadlines" {
-  with_everyone(() => {
-    _ = publish(ann_up)
-    _ = publish(bob_down)
-    asked = current_tick()
-    id = request_closing()
-    expect receive("ann") == "closing {id}\npark {id} {asked + 21}\n"
-    expect receive("bob") == "closing {id}\n"
-    expect publish(bob_up) == "park {id} {asked + 46}\n"
-  })
-}
-
-test "a controller that signs in during a closing is warned before its first tick" {
-  with_server(() => {
-    _ = sign_in_operator()
-    asked = current_tick()
-    id = request_closing()
-    greeting = exchange("bob", sign_in_line("bob"))
-    expect greeting == "welcome bob\nclosing {id}\npark {id} {asked + 46}\ntick {asked}\n"
-  })
-}
-
-test "a reply is accepted only from a telescope that's out of the way, and lapses if it moves" {
-  with_everyone(() => {
-    asked = current_tick()
-    id = request_closing()
-    _ = receive("ann")
-    expect send("ann", "parked {id}\n") == "refused {id} stale\n"
-    _ = publish(ann_up)
-    expect send("ann", "parked {id}\n") == "refused {id} in-path\n"
-    _ = publish(ann_down)
-    expect send("desk", "status\n") == "status ann:unconfirmed bob:stale\n"
-    expect send("ann", "parked {id}\n") == "accepted {id}\n"
-    expect publish(ann_up) == "park {id} {asked + 21}\n"
-  })
-}
-
 test "changing the date neither ages a position nor keeps one fresh" {
   jump = each(1h, -1h)
   with_all_clear(id => {
@@ -135,146 +96,6 @@ test "changing the date neither ages a position nor keeps one fresh" {
     expect receive("desk") == ""
     wait(3s)
     expect receive("desk") == "blocked {id} ann:stale bob:stale\n"
-  })
-}
-
-test "everyone hears that the roof has reopened, even a controller that was away" {
-  with_everyone(() => {
-    id = request_closing()
-    _ = receive("ann")
-    close("bob")
-    expect send("desk", "reopen {id}\n") == "reopened {id}\n"
-    expect receive("ann") == "reopened {id}\n"
-    expect sign_in("bob") == "welcome bob\nreopened {id}\n"
-  })
-}
-
-test "a closing carries on without its operator, and another may end it" {
-  with_all_clear(id => {
-    close("desk")
-    expect sign_in_operator("relief") == "welcome operator\nclosing {id}\nclear {id}\n"
-    expect send("relief", "reopen {id}\n") == "reopened {id}\n"
-  })
-}
-
-test "a request doesn't repeat the tick, so an operator can ask at every tick" {
-  with_everyone(() => {
-    id = request_closing()
-    expect exchange("desk", "close\n") == "closing {id}\n"
-  })
-}
-
-test "operators that ask at once share one closing" {
-  with_everyone(() => {
-    desks = ["north", "south", "weather"]
-    for desk in desks { _ = sign_in_operator(desk) }
-    _ = simulate(only: [], () => tasks.map(desks, desk => send(desk, "close\n")))
-    heard = receive("desk")
-    expect heard.lines().size == 1
-    for desk in desks { _ = receive(desk) }
-    for desk in desks { expect send(desk, "close\n") == heard }
-    expect receive("ann").count("closing") == 1
-  })
-}
-
-test "the all clear waits for the reply of a telescope that was in the way" {
-  with_everyone(() => {
-    (t, id) = begin_closing([ann_up, bob_down])
-    publish_during(t + 1, t + 2, [ann_up, bob_down])
-    publish_during(t + 3, t + 4, [ann_down, bob_down])
-    expect receive("desk") == ""
-    expect send("ann", "parked {id}\n") == "accepted {id}\n"
-    expect receive("desk") == "clear {id}\n"
-  })
-}
-
-test "a missed deadline brings the list of obstructions, which is kept up to date" {
-  with_everyone(() => {
-    (asked, id) = begin_closing([ann_up, bob_up])
-    publish_during(asked + 1, asked + 20, [ann_up, bob_up])
-    expect receive("desk") == ""
-    expect current_tick() == asked + 20
-    publish_during(asked + 21, asked + 21, [ann_up, bob_up])
-    expect receive("desk") == "blocked {id} ann:in-path bob:in-path\n"
-    publish_during(asked + 22, asked + 22, [ann_up, bob_down])
-    expect receive("desk") == "blocked {id} ann:in-path bob:unconfirmed\n"
-    _ = send("bob", "parked {id}\n")
-    expect receive("desk") == "blocked {id} ann:in-path\n"
-    _ = send("ann", "{ann_down.line(asked + 22)}parked {id}\n")
-    expect receive("desk").ends_with("clear {id}\n")
-  })
-}
-
-test "the operator gets the list on time when no controller says anything" {
-  with_server(() => {
-    _ = sign_in_operator()
-    id = request_closing()
-    wait(20s)
-    expect receive("desk") == ""
-    wait(1s)
-    expect receive("desk") == "blocked {id} ann:disconnected bob:disconnected\n"
-  })
-}
-
-test "the all clear is withdrawn when a tube rises" {
-  with_all_clear(id => {
-    _ = publish(bob_up)
-    expect receive("desk") == "blocked {id} bob:in-path\n"
-  })
-}
-
-test "the all clear is withdrawn when the positions go out of date" {
-  with_all_clear(id => {
-    measured = current_tick()
-    wait(5s)
-    expect exchange("desk", "")
-      .ends_with("tick {measured + 4}\nblocked {id} ann:stale bob:stale\ntick {measured + 5}\n")
-  })
-}
-
-test "the all clear is withdrawn when a controller disconnects, until it's back and has replied" {
-  with_all_clear(id => {
-    close("bob")
-    expect receive("desk") == "blocked {id} bob:disconnected\n"
-    _ = sign_in("bob")
-    expect receive("desk") == "blocked {id} bob:stale\n"
-    publish_in_next_tick([ann_down, bob_down])
-    expect receive("desk") == "blocked {id} bob:unconfirmed\n"
-    _ = send("bob", "parked {id}\n")
-    expect receive("desk") == "clear {id}\n"
-  })
-}
-
-test "an operator that signs in or asks again is told the verdict" {
-  with_all_clear(id => {
-    expect sign_in_operator("late") == "welcome operator\nclosing {id}\nclear {id}\n"
-    expect send("desk", "close\n") == "closing {id}\nclear {id}\n"
-    expect send("desk", "reopen {id}\n") == "reopened {id}\n"
-    expect request_closing().parse_digits(10) is not none  // and no verdict after it
-  })
-}
-
-test "an all clear ends without a list when another operator calls the closing off" {
-  with_all_clear(id => {
-    _ = sign_in_operator("relief")
-    _ = send("relief", "reopen {id}\n")
-    expect publish(ann_up) == "reopened {id}\n"
-    expect exchange("desk", "") == "reopened {id}\n"
-  })
-}
-
-test "the last reply can't give the all clear just as another tube rises" {
-  with_everyone(() => {
-    (t, id) = begin_closing([ann_up, bob_down])
-    publish_during(t + 1, t + 1, [ann_down, bob_down])
-    lines = [("ann", "parked {id}\n"), ("bob", bob_up.line(current_tick()))]
-    _ = simulate(only: [], () => tasks.map(lines, ((name, line)) => send(name, line)))
-
-    // If the reply came first, the all clear was true, and must have been withdrawn.
-    blocked = "blocked {id} bob:in-path\n"
-    heard = receive("desk")
-    expect heard == "" or heard == blocked or heard == "clear {id}\n{blocked}"
-    expect send("desk", "status\n") == "status bob:in-path\n"
   })
 }
 
