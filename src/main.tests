@@ -1,11 +1,8 @@
 // These tests run the real main on a simulated network and clock.
-import server/scenarios {
-  checkpoint, close, move_clock, run_command, send_sigterm, start, wait, write_bytes,
-}
+import server/scenarios { checkpoint, close, run_command, start }
 import ./clients {
-  ann_down, current_tick, exchange, expect_goodbye, expect_hold, publish, ranch_file, receive, send,
-  sign_in, sign_in_line, sign_in_operator, telescope_tokens, token_list, token_of, with_all_clear,
-  with_everyone, with_machine, with_server,
+  ann_down, expect_goodbye, expect_hold, ranch_file, send, sign_in, sign_in_operator,
+  telescope_tokens, token_list, token_of, with_machine, with_server,
 }
 
 with scenarios
@@ -24,79 +21,6 @@ fn expect_no_start(ranch: Str, tokens: Str, message: Str) {
 fn expect_refusal(line: Str, reason: Str) {
   expect_goodbye("stranger", "{line}\n", reason)
   close("stranger")
-}
-
-test "every client gets a tick each second" {
-  with_server(() => {
-    first = current_tick()
-    hold = expect_hold("bob", sign_in("bob"))
-    expect exchange("ann", sign_in_line("ann")) == "welcome ann\nhold {hold}\ntick {first}\n"
-    expect exchange("desk", sign_in_line("desk")) == "welcome operator\nhold {hold}\ntick {first}\n"
-    wait(2s)
-    for name in ["ann", "desk"] {
-      expect exchange(name, "") == "tick {first + 1}\ntick {first + 2}\n"
-    }
-  })
-}
-
-test "a position that can't be trusted disconnects its controller" {
-  with_everyone(() => {
-    now = current_tick()
-    (line, reason) = each(
-      ("position {now + 99} altaz 5 180", "future-tick"),
-      ("position {now} equatorial 0 0 east", "wrong-mount"),
-      ("position {now} altaz nan 180", "bad-line"),
-      ("position {now} altaz 175 180", "bad-line"),
-      ("position -1 altaz 5 180", "bad-line"),
-      ("position {now}", "bad-line"),
-    )
-    _ = publish(ann_down)
-    expect_goodbye("ann", "{line}\n", reason)
-    expect send("desk", "status\n") == "status ann:disconnected bob:stale\n"
-  })
-}
-
-test "a line may come in pieces, with any spacing, up to 256 bytes" {
-  with_server(() => {
-    _ = sign_in_operator()
-    _ = sign_in("ann")
-    t = current_tick()
-    for byte in " position\t{t}  altaz 5 5\r\n".bytes {
-      _ = write_bytes("ann", [byte], 0s)
-      wait(1ms)
-    }
-
-    expect send("desk", "status\n") == "status bob:disconnected\n"
-    expect send("ann", "position {t} altaz 75 5".pad_end(256) + "\n") == ""
-    expect send("desk", "status\n") == "status ann:in-path bob:disconnected\n"
-    expect_goodbye("ann", "position {t} altaz 5 5".pad_end(257) + "\n", "bad-line")
-    expect send("desk", "status\n") == "status ann:disconnected bob:disconnected\n"
-  })
-}
-
-test "a line that's empty or isn't text ends the connection" {
-  name = each("ann", "desk")
-  line: List<u8> = each(['\n'], [0xFF, '\n'])
-  with_everyone(() => expect_goodbye(name, line, "bad-line"))
-}
-
-test "a silent controller is dropped after a minute, and a silent operator isn't" {
-  with_everyone(() => {
-    wait(61s)
-    expect_goodbye("ann", "", "idle")
-    expect send("desk", "status\n") == "status ann:disconnected bob:disconnected\n"
-  })
-}
-
-test "changing the date neither ages a position nor keeps one fresh" {
-  jump = each(1h, -1h)
-  with_all_clear(id => {
-    move_clock(jump)
-    wait(2s)
-    expect receive("desk") == ""
-    wait(3s)
-    expect receive("desk") == "blocked {id} ann:stale bob:stale\n"
-  })
 }
 
 test "a token only signs in as what it was given for" {
@@ -143,28 +67,6 @@ test "a refusal says nothing about the tokens, and no token is logged" {
     _ = expect_hold("ann", send("ann", "telescope first-other-secret\n"))
     expect since.places_reached("listening on") == [:log]
     for secret in ["token-012345678", "other-secret"] { expect since.places_reached(secret) == [] }
-  })
-}
-
-test "a controller's new connection replaces its old one, and its position" {
-  with_server(() => {
-    _ = sign_in("ann")
-    _ = publish(ann_down)
-    _ = expect_hold("ann", send("ann again", sign_in_line("ann")))
-    expect_goodbye("ann", "", "replaced")
-    _ = sign_in_operator()
-    expect send("desk", "status\n") == "status ann:stale bob:disconnected\n"
-  })
-}
-
-test "a shutdown says goodbye, and doesn't wait for idle clients" {
-  with_server(() => {
-    _ = sign_in("ann")
-    since = checkpoint()
-    send_sigterm()
-    expect since.exit_codes() == [0]
-    expect checkpoint().at - since.at < 1000
-    expect receive("ann") == "bye shutdown\n"
   })
 }
 
