@@ -1,6 +1,8 @@
 // Helpers for the tests that run the whole broker on a simulated network and clock.
+import server/listener
 import server/scenarios { close, write_bytes, write_bytes_until }
 import ./main
+import ./talk
 
 // The roof's path starts at 1700 mm, and a position lasts for 5 seconds.
 pub const ranch_file: Str = embed "../ranch.example.json"
@@ -61,6 +63,12 @@ pub fn with_server(scenario: fn()) { with_server_on(main.main, scenario) }
 
 pub fn with_server_on(program: concurrent fn() -> u8, scenario: fn()) {
   with_program(program, ranch_file, telescope_tokens, true, scenario)
+}
+
+// The broker with no `keep_time`, as if that task were as late as it could be.
+pub fn untimed_broker(options: listener.Options = talk.options) -> u8 {
+  main.run(options, keeps_time: false) catch _ { return 2 }
+  0
 }
 
 // Sends text on the named connection, which stays open, and returns what has arrived 100 ms later.

@@ -127,7 +127,8 @@ spec fn operator_has_just_said(command: protocol.OperatorCommand) -> Bool {
 // clients. It's 1 for any other failure.
 fn main() { run(talk.options) }
 
-pub fn run(options: listener.Options) {
+// Tests call this too, to have fewer places or to leave out the clock's task.
+pub fn run(options: listener.Options, keeps_time: Bool = true) {
   Options { listen: address, ranch: file } = cli.read<Options>("roof-broker")
   ranch = settings.json_file<Ranch>(file.path())
   if ranch.repeated_name() is some(name) {
@@ -154,7 +155,7 @@ pub fn run(options: listener.Options) {
       port => Console.line("listening on {address.line_with_port(port)}"),
       connection => talk.handle_connection(edit connection, ranch, access),
       ending.on_end,
-      background: hub.keep_time,
+      background: () => if keeps_time { hub.keep_time() },
     )
     if not has_listened { tasks.quit(1) }
   }

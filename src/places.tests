@@ -1,11 +1,14 @@
-// Clients sign in and hang up in a generated order, at a broker with few places to spare.
+// Who gets a place at a broker that has few to spare, and how soon an old connection gives one up.
 import tasks
+import server/listener
 import server/scenarios { close, main_host, start, wait, write_bytes }
 import ./clients {
-  Holder, current_tick, expect_goodbye, expect_hold, ranch_file, receive, request_closing, send,
-  sign_in, sign_in_line, sign_in_operator, telescope_tokens, token_list, token_of, with_program,
+  Holder, ann_down, current_tick, expect_goodbye, expect_hold, ranch_file, receive, request_closing,
+  send, sign_in, sign_in_line, sign_in_operator, telescope_tokens, token_list, token_of,
+  untimed_broker, with_program, with_server_on,
 }
 import ./linux_net
+import ./talk
 
 with scenarios
 
@@ -138,5 +141,71 @@ test "a script's lines all count, though the next script replaces it at once" {
 
     expect receive("rain").contains("closing ")
     expect send("rain", "status\n") == "status ann:disconnected bob:disconnected\n"
+  })
+}
+
+// Strangers that can't be evicted fill all but `free` of the places, so that a test can see whether
+// a single one is given up. There are no ticks, which would wake a connection that had been missed.
+fn with_room_for(free: Int, scenario: fn()) {
+  total = needed(telescopes: 2, operators: 1)
+  options = listener.Options { ..talk.options, max_connections: total, evict_when_full: :never }
+  with_server_on(
+    () => untimed_broker(options),
+    () => {
+      for i in free..total { _ = write_bytes("stranger {i}", "", 0s) }
+      scenario()
+    },
+  )
+}
+
+// Signs in as ann, and asks for this many replies of 40 bytes without reading any. The broker's
+// writes wait once 64 KB is unread.
+fn stall(connection: Str, replies: Size, last_line: Str = "") {
+  _ = expect_hold("ann", send(connection, sign_in_line("ann")))
+  _ = write_bytes(connection, "parked 9000000000000000000\n".repeat(replies) + last_line, 0s)
+  wait(100ms)
+}
+
+test "a controller that keeps stalling and reconnecting can't lock the operator out" {
+  with_room_for(3, () => {
+    for connection in ["first", "second", "third"] { stall(connection, 4000) }
+    wait(2s)
+    _ = expect_hold("operator", sign_in_operator())
+    _ = expect_hold("bob", sign_in("bob"))
+  })
+}
+
+type Backlog = Int where 0 <= it <= 4000
+type Ending = nothing | half_a_line | bad_line | long_line | future_tick
+
+// The backlog decides whether a write gets stuck, and how far the broker has read by then.
+test "a telescope soon holds just one place, however its old connection was left" (
+  replies: Backlog,
+  ending: Ending,
+) {
+  last_line = match ending {
+    :nothing => ""
+    :half_a_line => "parked"
+    :bad_line => "hello\n"
+    :long_line => "x".repeat(300)
+    :future_tick => ann_down.line(9000000000000000000)
+  }
+
+  with_room_for(2, () => {
+    stall("old", replies, last_line)
+    _ = expect_hold("ann", sign_in("ann"))
+    wait(3s)
+    _ = expect_hold("operator", sign_in_operator())
+    expect send("desk", "status\n") == "status ann:stale bob:disconnected\n"
+    expect_goodbye("bob", "", "full")
+  })
+}
+
+test "a connection with no room for its goodbye gives up its place" {
+  with_room_for(1, () => {
+    // The replies leave 12 bytes of the 64 KB, and the goodbye has 13.
+    stall("old", 1637, "parked 0\nparked 0\nhello\n")
+    wait(3s)
+    _ = expect_hold("operator", sign_in_operator())
   })
 }
