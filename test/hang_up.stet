@@ -3,10 +3,7 @@
 import net
 import settings
 import tasks
-import ./harness { Client, Setup, with_broker }
-
-const desk = "operator desk-token-0123456789"
-const ann = "telescope ann-token-0123456789"
+import ./harness { Client, Setup, ann, desk, largest_ranch, nth_operator, with_broker }
 
 // Sends it all in one write, and closes at once.
 fn run_script(port: net.Port, text: Str) { net.connect("127.0.0.1", port).add(text.bytes) }
@@ -80,6 +77,18 @@ fn stop_at_bad_lines(port: net.Port) {
   watcher.expect_line("status ann:disconnected bob:secured")
 }
 
+// The answers come to 92 MB, so the broker is waiting to write when the script hangs up, and has
+// yet to read the `close`.
+fn close_behind_unread_answers(port: net.Port) {
+  var script = Client(port, "{nth_operator(0)}\n{"status\n".repeat(2000)}close")
+  _ = script.wait_for("status ")
+  _ = tasks.sleep(500ms)
+  script.hang_up()
+
+  var watcher = Client(port, nth_operator(0))
+  _ = tasks.limit_waits(30s, () => watcher.wait_for("closing "))
+}
+
 fn main() {
   port = settings.port("PORT") else panic("PORT isn't set")
 
@@ -90,4 +99,6 @@ fn main() {
     with_broker(port, Setup {}, () => release_by_script(port))
     with_broker(port, Setup {}, () => stop_at_bad_lines(port))
   })
+
+  with_broker(port, largest_ranch(port).setup(), () => close_behind_unread_answers(port))
 }

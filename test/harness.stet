@@ -6,6 +6,13 @@ import streams
 
 const example_ranch: Str = embed "../ranch.example.json"
 
+pub const max_telescopes = 1000
+
+// The sign-in lines for the usual Setup.
+pub const ann = "telescope ann-token-0123456789"
+pub const bob = "telescope bob-token-0123456789"
+pub const desk = "operator desk-token-0123456789"
+
 pub data Setup {
   ranch: Text = example_ranch,
   telescope_tokens: Text = "ann:ann-token-0123456789,bob:bob-token-0123456789",
@@ -19,9 +26,14 @@ pub data Layout { telescopes: Size, operators: Size, max_files: Int, roof_path_m
 
 pub fn name(index: Int) -> Text { "pier-{index.zero_pad(27)}" }
 
-pub fn token(index: Int) -> Text { "token-{index.zero_pad(26)}" }
+fn token(index: Int) -> Text { "token-{index.zero_pad(26)}" }
 
-pub fn operator_token(index: Int) -> Text { "operator-{index.zero_pad(23)}" }
+fn operator_token(index: Int) -> Text { "operator-{index.zero_pad(23)}" }
+
+// The sign-in lines for a Layout.
+pub fn nth_telescope(index: Int) -> Text { "telescope {token(index)}" }
+
+pub fn nth_operator(index: Int) -> Text { "operator {operator_token(index)}" }
 
 pub fn Layout.setup(self) -> Setup {
   mount = `{"type":"altaz","pivot_mm":1000,"tube":{"front_mm":800,"back_mm":400,"radius_mm":150}}`
@@ -114,7 +126,7 @@ pub fn expect_no_start(port: net.Port, setup: Setup, phrases: [Str]) {
 }
 
 // Returns none if the broker refuses to start.
-pub fn start_broker(port: net.Port, setup: Setup) -> exec.Child? {
+fn start_broker(port: net.Port, setup: Setup) -> exec.Child? {
   (command, start) = prepare(port, setup)
   :started(server) = exec.start(command, exec.Start { ..start, output: :pipe, error: :inherit })
     else panic("the broker couldn't be run")
@@ -123,7 +135,7 @@ pub fn start_broker(port: net.Port, setup: Setup) -> exec.Child? {
   none
 }
 
-pub fn stop_broker(take server: exec.Child) {
+fn stop_broker(take server: exec.Child) {
   if exec.stop(server, :term, 10s) is not :exited(0) { panic("the broker didn't stop cleanly") }
 }
 
@@ -131,4 +143,30 @@ pub fn with_broker<E>(port: net.Port, setup: Setup, play: fn() fails E) {
   server = start_broker(port, setup) else panic("the broker didn't start")
   play()
   stop_broker(server)
+}
+
+// Finds the layout that's nearest to being refused, between a number that the broker refuses and
+// one that it starts with.
+pub fn tightest(port: net.Port, refused: Int, accepted: Int, layout: fn(Int) -> Layout) -> Layout {
+  var bad = refused, good = accepted
+  while (good - bad).abs() > 1 {
+    middle = (bad + good) / 2
+    if start_broker(port, layout(middle).setup()) is some(server) {
+      stop_broker(server)
+      good = middle
+    } else {
+      bad = middle
+    }
+  }
+
+  layout(good)
+}
+
+// Returns the largest ranch, with the fewest open files that the broker will start with.
+pub fn largest_ranch(port: net.Port) -> Layout {
+  tightest(port, 1000, 2048, max_files => Layout {
+    telescopes: max_telescopes,
+    operators: 1,
+    max_files,
+  })
 }

@@ -1,11 +1,12 @@
-// The built broker keeps a place for each telescope and each operator, out of the 160 that 256 open
-// files allow.
+// The built broker keeps a place for each telescope and each operator. Most of these runs have the
+// 160 that 256 open files allow.
 import net
 import settings
 import tasks
-import ./harness { Client, Layout, Setup, expect_no_start, operator_token, token, with_broker }
-
-const desk = "operator desk-token-0123456789"
+import ./harness {
+  Client, Layout, Setup, ann, bob, desk, expect_no_start, max_telescopes, nth_operator,
+  nth_telescope, tightest, with_broker,
+}
 
 // Reads up to the first tick.
 fn sign_in(port: net.Port, line: Str) -> Client {
@@ -19,7 +20,7 @@ fn sign_in(port: net.Port, line: Str) -> Client {
 fn try_to_hold_every_place(port: net.Port) {
   var clients = List<Client>()
   for _ in 0..200 { clients.push(sign_in(port, desk)) }
-  clients.push(sign_in(port, "telescope ann-token-0123456789"))
+  clients.push(sign_in(port, ann))
   clients[199].send("status")
   clients[199].expect_line("status ann:stale bob:disconnected")
 }
@@ -30,8 +31,8 @@ fn share_what_is_left_over(port: net.Port) {
   var first = clients.remove(0)
   first.expect_line("bye replaced")
 
-  clients.push(sign_in(port, "telescope ann-token-0123456789"))
-  clients.push(sign_in(port, "telescope bob-token-0123456789"))
+  clients.push(sign_in(port, ann))
+  clients.push(sign_in(port, bob))
   var rain = sign_in(port, "operator rain-token-0123456789")
   rain.send("close")
   id = rain.wait_for("closing ")
@@ -50,15 +51,47 @@ fn share_what_is_left_over(port: net.Port) {
 
 fn reconnect_to_a_full_ranch(port: net.Port) {
   var controllers = List<Client>(), operators = List<Client>()
-  for i in 0..155 { controllers.push(sign_in(port, "telescope {token(i)}")) }
-  operators.push(sign_in(port, "operator {operator_token(0)}"))
+  for i in 0..155 { controllers.push(sign_in(port, nth_telescope(i))) }
+  operators.push(sign_in(port, nth_operator(0)))
 
   // None of the old connections is closed, so the broker has to take their places back.
   for round in 0..20 {
-    controllers.push(sign_in(port, "telescope {token(154)}"))
+    controllers.push(sign_in(port, nth_telescope(154)))
     controllers[154 + round].expect_line("bye replaced")
-    operators.push(sign_in(port, "operator {operator_token(0)}"))
+    operators.push(sign_in(port, nth_operator(0)))
     operators[round].expect_line("bye replaced")
+  }
+}
+
+// Everyone can be signed in at once, and no place is left over for the telescope that was refused.
+fn fill_exactly(port: net.Port, layout: Layout) {
+  sign_ins = List.filled_by(layout.telescopes, i => nth_telescope(i))
+    + List.filled_by(layout.operators, i => nth_operator(i))
+  var clients = List<Client>()
+  for sign_in in sign_ins {
+    var client = Client(port, sign_in)
+    _ = client.wait_for("welcome ")
+    clients.push(client)
+  }
+
+  var extra = Client(port, nth_operator(0))
+  extra.expect_line("welcome operator")
+  var replaced = replace(edit clients[layout.telescopes], extra)
+  _ = tasks.limit_waits(10s, () => replaced.wait_for("bye replaced"))
+  for edit client in clients {
+    for _ in 0..2 { _ = client.wait_for("tick ") }
+  }
+}
+
+// Room grows by several places at a time as the limit on files rises, which can hide a miscount. So
+// here it's the ranch that grows, by one telescope at a time.
+fn fill_the_fullest_ranches(port: net.Port) {
+  for operators in 1..=2 {
+    fullest = tightest(port, max_telescopes, 1, telescopes => {
+      Layout { telescopes, operators, max_files: 1024 }
+    })
+
+    with_broker(port, fullest.setup(), () => fill_exactly(port, fullest))
   }
 }
 
@@ -88,6 +121,7 @@ fn main() {
     with_broker(port, ranch_of(155), () => reconnect_to_a_full_ranch(port))
   })
 
+  fill_the_fullest_ranches(port)
   expect_no_start(port, ranch_of(156), ["160", "161"])
   expect_no_start(port, Setup { operator_tokens: `{}` }, ["OPERATOR_TOKENS"])
   name_both_limits(port)

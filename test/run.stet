@@ -1,20 +1,15 @@
-// Takes the built broker through its hold and a whole closing on real sockets, with the largest
-// ranch that it allows, the longest names and the fewest open files that it will start with.
-// Secures every pier of that ranch in a second run, and closes over as many short telescopes in a
-// third. In a fourth, the operator hangs up on its answers. Then checks that the largest ranch that
-// it starts with under a lower limit fits exactly.
+// Takes the built broker through a closing on real sockets, with the largest ranch that it allows,
+// the longest names and the fewest open files that it will start with. The telescopes park in the
+// first run, are all secured in the second, and are all short in the third.
 import net
 import settings
-import tasks
 import ./harness {
-  Client, Layout, name, operator_token, start_broker, stop_broker, token, with_broker,
+  Client, Layout, largest_ranch, max_telescopes, name, nth_operator, nth_telescope, with_broker,
 }
 
-const telescope_count = 1000
-
 fn close_roof(port: net.Port) {
-  var operator = Client(port, "operator {operator_token(0)}"), controllers = List<Client>()
-  for i in 0..telescope_count { controllers.push(Client(port, "telescope {token(i)}")) }
+  var operator = Client(port, nth_operator(0)), controllers = List<Client>()
+  for i in 0..max_telescopes { controllers.push(Client(port, nth_telescope(i))) }
   hold = operator.wait_for("hold ")
   for edit controller in controllers {
     if controller.wait_for("hold ") != hold { panic("the wrong hold") }
@@ -27,7 +22,7 @@ fn close_roof(port: net.Port) {
   operator.send("close")
   id = operator.wait_for("closing ")
   operator.send("status")
-  if operator.wait_for("status ").words().count() != telescope_count { panic("a tube is missing") }
+  if operator.wait_for("status ").words().count() != max_telescopes { panic("a tube is missing") }
 
   // All but the first park.
   for i, edit controller in controllers {
@@ -47,9 +42,9 @@ fn close_roof(port: net.Port) {
 }
 
 fn secure_every_pier(port: net.Port) {
-  var operator = Client(port, "operator {operator_token(0)}"), names = ""
+  var operator = Client(port, nth_operator(0)), names = ""
   tick = operator.wait_for("tick ")
-  for i in reverse 0..telescope_count {
+  for i in reverse 0..max_telescopes {
     names = " {name(i)}{names}"
     operator.send("secure {name(i)} {tick}")
     operator.expect_line("accepted {name(i)}")
@@ -62,7 +57,7 @@ fn secure_every_pier(port: net.Port) {
   id = operator.wait_for("closing ")
   operator.expect_line("vouched {id}{names}")
 
-  var controller = Client(port, "telescope {token(0)}")
+  var controller = Client(port, nth_telescope(0))
   _ = controller.wait_for("park {id} ")
   operator.expect_line("blocked {id} {name(0)}:stale")
   operator.expect_line("secured{names.trim_prefix(" {name(0)}")}")
@@ -75,13 +70,13 @@ fn secure_every_pier(port: net.Port) {
 
 // They all sign in during the closing with their tubes up, and none of them replies.
 fn close_over_short_telescopes(port: net.Port) {
-  var operator = Client(port, "operator {operator_token(0)}"), controllers = List<Client>()
+  var operator = Client(port, nth_operator(0)), controllers = List<Client>()
   operator.send("close")
   id = operator.wait_for("closing ")
 
   // Each publishes once, so that has to be dated after the request. The first tick may be its own.
   for _ in 0..2 { _ = operator.wait_for("tick ") }
-  for i in 0..telescope_count { controllers.push(Client(port, "telescope {token(i)}")) }
+  for i in 0..max_telescopes { controllers.push(Client(port, nth_telescope(i))) }
   for i, edit controller in controllers {
     controller.expect_line("welcome {name(i)}")
     controller.expect_line("closing {id}")
@@ -95,75 +90,11 @@ fn close_over_short_telescopes(port: net.Port) {
   for edit controller in controllers { controller.expect_line("reopened {id}") }
 }
 
-// The answers come to 92 MB, so the broker is waiting to write when the script hangs up, and has
-// yet to read the `close`.
-fn close_behind_unread_answers(port: net.Port) {
-  var script = Client(port, "operator {operator_token(0)}\n{"status\n".repeat(2000)}close")
-  _ = script.wait_for("status ")
-  _ = tasks.sleep(500ms)
-  script.hang_up()
-
-  var watcher = Client(port, "operator {operator_token(0)}")
-  _ = tasks.limit_waits(30s, () => watcher.wait_for("closing "))
-}
-
-// Finds the layout that's nearest to being refused, between a number that the broker refuses and
-// one that it starts with.
-fn tightest(port: net.Port, refused: Int, accepted: Int, layout: fn(Int) -> Layout) -> Layout {
-  var bad = refused, good = accepted
-  while (good - bad).abs() > 1 {
-    middle = (bad + good) / 2
-    if start_broker(port, layout(middle).setup()) is some(server) {
-      stop_broker(server)
-      good = middle
-    } else {
-      bad = middle
-    }
-  }
-
-  layout(good)
-}
-
-// Everyone can be signed in at once, and no place is left over for the telescope that was refused.
-fn fill_exactly(port: net.Port, layout: Layout) {
-  sign_ins = List.filled_by(layout.telescopes, i => "telescope {token(i)}")
-    + List.filled_by(layout.operators, i => "operator {operator_token(i)}")
-  var clients = List<Client>()
-  for sign_in in sign_ins {
-    var client = Client(port, sign_in)
-    _ = client.wait_for("welcome ")
-    clients.push(client)
-  }
-
-  var extra = Client(port, "operator {operator_token(0)}")
-  extra.expect_line("welcome operator")
-  var replaced = replace(edit clients[layout.telescopes], extra)
-  _ = tasks.limit_waits(10s, () => replaced.wait_for("bye replaced"))
-  for edit client in clients {
-    for _ in 0..2 { _ = client.wait_for("tick ") }
-  }
-}
-
 fn main() {
   port = settings.port("PORT") else panic("PORT isn't set")
-
-  largest = tightest(port, 1000, 2048, max_files => {
-    Layout { telescopes: telescope_count, operators: 1, max_files }
-  })
-
+  largest = largest_ranch(port)
   with_broker(port, largest.setup(), () => close_roof(port))
   with_broker(port, largest.setup(), () => secure_every_pier(port))
   high_roof = Layout { ..largest, roof_path_mm: 1815 }
   with_broker(port, high_roof.setup(), () => close_over_short_telescopes(port))
-  with_broker(port, largest.setup(), () => close_behind_unread_answers(port))
-
-  // Room grows by several places at a time as the limit on files rises, which can hide a miscount.
-  // So here it's the ranch that grows, by one telescope at a time.
-  for operators in 1..=2 {
-    fullest = tightest(port, telescope_count, 1, telescopes => {
-      Layout { telescopes, operators, max_files: 1024 }
-    })
-
-    with_broker(port, fullest.setup(), () => fill_exactly(port, fullest))
-  }
 }
