@@ -66,7 +66,7 @@ data Seen {
   last_reply: Int = -1,
 }
 
-data Pier {
+data SeenPier {
   is_secured: Bool = false,
   disturbed: List<Int> = [],  // the seconds at which it was seen connected, or was released
 }
@@ -77,7 +77,7 @@ data Trial {
   broker: Broker,
   is_short: [Bool; 2],
   seen: [Seen; 2] = [Seen {}, Seen {}],
-  piers: [Pier; 2] = [Pier {}, Pier {}],
+  piers: [SeenPier; 2] = [SeenPier {}, SeenPier {}],
   is_held: Bool = true,
   request: Request? = none,
   request_count: Int = 0,

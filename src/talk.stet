@@ -117,7 +117,7 @@ fn serve_controller(edit connection: Connection, ranch: Ranch, link: Link) {
       :parked(id) => {
         answer = link.confirm(id)
 
-        // If the clearance lapses while the answer is being sent, it has to be asked for again.
+        // If the telescope owes another reply by the time that this is sent, it's asked again.
         if answer is :accepted { shown = ControllerView { ..view, park_by: none } }
         connection.send(protocol.answer_line(id, answer))
       }
