@@ -272,8 +272,11 @@ pub fn Broker.connect(edit self, telescope: Size) -> Session {
   claim @piers[telescope].position is none and @piers[telescope].newest_tick == @now
   claim every i, pier in @piers { i == telescope or pier == (old @piers)[i] }
 
+  @remember_verdict()
+  @set_secured(telescope, false)
+  @set_position(telescope, none)
   @session_count += 1
-  @update(telescope, @session_count, none)
+  @piers[telescope].session_number = @session_count
   @piers[telescope].newest_tick = @now
   Session { telescope, number: @session_count }
 }
@@ -295,7 +298,9 @@ pub fn Broker.disconnect(edit self, session: Session) {
   claim every i, pier in @piers { i == session.telescope or pier == (old @piers)[i] }
 
   if not @is_current(session) { return }
-  @update(session.telescope, none, none)
+  @remember_verdict()
+  @set_position(session.telescope, none)
+  @piers[session.telescope].session_number = none
   @piers[session.telescope].earliest_check = @now + 1
 }
 
@@ -326,21 +331,20 @@ pub fn Broker.publish(edit self, session: Session, tick: Tick, pose: Pose) {
   if tick > @now { fail Fault.future_tick }
   top_mm = @ranch.telescopes[session.telescope].mount.top_mm(@ranch.latitude, pose)
     else fail Fault.wrong_mount
+  @remember_verdict()
   if tick < @piers[session.telescope].newest_tick {
-    @update(session.telescope, session.number, none)
+    @set_position(session.telescope, none)
   } else {
-    @update(session.telescope, session.number, Position { tick, top_mm })
+    @set_position(session.telescope, Position { tick, top_mm })
     @piers[session.telescope].newest_tick = tick
   }
 }
 
-fn Broker.update(edit self, telescope: Size, session_number: Int?, position: Position?) {
+// During a closing, a telescope that this may leave in the way owes a reply.
+fn Broker.set_position(edit self, telescope: Size, position: Position?) {
   proved require if position is some(given) { @piers[telescope].newest_tick <= given.tick <= @now }
 
-  @remember_verdict()
-  @set_secured(telescope, false)
   edit pier = @piers[telescope]
-  pier.session_number = session_number
   pier.position = position
   if @phase is :closing(_) { pier.demand_reply(@ranch, telescope, @now) }
 }
