@@ -39,10 +39,13 @@ pub type Reason =
   | unconfirmed  // It's out of the way now, but may only be passing through.
   | unheard      // It hasn't shown that it has the warning.
 
+// One NAME:REASON in the list that `status` or `blocked` gives.
+pub data Entry { telescope: Size, reason: Reason }
+
 pub type Verdict =
   | all_clear
   | vouched(secured: List<Size>)  // Nothing else is in the way.
-  | blocked(List<Obstruction>)
+  | blocked(obstructions: List<Entry>)
 
 pub type Answer = accepted | not_current | refused(Reason)
 
@@ -54,8 +57,6 @@ pub data ControllerView { now: Tick, phase: Phase, park_by: Tick? }
 
 // All that an operator has to be told.
 pub data OperatorView { now: Tick, phase: Phase, verdict: Verdict?, secured: List<Size> }
-
-pub data Obstruction { telescope: Size, reason: Reason }
 
 // A controller's message that ends its connection, since its position can't be trusted after it.
 pub type Fault = replaced | future_tick | wrong_mount
@@ -239,6 +240,10 @@ spec fn Broker.is_reason(self, pier: Pier, reason: Reason) -> Bool {
     :unconfirmed => is_low and pier.owes_reply
     :unheard => is_low and not pier.owes_reply and not @is_cleared(pier)
   }
+}
+
+spec fn is_in_ranch_order(entries: [Entry]) -> Bool {
+  every i in 1..entries.size { entries[i - 1].telescope < entries[i].telescope }
 }
 
 pub fn Broker.new(take ranch: Ranch, first_id: Int, first_tick: Tick) -> Broker {
@@ -505,7 +510,8 @@ fn Broker.reason(self, pier: Pier) -> Reason? {
   if pier.position is some(position) and position.tick > closing.began { none } else { :unheard }
 }
 
-pub fn Broker.obstructions(self) -> List<Obstruction> {
+// Lists the obstructions and the secured piers.
+pub fn Broker.status(self) -> List<Entry> {
   claim every each in result {
     each.telescope < @piers.size and not @is_cleared(@piers[each.telescope])
   }
@@ -521,9 +527,40 @@ pub fn Broker.obstructions(self) -> List<Obstruction> {
     @is_cleared(pier) or any each in result { each.telescope == i }
   }
 
-  var found = List<Obstruction>()
+  claim is_in_ranch_order(result)
+
+  var found = List<Entry>()
   for telescope, pier in @piers {
-    if @reason(pier) is some(reason) { found.push(Obstruction { telescope, reason }) }
+    if @reason(pier) is some(reason) { found.push(Entry { telescope, reason }) }
+  }
+
+  found
+}
+
+// Lists the telescopes that are in the way. A secured pier isn't one of them.
+fn Broker.obstructions(self) -> List<Entry> {
+  claim every each in result {
+    each.telescope < @piers.size
+      and @is_in_way(@piers[each.telescope])
+      and @is_reason(@piers[each.telescope], each.reason)
+  }
+
+  claim every i, pier in @piers {
+    not @is_in_way(pier) or any each in result { each.telescope == i }
+  }
+
+  claim is_in_ranch_order(result)
+
+  // Nobody waits for a short telescope's reply.
+  claim every each in result {
+    not (each.reason is :unconfirmed and @ranch.is_short(each.telescope))
+  }
+
+  var found = List<Entry>()
+  for telescope, pier in @piers {
+    if not pier.is_secured and @reason(pier) is some(reason) {
+      found.push(Entry { telescope, reason })
+    }
   }
 
   found
@@ -544,10 +581,7 @@ pub fn Broker.verdict(self) -> Verdict? {
       and (any pier in @piers { pier.is_secured })
       and every pier in @piers { pier.is_secured or @is_cleared(pier) })
   claim if result is some(:vouched(named)) { named == @secured }
-  claim if result is some(:blocked(listed)) {
-    listed == @obstructions().filter(each => each.reason is not :secured)
-  }
-
+  claim if result is some(:blocked(listed)) { listed == @obstructions() }
   claim (result is not none) == @is_verdict_due()
 
   // Nobody waits past the deadline of a telescope that's still in the way.
@@ -560,11 +594,9 @@ pub fn Broker.verdict(self) -> Verdict? {
   }
 
   :closing(closing) = @phase else return none
-  var remaining = @obstructions()
-  if remaining.is_empty() { return :all_clear }
-  if not @secured.is_empty() {
-    remaining.retain(each => each.reason is not :secured)
-    if remaining.is_empty() { return :vouched(@secured) }
+  remaining = @obstructions()
+  if remaining.is_empty() {
+    return if @secured.is_empty() { :all_clear } else { :vouched(@secured) }
   }
 
   is_overdue = remaining.any(each => @now >= @deadline(closing, each.telescope))

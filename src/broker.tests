@@ -25,7 +25,7 @@ fn two_rods(is_short: [Bool; 2] = [false, false]) -> Broker {
 test "a tube that just touches the path is in it" {
   var broker = two_rods()
   for telescope, pose in [upright, tilted] { broker.publish(broker.connect(telescope), 0, pose) }
-  expect broker.obstructions() == [Obstruction { telescope: 0, reason: :in_path }]
+  expect broker.status() == [Entry { telescope: 0, reason: :in_path }]
 }
 
 test "a replaced connection can't speak for its telescope, or disconnect it" {

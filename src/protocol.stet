@@ -2,7 +2,7 @@
 part proofs/lines
 
 import ./broker {
-  Answer, ControllerView, Obstruction, OperatorView, Phase, Reason, Refusal, Tick, Verdict,
+  Answer, ControllerView, Entry, OperatorView, Phase, Reason, Refusal, Tick, Verdict,
 }
 import ./mount { Azimuth, Elevation, HourAngle, PierSide, Pose }
 import ./ranch { Name, Ranch }
@@ -331,17 +331,17 @@ pub fn pier_answer_line(name: Name, refusal: Refusal?) -> Text {
   }
 }
 
-pub fn status_line(ranch: Ranch, obstructions: [Obstruction]) -> Text {
+pub fn status_line(ranch: Ranch, entries: [Entry]) -> Text {
   claim is_reply(result) by { one_reply(result) }
 
-  "status{listed(ranch, obstructions)}\n"
+  "status{listed(ranch, entries)}\n"
 }
 
-fn listed(ranch: Ranch, obstructions: [Obstruction]) -> Text {
+fn listed(ranch: Ranch, entries: [Entry]) -> Text {
   // No telescope's name can start a line of its own.
   claim not result.bytes.has('\n')
 
-  obstructions.map(each => " {ranch.telescopes[each.telescope].name}:{word(each.reason)}").join("")
+  entries.map(each => " {ranch.telescopes[each.telescope].name}:{word(each.reason)}").join("")
 }
 
 fn named(ranch: Ranch, piers: [Size]) -> Text {

@@ -186,7 +186,7 @@ fn serve_operator(edit connection: Connection, ranch: Ranch, place: Place) {
 
     match protocol.parse_operator_command(line) else fail Goodbye.bad_line {
       :status => {
-        connection.send(protocol.status_line(ranch, hub.read_now(broker => broker.obstructions())))
+        connection.send(protocol.status_line(ranch, hub.read_now(broker => broker.status())))
       }
       :close => {
         hub.close()
