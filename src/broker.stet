@@ -72,7 +72,35 @@ pub type Broker {
   next_id: Int,
 }
   claim @piers.size == @ranch.telescopes.size
-  claim if @had_verdict { @phase is :closing(_) }
+
+  // ---- Time ----
+
+  // Time never runs backward, and the ranch never changes.
+  claim every pub method { @now >= old @now and identical(@ranch, old @ranch) }
+
+  // Only the clock moves time on.
+  claim every pub method except [advance] { @now == old @now }
+
+  // ---- Connections ----
+
+  // A disconnected controller stays so until it signs in again.
+  claim every pub method except [connect] {
+    every i, pier in @piers {
+      pier.session_number is none or pier.session_number == (old @piers)[i].session_number
+    }
+  }
+
+  // With `connect`'s claim, this says that no session's number is used twice.
+  claim every pub method { @session_count >= old @session_count }
+
+  // ---- Positions ----
+
+  // Only a controller's report can give a telescope a position, or make one newer.
+  claim every pub method except [publish] {
+    every i, pier in @piers {
+      pier.position is none or pier.position == (old @piers)[i].position
+    }
+  }
 
   // No position is dated in the future, where it would stay fresh for too long.
   claim every pier in @piers {
@@ -93,6 +121,24 @@ pub type Broker {
   claim every pub method except [connect, publish] {
     every i, pier in @piers { pier.newest_tick == (old @piers)[i].newest_tick }
   }
+
+  // ---- Closings and their ids ----
+
+  // With `close`'s claim, these say that no id is used twice.
+  claim if @phase is :hold(id) { id < @next_id }
+  claim if @phase is :closing(closing) { closing.id < @next_id }
+  claim every pub method { @next_id >= old @next_id }
+  claim every pub method except [close, reopen] { @phase == old @phase }
+
+  // A closing keeps its id and its deadlines, and once it has a verdict it always has one.
+  claim every pub method except [reopen] {
+    if old @phase is :closing(_) {
+      @phase == old @phase
+        and (not (old self).is_verdict_due() or @had_verdict or identical(self, old self))
+    }
+  }
+
+  // ---- Replies ----
 
   // During a closing, every telescope that may be in the way owes a reply, unless it's short.
   claim if @phase is :closing(_) {
@@ -120,19 +166,7 @@ pub type Broker {
     }
   }
 
-  // A disconnected controller stays so until it signs in again.
-  claim every pub method except [connect] {
-    every i, pier in @piers {
-      pier.session_number is none or pier.session_number == (old @piers)[i].session_number
-    }
-  }
-
-  // Only a controller's report can give a telescope a position, or make one newer.
-  claim every pub method except [publish] {
-    every i, pier in @piers {
-      pier.position is none or pier.position == (old @piers)[i].position
-    }
-  }
+  // ---- Securing ----
 
   // `secured` has just the secured piers, in the ranch file's order.
   claim every telescope in @secured { telescope < @piers.size and @piers[telescope].is_secured }
@@ -169,32 +203,15 @@ pub type Broker {
 
   claim every pier in @piers { pier.earliest_check <= @now + 1 }
 
-  // A closing keeps its id and its deadlines, and once it has a verdict it always has one.
-  claim every pub method except [reopen] {
-    if old @phase is :closing(_) {
-      @phase == old @phase
-        and (not (old self).is_verdict_due() or @had_verdict or identical(self, old self))
-    }
-  }
+  // ---- Verdicts ----
+
+  // A verdict ends with its closing.
+  claim if @had_verdict { @phase is :closing(_) }
 
   // No verdict is remembered that wasn't given, so `blocked` can't come before its time.
   claim every pub method {
     if @had_verdict { (old self).is_verdict_due() }
   }
-
-  // With `close`'s claim, these say that no id is used twice.
-  claim if @phase is :hold(id) { id < @next_id }
-  claim if @phase is :closing(closing) { closing.id < @next_id }
-  claim every pub method { @next_id >= old @next_id }
-  claim every pub method except [close, reopen] { @phase == old @phase }
-
-  // With `connect`'s claim, this says that no session's number is used twice.
-  claim every pub method { @session_count >= old @session_count }
-
-  claim every pub method { @now >= old @now and identical(@ranch, old @ranch) }
-
-  // Only the clock moves time on.
-  claim every pub method except [advance] { @now == old @now }
 
 // The controller is connected, and has a position that's up to date and below the roof's path.
 spec fn is_known_low(pier: Pier, ranch: Ranch, now: Int) -> Bool {
