@@ -146,7 +146,7 @@ Every operator gets `secured NAME …`, the whole list, whenever it changes, and
 
 ### Proved
 
-"The rules" are the code in src/broker.stet, which keeps track of each telescope and decides the verdict. The proofs cover the rules, and what each connection tells them and passes on from them. Three things that the proofs rest on are **only tested**: working out how high a tube reaches, keeping time, and storing every change in the one record that all connections share.
+"The rules" are the code in src/broker.stet and src/rules/, which keeps track of each telescope and decides the verdict. The proofs cover the rules, and what each connection tells them and passes on from them. Three things that the proofs rest on are **only tested**: working out how high a tube reaches, keeping time, and storing every change in the one record that all connections share.
 
 Of the rules, for any order of events:
 
