@@ -78,7 +78,7 @@ pub fn read_until_operator_is_replaced(
   connection.mark_idle()
   connection.read_line_or(
     max_line_size,
-    hub.operator_news,
+    hub.operator_wake_up,
     () => has_news() or hub.is_replaced(place) != was_replaced,
   )
 }
@@ -103,6 +103,6 @@ fn has_hung_up(socket: net.Conn) -> Bool {
 // OperatorNet passes just the writes that have to wait through here.
 pub fn write_until_operator_is_replaced<R: Owned>(place: Place, write: fn() -> R) -> R {
   tasks.cancel_when(write, () => {
-    _ = hub.operator_news.wait_until(test: () => hub.is_replaced(place))
+    _ = hub.operator_wake_up.wait_until(test: () => hub.is_replaced(place))
   })
 }

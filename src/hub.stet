@@ -8,10 +8,30 @@ import ./places { Place, Places }
 import ./ranch { Ranch }
 
 pub shared port Hub = SharedState<State>
-pub type State { broker: Broker, places: Frozen<Places>, started: MonotonicTime, first_tick: Tick }
 
-pub const controller_news = tasks.Notify.new()
-pub const operator_news = tasks.Notify.new()
+pub type State {
+  broker: Broker,
+  // Each change works on a copy of the state. Frozen spares every position from copying the places,
+  // which only change as operators come and go.
+  places: Frozen<Places>,
+  started: MonotonicTime,
+  first_tick: Tick,
+}
+
+// A connection waits on its role's wake-up, and then looks for itself to see what has changed.
+pub const controller_wake_up = tasks.Notify.new()
+pub const operator_wake_up = tasks.Notify.new()
+
+// Whom a change wakes. Any change to the broker may change the verdict or the secured piers, so it
+// wakes the operators. There may be 1000 controllers, so they're only woken for what they're told
+// of: a tick, a closing, a reopening or being replaced. A position or a reply can only be news to
+// the controller that sent it, which is awake already.
+type Audience = nobody | operators | everyone
+
+fn wake(edit tx: Tx, audience: Audience) {
+  if audience is :everyone { tx.wake_all(controller_wake_up) }
+  if audience is not :nobody { tx.wake_all(operator_wake_up) }
+}
 
 pub fn new(take ranch: Ranch, take places: Places) -> SharedState<State> {
   first_tick = random_start()
@@ -33,25 +53,23 @@ fn random_start() -> Int {
 }
 
 // Brings the broker up to the present first, so that no rule relies on `keep_time` being punctual.
-fn change<R: Owned, E>(f: pure fn(edit Broker, edit Tx) -> R fails E) -> R fails E {
+fn change<R: Owned, E>(wakes: Audience, f: pure fn(edit Broker) -> R fails E) -> R fails E {
   shared_state.change(Hub, (state, tx) => {
     now = Tick(state.first_tick + (Clock.monotonic() - state.started).seconds())
     if now > state.broker.now {
       state.broker.advance(now)
-      wake_everyone(edit tx)
+      wake(edit tx, :everyone)
     }
 
-    f(edit state.broker, edit tx)
+    wake(edit tx, wakes)
+    f(edit state.broker)
   })
 }
 
-fn wake_everyone(edit tx: Tx) {
-  tx.wake_all(controller_news)
-  tx.wake_all(operator_news)
-}
-
 // Reads the broker as it is at this moment. Whatever a client is told comes from here.
-pub fn read_now<R: Owned>(f: pure fn(Broker) -> R) -> R { change((broker, _) => f(broker)) }
+pub fn read_now<R: Owned>(f: pure fn(Broker) -> R) -> R {
+  change(wakes: :nobody, broker => f(broker))
+}
 
 // Reads the broker as its last change left it, which is enough to see whether there's news.
 pub fn peek<R: Owned>(f: pure fn(Broker) -> R) -> R {
@@ -73,52 +91,42 @@ pub unique type Link { pub readonly session: Session } cleanup disconnect(sessio
 pub fn connect(telescope: Size) -> Link {
   claim result.session.telescope == telescope
 
-  session = change((broker, tx) => {
-    wake_everyone(edit tx)  // The connection that this one replaces has to end.
-    broker.connect(telescope)
-  })
-
-  Link { session }
+  // The connection that this one replaces has to end.
+  Link { session: change(wakes: :everyone, broker => broker.connect(telescope)) }
 }
 
 fn disconnect(session: Session) {
-  change((broker, tx) => {
-    tx.wake_all(operator_news)
-    broker.disconnect(session)
-  })
+  change(wakes: :operators, broker => broker.disconnect(session))
 }
 
 pub fn Link.publish(self, tick: Tick, pose: Pose) {
-  change((broker, tx) => {
-    tx.wake_all(operator_news)
-    broker.publish(@session, tick, pose)
-  })
+  change(wakes: :operators, broker => broker.publish(@session, tick, pose))
 }
 
 pub fn Link.confirm(self, id: Int) -> Answer {
-  change((broker, tx) => {
-    tx.wake_all(operator_news)
-    broker.confirm(@session, id)
-  })
+  change(wakes: :operators, broker => broker.confirm(@session, id))
 }
 
 // Waits until another connection has replaced this one, or this task is canceled.
 pub fn Link.wait_until_replaced(self) {
-  _ = controller_news.wait_until(test: () => not peek(broker => broker.is_current(@session)))
+  _ = controller_wake_up.wait_until(test: () => not peek(broker => broker.is_current(@session)))
 }
 
 // However an operator's connection ends, this is dropped and its place is free again.
 pub unique type Admission { pub readonly place: Place } cleanup give_up(place)
 
+// This and `give_up` don't go through `change`, since the places are no part of the broker, and
+// don't depend on its time.
 pub fn admit(operator: Size) -> Admission {
   place = shared_state.change(Hub, (state, tx) => {
-    tx.wake_all(operator_news)  // A connection that this one replaces has to end.
+    wake(edit tx, :operators)  // A connection that this one replaces has to end.
     state.places.edit_value(places => places.admit(operator))
   })
 
   Admission { place }
 }
 
+// Nobody waits for a place, so this wakes nobody.
 fn give_up(place: Place) {
   shared_state.change(Hub, (state, _) => state.places.edit_value(places => places.give_up(place)))
 }
@@ -127,30 +135,12 @@ pub fn is_replaced(place: Place) -> Bool {
   shared_state.read(Hub, state => not state.places.holds(place))
 }
 
-pub fn close() {
-  change((broker, tx) => {
-    wake_everyone(edit tx)
-    broker.close()
-  })
-}
+pub fn close() { change(wakes: :everyone, broker => broker.close()) }
 
-pub fn reopen(id: Int) -> Bool {
-  change((broker, tx) => {
-    wake_everyone(edit tx)
-    broker.reopen(id)
-  })
-}
+pub fn reopen(id: Int) -> Bool { change(wakes: :everyone, broker => broker.reopen(id)) }
 
 pub fn secure(name: Str, tick: Tick) -> Refusal? {
-  change((broker, tx) => {
-    tx.wake_all(operator_news)
-    broker.secure(name, tick)
-  })
+  change(wakes: :operators, broker => broker.secure(name, tick))
 }
 
-pub fn release(name: Str) -> Refusal? {
-  change((broker, tx) => {
-    tx.wake_all(operator_news)
-    broker.release(name)
-  })
-}
+pub fn release(name: Str) -> Refusal? { change(wakes: :operators, broker => broker.release(name)) }

@@ -108,7 +108,7 @@ fn serve_controller(edit connection: Connection, ranch: Ranch, link: Link) {
     connection.mark_idle()
     line = connection.read_line_or(
       max_line_size,
-      hub.controller_news,
+      hub.controller_wake_up,
       () => hub.peek(broker => broker.controller_view(link.session) != view),
     ) else continue
 
