@@ -1,62 +1,65 @@
 # Shared Roof Closing Notices
 
-A TCP broker that warns the telescopes under a shared roof before it closes, and gathers clearance from those standing in its way. Controllers publish where their tubes point. The operator asks to close, and gets the all clear or a list of the remaining obstructions. A pier that's out of service can be checked by hand and secured.
+At a remote telescope ranch, many telescopes share one rolling roof, and a raised tube can stick up into its path. This program is a TCP broker that tells the roof's operator when it's safe to close.
 
-## Running it
+Each telescope has a *controller*, a program that tells the broker every second where its tube points. When the operator asks to close, the broker warns every controller, and asks those in the way to park by a deadline. The operator then gets a *verdict*: the all clear, or a list of the remaining obstructions. The broker never moves the roof or a telescope itself.
+
+## Try it
 
     stet build
     ./demo.sh tmp/main
 
-The demo plays two controllers and the operator through one closing. To run the broker itself:
+The demo starts the broker, and plays an operator and the controllers of two telescopes. Ann's tube is up, and Bob's is already low. It prints what each of them hears, apart from the broker's clock ticks. Your numbers will differ, and the three may take their turns in another order.
+
+    bob: welcome bob
+    bob: hold 2801050564394818
+    ann: welcome ann
+    ann: hold 2801050564394818
+    operator: welcome operator
+    operator: hold 2801050564394818
+    operator: status ann:in-path
+    operator: closing 2801050564394819
+    bob: closing 2801050564394819
+    ann: closing 2801050564394819
+    ann: park 2801050564394819 2751927165539819
+    ann: accepted 2801050564394819
+    operator: clear 2801050564394819
+
+Everyone first hears `hold`, because a broker that has just started doesn't know whether the roof is open. The operator sends `status` and then `close`, and everyone is warned. Only Ann is asked to park. She lowers her tube and replies `parked`, and once that's accepted, the operator gets `clear`. The demo stops there, but a real operator has to keep reading.
+
+## Running a closing
+
+Describe your telescopes in a [ranch file](#the-ranch-file), give each telescope and each operator a token, and start the broker. These commands are for bash:
 
     export TELESCOPE_TOKENS=ann:$(openssl rand -hex 16),bob:$(openssl rand -hex 16)
     export OPERATOR_TOKENS=desk:$(openssl rand -hex 16)
-    tmp/main --listen 127.0.0.1:7624 --ranch ranch.example.json
+    tmp/main --listen 127.0.0.1:7624 --ranch ranch.example.json &
 
-Each telescope in the ranch file needs a token, and there has to be at least one operator. Make the tokens random, as above, since guesses aren't slowed on a private network. The broker exits with 2 unless every token in both lists has from 16 to 246 bytes and no space. Connections aren't encrypted, so use the ranch's own network or a VPN. The ranch file is only read at startup. Nothing is saved, so after a restart the operator has to ask for a closing again.
+When it says that it's listening, sign in as the operator and ask to close:
 
-### Places
+    exec 3<>/dev/tcp/127.0.0.1/7624
+    printf 'operator %s\nclose\n' "${OPERATOR_TOKENS#desk:}" >&3
+    sed '/^tick/d; /^blocked/q' <&3
 
-Each connection takes a place, and the limits on open files and memory decide how many there are. The broker keeps one for each telescope, one for each name in OPERATOR_TOKENS, and four spare for clients that are signing in. With fewer than that, it exits with 2. For 1000 telescopes, allow 2048 open files (`ulimit -Hn`) and 64 MB of memory (as in `STET_MEMORY=64M`). More files make more places, so allow more memory with them: on such a ranch, each of an operator's connections can use 100 KB.
+No controller is connected yet, so the last of these lines comes when Ann's 20 seconds are up:
 
-An operator may have several connections, but those beyond its first come out of the places that are left over, which all operators share. If none is free, its new connection replaces its own oldest, which gets `bye replaced`. That changes no closing, hold or secured pier.
+    welcome operator
+    hold 1794307122630551
+    closing 1794307122630552
+    blocked 1794307122630552 ann:disconnected bob:disconnected
 
-A crowd of clients that haven't signed in can still bring `bye full`. So can many connections from one public address, but only to clients at that address.
+Stop the broker with `kill $!`. On a real night, the operator does this:
 
-## The ranch file
-
-[ranch.example.json](ranch.example.json) shows both kinds of mount. Every field is required. Lengths are whole millimeters, and heights are from the floor.
-
-| Field | Meaning |
-|-|-|
-| `latitude` | In degrees, negative in the south. |
-| `roof_path_mm` | The height of the roof's lowest moving part, less your safety margin. Whatever reaches it, anywhere on the floor, is in the path. For a sloping roof, give its lowest point. |
-| `max_position_age_seconds` | How long a position lasts, from 2 to 60. |
-| `telescopes` | From 1 to 1000, each with a `name`, `park_seconds` and `mount`. |
-| `name` | Up to 32 lower-case letters, digits and hyphens. |
-| `park_seconds` | The time that this telescope gets to park, from 1 to 3600. |
-| `type` | The kind of mount: `altaz` or `equatorial`. |
-| `pivot_mm` | The height at which the mount's two axes cross. |
-| `tube` | A cylinder around the tube and all that rides on it: how far it extends in front of and behind its axis, and its radius. |
-| `tube_offset_mm` | Equatorial only: from the pivot to the tube's center line. It's 0 on a fork. |
-| `counterweight` | Equatorial only: a cylinder from the pivot around the shaft and weights. Both sizes are 0 on a fork. |
-
-### Short telescopes
-
-A telescope is short if `pivot_mm` plus its reach, unrounded, is more than 1 mm below `roof_path_mm`. The latitude plays no part. Its reach is the distance from its pivot to its farthest part, which is the larger of these:
-
-- The tube's is √(L² + W²). L is the larger of `front_mm` and `back_mm`. W is `radius_mm`, plus `tube_offset_mm` on an equatorial mount.
-- A counterweight's is √(`length_mm`² + `radius_mm`²).
-
-For example, an altaz tube with front 400, back 100 and radius 300 has a reach of 500. Under a path at 1700, it's short with its pivot at 1198, but not at 1199.
-
-A short telescope's controller is never sent `park` and never owes a reply, so it's never `unconfirmed`. It gets every other line, and if it sends `parked` anyway, that's answered as usual.
-
-**Its controller still has to stay connected and publish.** While it's `disconnected`, `stale` or `unheard`, it keeps back `clear` and `vouched` as any telescope does, and brings `blocked` once its `park_seconds` are up. One position that's up to date and dated after the request ends that. If it's offline, [secure its pier](#securing-a-pier).
+1. Send `close`, and wait for a verdict.
+2. On `blocked`, leave the roof open and see to the telescopes that it lists. A new verdict comes whenever the list changes. If a controller is offline, you can check its pier by hand and [secure it](#securing-a-pier).
+3. On `clear`, close the roof. You get `vouched` instead if a pier is secured. Either can be withdrawn, so [keep reading while the roof moves](#an-operator).
+4. Once the roof is fully open again, send `reopen` with the closing's id, which lets the tubes rise. The hold is ended in the same way.
 
 ## The protocol
 
-Each message is a line of words, and a client's may have up to 256 bytes. A line that's malformed or out of range gets `bye bad-line`, which ends the connection. A client first sends `telescope TOKEN` or `operator TOKEN`, and gets `welcome NAME` or `welcome operator`. Then every client gets these, starting with `hold`, `closing` or `reopened` to say how things stand:
+Each message is a line of words. A client may separate its words with any number of spaces or tabs, and end its line with LF or CR LF. A line that's empty, malformed, out of range or over 256 bytes gets `bye bad-line`, which ends the connection.
+
+A client first sends `telescope TOKEN` or `operator TOKEN`, and gets `welcome NAME` or `welcome operator`. Then every client gets these, starting with `hold`, `closing` or `reopened` to say how things stand:
 
 | Line | Meaning |
 |-|-|
@@ -95,7 +98,7 @@ If a telescope that isn't [short](#short-telescopes) may be in the way at any ti
 
 Each whole line that reaches the broker counts, once and in order, even if the operator has hung up. So a script can send its sign-in and `close` in one write, and leave, and the closing carries on. An unfinished line doesn't count, and nothing does once the broker has ended the connection, as it does at a bad line. **The network can still lose a line, so only the answer shows that it counted.**
 
-Every run begins with a hold, which lasts until an operator sends `reopen` with its id, or `close`. It isn't a closing: there's no `park` and no verdict, `status` answers as it does between closings, and `parked` gets `not-current`. `close` replaces it with an ordinary closing, with a new id and full deadlines.
+The broker saves nothing, so after a restart the operator has to ask for a closing again. Every run begins with a hold, which lasts until an operator sends `reopen` with its id, or `close`. It isn't a closing: there's no `park` and no verdict, `status` answers as it does between closings, and `parked` gets `not-current`. `close` replaces it with an ordinary closing, with a new id and full deadlines.
 
 | Verdict | When it's given |
 |-|-|
@@ -104,6 +107,8 @@ Every run begins with a hold, which lasts until an operator sends `reopen` with 
 | `blocked ID NAME:REASON …` | As soon as any obstruction is past its deadline, or spoils a `clear` or a `vouched`. It leaves out secured piers, whose deadlines don't count. |
 
 From the first verdict until `reopen`, every operator gets a new one when it changes. Every list is in the ranch file's order.
+
+A verdict goes by the lines that the broker has read. So after the broker or the network has been held up, `clear` can be followed at once by `blocked`.
 
 **Keep reading while the roof moves, after `vouched` just as after `clear`. Stop it on `blocked`, on `reopened` or a `closing` with another id, on a lost connection, or if the ticks stop.** Another operator may call the closing off, and the tubes are then free to rise with no `blocked`. Keep reading between closings too, since unread lines wait in the network, an old `clear` or `vouched` among them.
 
@@ -141,6 +146,49 @@ A refusal changes nothing, and gives the first of these reasons that applies. A 
 A pier stays secured through the hold, closings and reopenings, even if the operator disconnects. Only `release`, a restart or its controller's sign-in ends that. After a sign-in it's an ordinary telescope with no position, which owes a reply during a closing unless it's short, and it isn't secured again when it disconnects.
 
 Every operator gets `secured NAME …`, the whole list, whenever it changes, and on signing in unless it's empty. When it becomes empty, the line is just `secured`. It comes after any `accepted`, news of the roof and verdict, and before the tick. Controllers aren't told.
+
+## The ranch file
+
+[ranch.example.json](ranch.example.json) shows both kinds of mount. The file is only read at startup, and every field is required. Lengths are whole millimeters, and heights are from the floor.
+
+The broker works out how high each telescope reaches, and rounds that up to a millimeter. So a tube that reaches 1699.3 mm is in a path that starts at 1700.
+
+| Field | Meaning |
+|-|-|
+| `latitude` | In degrees, negative in the south. |
+| `roof_path_mm` | The height of the roof's lowest moving part, less your safety margin. Whatever reaches it, anywhere on the floor, is in the path. For a sloping roof, give its lowest point. |
+| `max_position_age_seconds` | How long a position lasts, from 2 to 60. |
+| `telescopes` | From 1 to 1000, each with a `name`, `park_seconds` and `mount`. |
+| `name` | Up to 32 lower-case letters, digits and hyphens. |
+| `park_seconds` | The time that this telescope gets to park, from 1 to 3600. |
+| `type` | The kind of mount: `altaz` or `equatorial`. |
+| `pivot_mm` | The height at which the mount's two axes cross. |
+| `tube` | A cylinder around the tube and all that rides on it: how far it extends in front of and behind its axis, and its radius. |
+| `tube_offset_mm` | Equatorial only: from the pivot to the tube's center line. It's 0 on a fork. |
+| `counterweight` | Equatorial only: a cylinder from the pivot around the shaft and weights. Both sizes are 0 on a fork. |
+
+### Short telescopes
+
+A telescope is short if `pivot_mm` plus its reach, unrounded, is more than 1 mm below `roof_path_mm`. The latitude plays no part. Its reach is the distance from its pivot to its farthest part, which is the larger of these:
+
+- The tube's is √(L² + W²). L is the larger of `front_mm` and `back_mm`. W is `radius_mm`, plus `tube_offset_mm` on an equatorial mount.
+- A counterweight's is √(`length_mm`² + `radius_mm`²).
+
+For example, an altaz tube with front 400, back 100 and radius 300 has a reach of 500. Under a path at 1700, it's short with its pivot at 1198, but not at 1199.
+
+A short telescope's controller is never sent `park` and never owes a reply, so it's never `unconfirmed`. It gets every other line, and if it sends `parked` anyway, that's answered as usual.
+
+**Its controller still has to stay connected and publish.** While it's `disconnected`, `stale` or `unheard`, it keeps back `clear` and `vouched` as any telescope does, and brings `blocked` once its `park_seconds` are up. One position that's up to date and dated after the request ends that. If it's offline, [secure its pier](#securing-a-pier).
+
+## Tokens and places
+
+Each telescope in the ranch file needs a token, and there has to be at least one operator. Make the tokens random, as above, since guesses aren't slowed on a private network. The broker exits with 2 unless every token in both lists has from 16 to 246 bytes and no space. Connections aren't encrypted, so use the ranch's own network or a VPN.
+
+Each connection takes a place, and the limits on open files and memory decide how many there are. The broker keeps one for each telescope, one for each name in OPERATOR_TOKENS, and four spare for clients that are signing in. With fewer than that, it exits with 2. For 1000 telescopes, allow 2048 open files (`ulimit -Hn`) and 64 MB of memory (as in `STET_MEMORY=64M`). More files make more places, so allow more memory with them: on such a ranch, each of an operator's connections can use 100 KB.
+
+An operator may have several connections, but those beyond its first come out of the places that are left over, which all operators share. If none is free, its new connection replaces its own oldest, which gets `bye replaced`. That changes no closing, hold or secured pier.
+
+A crowd of clients that haven't signed in can still bring `bye full`. So can many connections from one public address, but only to clients at that address.
 
 ## What's proved, and what's tested
 
