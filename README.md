@@ -190,76 +190,45 @@ An operator may have several connections, but those beyond its first come out of
 
 A crowd of clients that haven't signed in can still bring `bye full`. So can many connections from one public address, but only to clients at that address.
 
-## What's proved, and what's tested
+## What's proved, and what's only tested
+
+`stet prove` checks the proofs, and `stet test --scripts` runs the tests.
 
 ### Proved
 
-"The rules" are the code in src/broker.stet and src/rules/, which keeps track of each telescope and decides the verdict. The proofs cover the rules, and what each connection tells them and passes on from them. Three things that the proofs rest on are **only tested**: working out how high a tube reaches, keeping time, and storing every change in the one record that all connections share.
+These hold for any order of events. They cover the broker's rules, and what each connection tells those rules and passes on from them.
 
-Of the rules, for any order of events:
+- **The all clear.** The verdict is `clear` exactly when a closing is under way and every telescope is ready. A ready telescope is connected, owes no `parked`, and has a position that's up to date, dated after the request and below the path. The verdict is `vouched` exactly when a closing has some secured piers and every other telescope is ready. Nobody is sent either one unless the rules have just given it.
+- **Obstructions.** The verdict is `blocked` once an obstruction is past its deadline, or spoils a `clear` or a `vouched`. It has just the obstructions, each with a true reason. Whenever an operator's connection checks for news, it sends any new verdict before the next tick.
+- **Warnings.** A controller is sent `hold`, `closing` or `reopened` before its first tick, and `closing` before any tick of that closing. Nobody is sent `reopened` unless an operator has asked for it.
+- **Replies.** A telescope that's disconnected, stale or in the path at any point in a closing owes a `parked`, unless it's short. No other is sent `park`. A `parked` is accepted exactly when it names the current closing, and comes from the telescope's current connection while its position is up to date and below the path. No id is used twice in one run.
+- **Positions.** A controller's line is understood exactly when it has one of the forms and ranges above, and no position that's read is skipped. One that's dated in the future, before the sign-in or before an earlier position never counts.
+- **Securing.** Only an operator's `secure` secures a pier, and it's accepted exactly when none of the reasons for a refusal applies. The pier then stays secured until it's released or its controller signs in.
+- **Short telescopes.** A telescope is short exactly when the formula above says so, and then no point of it, in whole millimeters, is as far from its pivot as the path is.
+- **Signing in.** Signing in takes a token from that role's list. A controller only speaks for its own telescope, and only an operator starts a closing.
+- **Places.** The broker's count always leaves a place for each telescope and each operator, and four spare.
 
-- The verdict is `clear` exactly when a closing is under way and every telescope is ready. A telescope is ready if it's connected, owes no `parked`, and has a position that's up to date, dated after the request and below the path. So there's no `clear` while any pier is secured.
-- The verdict is `vouched` exactly when a closing is under way, at least one pier is secured, and every other telescope is ready. It lists all the secured piers and no others, in the ranch file's order.
-- `secure` is accepted exactly when the pier exists, its controller isn't connected, and the tick has begun, is in this run, and is later than the pier's last disconnection and release. Otherwise it changes nothing, and gets the first reason that applies. Nothing else secures a pier.
-- A pier stays secured until it's released or its controller signs in, and no longer.
-- A telescope owes a `parked` if it's disconnected, stale or in the path at any point in a closing, unless it's short. No other telescope does. Only its own accepted `parked`, or the end of the closing, settles that.
-- A short telescope never owes a `parked`, is never asked to park, and is never `unconfirmed`.
-- A position is taken exactly when it comes from the telescope's current connection, is for its kind of mount, and is dated neither in the future, nor before the sign-in or an earlier position. One that's dated too early leaves its telescope with no position. That the rules never forget a good position or a live connection is only tested.
-- `parked` is accepted exactly when it names the current closing and comes from the telescope's current connection, while its position is up to date and below the path. Any other changes nothing.
-- A run begins with a hold, which has no verdict. Only a `close`, or a `reopen` with its id, ends it, and it never comes back. No id is used twice in one run.
-- Once any obstruction is past its deadline, the verdict is `blocked`, with all the obstructing telescopes and no others, each with a reason that's true of it. A secured pier isn't one of them. There's no `blocked` before that, unless it withdraws an all clear or `vouched`, which it does at once. A closing's deadlines never move.
-
-Of the ranch file's dimensions:
-
-- A telescope is short exactly when the rule under [Short telescopes](#short-telescopes) says so.
-- A short telescope's pivot is below the path, and every point of its tube and counterweights, in whole millimeters, is nearer to the pivot than the path is.
-
-Of the count of places, in src/places.stet:
-
-- However the operators come and go, it leaves a place for each telescope, one for each operator that has none, and four spare. A total is refused exactly when it's too small for that.
-- An operator's new connection always gets a place. It takes one from another connection exactly when none is free, and then from its own oldest.
-
-That this count matches the connections that are open is only tested.
-
-Of what clients send:
-
-- Signing in takes a token from that role's list, and a controller only speaks for its token's telescope. That the two lists are the ones in TELESCOPE_TOKENS and OPERATOR_TOKENS is only tested.
-- Only an operator starts a closing. Nothing is reopened, secured or released unless an operator's line asked for just that, with the same id, name or tick.
-- A controller's line is understood exactly when it has one of the forms above, with each angle in the range that's given there.
-- A position or a `parked` reaches the rules just as the line gave it, and no position that's read is skipped.
-- When a controller's connection is ended by a `bye` or by a failed read or write, the rules are told that it has gone.
-
-Of what clients are sent:
-
-- Nobody is sent `clear` or `vouched` unless the rules have just given that verdict, for that closing. Neither waits in the broker behind earlier lines: those are written out first, and the verdict is worked out afterward.
-- Whenever an operator's connection checks for news, it sends any new verdict before the next tick. The same goes for a `reopened` or a new `closing` that ends a verdict.
-- Nobody is sent `reopened` unless the rules say that the closing or hold with that id was reopened.
-- A controller is sent `hold`, `closing` or `reopened` before its first tick.
-- A controller is sent `closing ID` before any tick of that closing. So a position that's dated after the request shows that the warning arrived, as long as the controller got its tick from that connection.
-- Whenever a controller's connection checks for news and finds that it owes a `parked`, it's sent `park`, unless it has already been asked since its last `accepted`.
-- Nobody is sent `park` unless their own telescope owes a `parked`. So a short telescope is never sent one.
-
-These stop at the bytes that are handed to the network library, which is trusted, as are the libraries that check tokens and read numbers. An operator's bytes then pass through src/operator_net.stet, which is only tested. They don't rule out a panic, and say nothing about how long anything takes.
+The proofs say nothing about how long anything takes, and don't rule out a panic. They trust the libraries that use the network, check tokens and read numbers.
 
 ### Only tested
 
-- How high a mount reaches, against a model that turns it in three dimensions. The proofs take that height as given.
-- That this height is never in the path for a short telescope, so that it's never `in-path`.
-- Keeping time: that the rules are brought up to the present before a client is answered, even if the clock's task is late or the date changes.
-- That each connection checks for news as soon as something changes, and that a lost or silent one is noticed.
-- Reading the ranch file, a sign-in or an operator's line, acting on `close`, `reopen`, `secure`, `release` and `parked`, and the rest of what's written, such as the deadline in `park`, the `secured` line, the names and reasons in `vouched` and other lists, and that `hold` is sent just once, with its id.
-- That an operator's lines count once and in order though it hangs up. That relies on the system keeping the input of a connection that has been reset, as Linux does.
-- That a stalled client holds up nobody else, and that a replaced connection soon gives up its place.
-- That a reply, a position or a `secure` from before a restart doesn't count, which relies on ids and ticks starting at random 52-bit numbers. Two runs of a year each share a tick about once in 70 million times.
-- That no token is logged, or given away by a refusal.
+These are only tested, and the proofs rest on the first three.
 
-Most of these tests run the whole broker on a simulated network. src/night.tests plays generated nights, and checks what every client believes after each event. src/talk.tests holds the broker up at the worst moments. src/restart.tests restarts it, src/secure.tests secures its piers, src/short.tests closes over short telescopes, src/access.tests starts it with generated tokens, src/hang_up.tests plays generated scripts that hang up, and src/places.tests crowds it with generated sign-ins. test/run.stet takes 1000 controllers through the hold and a closing on real sockets, secures 1000 piers, closes over 1000 short telescopes, and checks that the fullest ranch that the broker accepts has room for everyone. test/hang_up.stet and test/places.stet try scripts, crowds and the limits on files and memory on real sockets too.
+- The broker works out how high a tube reaches, and never finds a short telescope in the path. The tests compare heights with a model that turns the mount in three dimensions.
+- It keeps time, even if it's held up or the date changes.
+- It stores every change in the one record that all connections share, and never forgets a good position or a live connection.
+- It reads the ranch file, the token lists, sign-ins and operators' lines correctly, and acts on `close`, `reopen`, `secure`, `release` and `parked`.
+- It writes the rest of each line correctly, such as the deadline in `park` and the names and reasons in a list, and what's meant for an operator reaches the network unchanged.
+- It tells each client of a change at once, and notices one that's lost or silent. A stalled client holds up nobody else.
+- The count of places matches the open connections, and a replaced connection soon gives up its place.
+- An operator's lines count though it hangs up. That relies on the system keeping the input of a connection that has been reset, as Linux does.
+- A reply, a position or a `secure` from before a restart doesn't count. That relies on ids and ticks starting at random numbers, and two runs of a year each share a tick about once in 70 million times.
+- No token is logged, or given away by a refusal.
 
-No test reaches `bye try-later`, or has a client at a public address.
+Most tests run the whole broker on a simulated network, and some run it on real sockets with up to 1000 telescopes. None reaches `bye try-later`, or has a client at a public address.
 
-### Checked as it runs
+### Checked as it runs, or taken on trust
 
-- At startup, the ranch file's names and ranges, each token's size and that it has no space, that the tokens match the telescopes, that there's an operator, and that there are enough places. The proofs rely on those names and ranges.
-- That a height is a finite number, and that no sum overflows. Anything else would be a bug, and would panic. A panic ends its connection, or ends the broker if it's in the clock's task.
+At startup, the broker checks the ranch file's names and ranges, the tokens and the number of places. As it runs, it checks that each height is finite and that no sum overflows. Failing either would be a bug, and would end that connection, or the broker if it happened while keeping time.
 
-The broker has to trust the ranch file's dimensions, what each controller says about its own telescope, what an operator says about a pier, and the tick that each had seen. An all clear or a `vouched` can still grow old on the network, which is why the operator has to keep reading.
+The broker has to trust the ranch file's dimensions, what each controller says about its own telescope, what an operator says about a pier, and the tick that each had seen. A `clear` or a `vouched` can also grow old on the network, which is why the operator has to keep reading.
